@@ -9,10 +9,16 @@ import server/auth
 import server/config
 import server/http
 import server/members
+import server/private_rows
 import server/saved_state
+import ./access
 import ./accounts
 import ./state { database }
 import ./studies
+
+// A study's rows can only be read for someone who works on it. This trusts sign-in, and doesn't
+// follow what has been read, or hide keys, counts and indexes.
+claim never uses private_rows.read_as except [access.admit]
 
 fn add_routes(edit router: http.Router<Text>) {
   accounts.add_routes(edit router)

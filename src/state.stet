@@ -2,6 +2,7 @@
 import server/private_rows { Private }
 import server/saved_state { Tx }
 import server/store
+import ./plans { Plans }
 
 pub type Name = Text
   where not it.is_blank() and it.char_count() <= 120, "must be 1 to 120 characters"
@@ -9,7 +10,7 @@ pub type Name = Text
 pub type Currency = Text
   where it.size == 3 and it.bytes.all(letter => letter is 'A'..='Z'), "must be a code such as KES"
 
-pub data Study { name: Name, currency: Currency }
+pub data Study { name: Name, currency: Currency, plans: Plans }
 
 pub data StudyIndexes { operator: store.Index<Text> }
 

@@ -1,5 +1,6 @@
 // These tests break each rule in `State.rules` on purpose. The routes never do, so nothing else
 // would notice if a rule were weakened or removed.
+import ./samples { lights }
 
 fn is_allowed(before: State, user_id: Str, make_edit: fn(edit State)) -> Bool {
   var after = copy before, tx = saved_state.fake_tx(user_id, Moment.epoch())
@@ -8,7 +9,7 @@ fn is_allowed(before: State, user_id: Str, make_edit: fn(edit State)) -> Bool {
   tx.broken_rule is none
 }
 
-fn sample_study() -> Study { Study { name: "Kijiji", currency: "KES" } }
+fn sample_study() -> Study { Study { name: "Kijiji", currency: "KES", plans: [lights()] } }
 
 // Ann runs the study "s".
 fn open_state() -> State {

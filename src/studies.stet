@@ -4,14 +4,41 @@ import json { Json }
 import server/http { Created, Request, Response, SignedIn }
 import server/private_rows { Private }
 import server/verbs { Verbs }
+import ./access { Viewer }
+import ./plans { Plan, Plans, RowView }
 import ./state { Currency, database, Name, Study }
 
 const max_studies_per_operator = 100
 
-pub fn add_routes(edit router: http.Router<Text>) { router.write("POST /studies", create) }
+pub fn add_routes(edit router: http.Router<Text>) {
+  router.write("POST /studies", create)
+  router.read("GET /studies/:study", show)
+}
 
-data NewStudy is Json { name: Name, currency: Currency }
-data StudyView is Json { id: Text, name: Text, currency: Text }
+data PlanView { code: Text, description: Text, weeks: Int, rows: List<RowView> }
+data StudyView is Json { id: Text, name: Text, currency: Text, plans: List<PlanView> }
+
+fn plan_view(plan: Plan) -> PlanView {
+  rows = plan.rows()
+  PlanView {
+    code: plan.code,
+    description: plan.description,
+    weeks: plan.weeks,
+    rows: List.filled_by(rows.size, at => rows[at].view(at)),
+  }
+}
+
+fn study_view(viewer: Viewer) -> StudyView {
+  study = viewer.study
+  StudyView {
+    id: viewer.study_id,
+    name: study.name,
+    currency: study.currency,
+    plans: study.plans.map(plan_view),
+  }
+}
+
+data NewStudy is Json { name: Name, currency: Currency, plans: Plans }
 
 fn create(caller: SignedIn<Text>, request: Request, new: NewStudy) -> Response {
   database.write(request, caller, (state, tx) => {
@@ -20,7 +47,12 @@ fn create(caller: SignedIn<Text>, request: Request, new: NewStudy) -> Response {
     }
 
     id = tx.new_id()
-    state.studies.insert(id, Private(tx.user_id, Study { name: new.name, currency: new.currency }))
-    Created(StudyView { id, name: new.name, currency: new.currency }).respond()
+    study = Study { name: new.name, currency: new.currency, plans: new.plans }
+    state.studies.insert(id, Private(tx.user_id, study))
+    Created(study_view(access.writer_for(state, tx, id))).respond()
   })
+}
+
+fn show(caller: SignedIn<Text>, request: Request, study: Str) -> StudyView {
+  database.read(request, state => study_view(access.viewer_for(state, caller, study)))
 }

@@ -7,8 +7,22 @@ import web
 
 data Login is Json { name: Text, password: Text }
 data Joined is Json { token: Text }
-data NewStudy is Json { name: Text, currency: Text }
 data Study is Json { id: Text }
+
+const plan_count = 10
+const ladder_size = 20
+
+fn largest_study() -> Text {
+  ladder = json.encode(List.filled_by(ladder_size, step => 50_000_000 * (step + 1)))
+  plans = List.filled_by(plan_count, number => {
+    """
+      \{"code":"plan-{number}","description":"{"☀".repeat(500)}","weeks":520,"up_front":{ladder},
+      "weekly":{ladder},"either":\{"up_front":500000000,"weekly":{ladder}}}
+      """
+  })
+
+  `{"name":"Kijiji","currency":"KES","plans":[` + plans.join(",") + "]}"
+}
 
 // Starts the server, and waits until it says that it's ready.
 fn start() -> exec.Child {
@@ -25,7 +39,7 @@ fn main() {
   login = Login { name: "ann", password: "a long password" }
   token = api.post_json<Joined>("/join", json.encode(login)).token
   api.auth = web.bearer_from_secret(copy token, url)
-  _ = api.post_json<Study>("/studies", json.encode(NewStudy { name: "Kijiji", currency: "KES" }))
+  _ = api.post_json<Study>("/studies", largest_study())
 
   // On Windows, :term is a kill.
   stopped = exec.stop(server, :term, 10s)

@@ -1,0 +1,26 @@
+// Plans that several files' tests use.
+import ./plans { Either, Plan }
+
+// Rows 1 to 3 are up front, 4 to 6 are weekly, and 7 to 9 offer both.
+pub fn lights() -> Plan {
+  Plan {
+    code: "lights",
+    description: "Two lights and a phone charger for a year",
+    weeks: 10,
+    up_front: [500, 1000, 1500],
+    weekly: [60, 120, 180],
+    either: Either { up_front: 1000, weekly: [100, 110, 130] },
+  }
+}
+
+// This has one row on each ladder.
+pub fn fridge() -> Plan {
+  Plan {
+    code: "fridge",
+    description: "A small fridge for a year",
+    weeks: 52,
+    up_front: [9000],
+    weekly: [199.99],
+    either: Either { up_front: 8000, weekly: [175.50] },
+  }
+}
