@@ -2,12 +2,19 @@
 // caller themselves.
 import error
 import server/http { SignedIn }
-import server/private_rows
+import server/private_rows { Private, Reader }
 import server/saved_state { Tx }
-import ./state { State, Study }
+import ./state { CrewMember, State, Study }
 
-// Someone who works on a study.
-pub check Viewer { pub readonly study_id: Text, pub readonly study: Study }
+pub type Role = operator | field_worker
+
+// Someone on a study's crew. They may do its field work.
+pub check Viewer { reader: Reader, pub readonly role: Role, pub readonly study: Study }
+
+pub fn Viewer.study_id(self) -> Str { @reader.owner }
+
+// The key of one of the study's rows.
+pub fn Viewer.key(self, id: Str) -> (Text, Text) { (@study_id(), id) }
 
 pub fn viewer_for(state: State, caller: SignedIn<Text>, study_id: Str) -> Viewer {
   admit(state, caller.id, study_id)
@@ -21,10 +28,31 @@ pub fn writer_for(state: State, tx: Tx, study_id: Str) -> Viewer {
 // Someone else's study gets 404, as if it didn't exist.
 fn admit(state: State, member_id: Str, study_id: Str) -> Viewer {
   claim if succeeds {
-    result.study_id == study_id and state.studies.row(study_id)?.owner == member_id
+    result.reader.owner == study_id
+      and state.crew.row((study_id, member_id)) is not none
+      and (result.role is :operator) == (state.studies.row(study_id)?.owner == member_id)
   }
 
-  stored = error.found(state.studies.get(study_id))
-  study = error.found(stored.read(private_rows.read_as(member_id)))
-  Viewer { study_id, study }
+  if not state.crew.has((study_id, member_id)) { fail error.not_found() }
+  stored = state.studies.get(study_id) else panic("a crew has a study")
+  Viewer {
+    reader: private_rows.read_as(study_id),
+    role: if stored.owner == member_id { :operator } else { :field_worker },
+    study: stored.read(private_rows.read_as(stored.owner)) else panic("its owner can read a row"),
+  }
 }
+
+pub fn Viewer.require_operator(self) {
+  claim succeeds == (@role is :operator)
+
+  if @role is not :operator {
+    fail error.forbidden("only the study's operator may do that", code: "not_operator")
+  }
+}
+
+// The row has to have been found under the viewer's study.
+fn Viewer.open<T>(self, stored: Private<T>) -> read T {
+  stored.read(@reader) else panic("a row under a study is owned by that study")
+}
+
+pub fn Viewer.crew_member(self, stored: Private<CrewMember>) -> CrewMember { @open(stored) }

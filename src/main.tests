@@ -1,8 +1,9 @@
 // These tests run the real server on a simulated network, disk and clock.
 import json
+import tasks
 import server/access_test { Customer }
 import server/request_search
-import server/scenarios { Reply, TestClient, anonymous, as_user }
+import server/scenarios { Reply, TestClient, anonymous, as_user, wait }
 import ./plans { Plan }
 import ./samples { fridge, lights }
 
@@ -65,16 +66,111 @@ test "an operator has at most 100 studies" with scenarios {
   })
 }
 
+fn invite(operator: TestClient, study: Str) -> Text {
+  operator.post("{study}/invitations", "").text_at("invitation")
+}
+
+fn accept(worker: TestClient, study: Str, invitation: Str) -> Reply {
+  worker.post("{study}/crew", json.object().put("invitation", invitation).finish())
+}
+
+// Returns the path of the worker's place on the crew. It's the last, since they signed up last.
+fn hire(operator: TestClient, study: Str, worker: TestClient) -> Text {
+  expect accept(worker, study, invite(operator, study)).status() == 204
+  listed = operator.get("{study}/crew")
+  "{study}/crew/{listed.text_at("crew.{listed.int_at("crew.size") - 1}.id")}"
+}
+
+test "an invitation works once, for a week, on its own study, until it's withdrawn" with scenarios {
+  with_server(() => {
+    (ann, workers) = (sign_up("ann"), [sign_up("wen"), sign_up("yao")])
+    (study, other_study) = (create_study(ann), create_study(ann))
+    (expired, withdrawn) = (invite(ann, study), invite(ann, other_study))
+    expect accept(workers[0], study, withdrawn).status() == 404
+    expect ann.delete("{other_study}/invitations").status() == 204
+    expect accept(workers[0], other_study, withdrawn).status() == 404
+    wait(168h)
+    expect accept(workers[0], study, expired).status() == 404
+
+    invitation = invite(ann, study)
+    expect is_refused(accept(ann, study, invitation), 409, "already_on_crew")
+    statuses = simulate(
+      only: [],
+      () => tasks.map_index(2, i => accept(workers[i], study, invitation).status()),
+    )
+    expect statuses.sorted() == [204, 404]
+  })
+}
+
+test "a crew has at most 200 places, and an expired invitation frees one" with scenarios {
+  with_server(() => {
+    ann = sign_up("ann")
+    study = create_study(ann)
+    for _ in 1..200 { _ = invite(ann, study) }
+    expect is_refused(ann.post("{study}/invitations", ""), 409, "crew_full")
+    wait(168h)
+    expect ann.post("{study}/invitations", "").status() == 201
+  })
+}
+
+test "a field worker sees a study only while they're on its crew" with scenarios {
+  with_server(() => {
+    (ann, wen) = (sign_up("ann"), sign_up("wen"))
+    study = create_study(ann)
+    place = hire(ann, study, wen)
+    expect wen.get(study).status() == 200
+    expect wen.get("/studies").text_at("studies.0.role") == "field_worker"
+    expect ann.get("/studies").text_at("studies.0.role") == "operator"
+    expect wen.get("{study}/crew").int_at("crew.size") == 2
+
+    spare_invitation = invite(ann, study)
+    expect ann.delete(place).status() == 204
+    expect ann.delete(place).status() == 404
+    expect accept(wen, study, spare_invitation).status() == 404
+    expect wen.get(study).status() == 404
+    expect wen.get("/studies").int_at("studies.size") == 0
+  })
+}
+
+test "only the operator changes the crew, and stays on it" with scenarios {
+  with_server(() => {
+    (ann, wen) = (sign_up("ann"), sign_up("wen"))
+    study = create_study(ann)
+    own_place = "{study}/crew/{ann.get("{study}/crew").text_at("crew.0.id")}"
+    _ = hire(ann, study, wen)
+    expect is_refused(wen.post("{study}/invitations", ""), 403, "not_operator")
+    expect is_refused(wen.delete(own_place), 403, "not_operator")
+    expect is_refused(ann.delete(own_place), 409, "operator_stays")
+  })
+}
+
 // The next two tests find each route by themselves, starting from the requests that are sent here.
 fn set_up_customer(name: Str) -> Customer {
-  (operator, spare) = (sign_up(name), log_in(name))
-  _ = create_study(operator)
-  Customer { people: [operator], leavers: [(spare, spare.new_request("POST", "/logout", ""))] }
+  (operator, spare, worker) = (sign_up(name), sign_up("{name}-spare"), sign_up("{name}-worker"))
+  study = create_study(operator)
+  spare_place = hire(operator, study, spare)
+  _ = hire(operator, study, worker)
+  second_session = log_in(name)
+  Customer {
+    people: [operator, worker, spare],
+    refused: [
+      (worker, "DELETE /studies/:study/crew/:member"),
+      (worker, "POST DELETE /studies/:study/invitations"),
+    ],
+    leavers: [
+      (spare, operator.new_request("DELETE", spare_place, "")),
+      (second_session, second_session.new_request("POST", "/logout", "")),
+    ],
+  }
 }
 
 test "each route keeps operators apart" with scenarios {
   set_time_limit(5m)
-  access_test.run(with_server, set_up_customer)
+
+  // An invitation is meant to work for whoever holds it.
+  access_test.run(with_server, set_up_customer, [
+    :shared_input("POST /studies/:study/crew", "invitation"),
+  ])
 }
 
 test "no sequence of requests breaks a rule" (seed: request_search.Seed) with scenarios {

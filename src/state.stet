@@ -18,9 +18,24 @@ pub StudyIndexes is store.Indexes<Text, Private<Study>> {
   fn add_keys(edit self, _id: Text, study: Private<Study>) { @operator.add(study.owner) }
 }
 
-// A study's row is owned by its operator.
+// The crew is a study's operator and its field workers.
+pub data CrewMember { name: Text }
+
+pub data CrewIndexes { member: store.Index<Text> }
+
+pub CrewIndexes is store.Indexes<(Text, Text), Private<CrewMember>> {
+  fn add_keys(edit self, key: (Text, Text), _row: Private<CrewMember>) { @member.add(key.1) }
+}
+
+// A study's own row is owned by its operator. Every other private row is owned by its study, whose
+// id begins its key.
 pub type State {
   pub studies: store.Table<Text, Private<Study>, store.InMemory, StudyIndexes> = store.Table(),
+  // By study and member.
+  pub crew: store.Table<(Text, Text), Private<CrewMember>, store.InMemory, CrewIndexes> =
+    store.Table(),
+  // When each expires, by study and the hash of its code.
+  pub invitations: store.Table<(Text, [u8; 32]), Moment> = store.Table(),
 }
 
 pub State is store.Tables
@@ -31,12 +46,29 @@ pub State is saved_state.Stored {
   keeps_members = true
 
   fn rules(before: State, after: State, edit tx: Tx) {
-    State { studies } = after  // A new table won't compile until it's listed here.
+    // A new table won't compile until it's listed here.
+    State { studies, crew, invitations } = after
 
     by_operator = studies.all_changes(before.studies, (_, old_row, new_row) => {
       new_row?.owner == tx.user_id and (old_row is none or old_row?.owner == tx.user_id)
     })
 
-    tx.guard_rule("only its operator changes a study, and nobody removes one", by_operator)
+    kept_by_operator =
+      tx.keeps_rule("only its operator changes a study, and nobody removes one", by_operator)
+    proved require kept_by_operator
+
+    crew_by_operator = invitations.all_changes(before.invitations, ((study_id, _), _, expiry) => {
+      expiry is none or studies.get(study_id)?.owner == tx.user_id
+    })
+      and crew.all_changes(before.crew, ((study_id, member_id), _, _) => {
+        spends_invitation =
+          invitations.count_under(study_id) < before.invitations.count_under(study_id)
+        studies.get(study_id)?.owner == tx.user_id
+          or (member_id == tx.user_id and spends_invitation)
+      })
+
+    kept_crew_by_operator =
+      tx.keeps_rule("only its operator chooses a study's crew", crew_by_operator)
+    proved require kept_crew_by_operator
   }
 }

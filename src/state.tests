@@ -1,5 +1,6 @@
 // These tests break each rule in `State.rules` on purpose. The routes never do, so nothing else
 // would notice if a rule were weakened or removed.
+import sha256
 import ./samples { lights }
 
 fn is_allowed(before: State, user_id: Str, make_edit: fn(edit State)) -> Bool {
@@ -11,10 +12,15 @@ fn is_allowed(before: State, user_id: Str, make_edit: fn(edit State)) -> Bool {
 
 fn sample_study() -> Study { Study { name: "Kijiji", currency: "KES", plans: [lights()] } }
 
-// Ann runs the study "s".
+fn add_to_crew(edit state: State, member_id: Str) {
+  state.crew.put(("s", member_id), Private("s", CrewMember { name: member_id }))
+}
+
+// Ann runs the study "s", and Wen is its field worker.
 fn open_state() -> State {
   var state = State {}
   state.studies.put("s", Private("ann", sample_study()))
+  for member_id in ["ann", "wen"] { add_to_crew(edit state, member_id) }
   state
 }
 
@@ -28,4 +34,19 @@ test "only its operator changes a study, and nobody removes one" {
     state => state.studies.put("s", Private("bo", sample_study())),
   )
   expect not is_allowed(open_state(), "ann", state => state.studies.remove("s"))
+}
+
+test "only its operator chooses a study's crew" {
+  key = ("s", sha256.sha256("code"))
+  expect is_allowed(open_state(), "ann", state => state.invitations.put(key, Moment.epoch()))
+  expect not is_allowed(open_state(), "wen", state => state.invitations.put(key, Moment.epoch()))
+  expect not is_allowed(open_state(), "wen", state => state.crew.remove(("s", "ann")))
+
+  var invited = open_state()
+  invited.invitations.put(key, Moment.epoch())
+  expect not is_allowed(invited, "bo", state => add_to_crew(edit state, "bo"))
+  expect is_allowed(invited, "bo", state => {
+    state.invitations.remove(key)
+    add_to_crew(edit state, "bo")
+  })
 }

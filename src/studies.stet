@@ -4,7 +4,9 @@ import json { Json }
 import server/http { Created, Request, Response, SignedIn }
 import server/private_rows { Private }
 import server/verbs { Verbs }
-import ./access { Viewer }
+import ./access { Role, Viewer }
+import ./crew
+import ./paging { Paging }
 import ./plans { Plan, Plans, RowView }
 import ./state { Currency, database, Name, Study }
 
@@ -12,6 +14,7 @@ const max_studies_per_operator = 100
 
 pub fn add_routes(edit router: http.Router<Text>) {
   router.write("POST /studies", create)
+  router.read("GET /studies", list)
   router.read("GET /studies/:study", show)
 }
 
@@ -31,7 +34,7 @@ fn plan_view(plan: Plan) -> PlanView {
 fn study_view(viewer: Viewer) -> StudyView {
   study = viewer.study
   StudyView {
-    id: viewer.study_id,
+    id: viewer.study_id(),
     name: study.name,
     currency: study.currency,
     plans: study.plans.map(plan_view),
@@ -49,10 +52,26 @@ fn create(caller: SignedIn<Text>, request: Request, new: NewStudy) -> Response {
     id = tx.new_id()
     study = Study { name: new.name, currency: new.currency, plans: new.plans }
     state.studies.insert(id, Private(tx.user_id, study))
+    crew.add_caller(edit state, tx, id)
     Created(study_view(access.writer_for(state, tx, id))).respond()
   })
 }
 
 fn show(caller: SignedIn<Text>, request: Request, study: Str) -> StudyView {
   database.read(request, state => study_view(access.viewer_for(state, caller, study)))
+}
+
+data StudySummary { id: Text, name: Text, role: Role }
+data StudiesView is Json { studies: List<StudySummary>, next: Text? }
+
+fn list(caller: SignedIn<Text>, request: Request, paging: Paging) -> StudiesView {
+  database.read(request, state => {
+    places = state.crew.all_with_key(it => it.member, caller.id)
+    page = places.page(paging.from, paging.limit, ((id, _), _) => {
+      viewer = access.viewer_for(state, caller, id)
+      StudySummary { id, name: viewer.study.name, role: viewer.role }
+    })
+
+    StudiesView { studies: page.items, next: page.next }
+  })
 }
