@@ -1,4 +1,5 @@
-// Plans that several files' tests use.
+// Plans and answers that several files' tests use.
+import ./answers { Choice }
 import ./plans { Either, Plan }
 
 // Rows 1 to 3 are up front, 4 to 6 are weekly, and 7 to 9 offer both.
@@ -23,4 +24,14 @@ pub fn fridge() -> Plan {
     weekly: [199.99],
     either: Either { up_front: 8000, weekly: [175.50] },
   }
+}
+
+// Reads a letter for each row, such as "UUD WDD WWU". Spaces only set the ladders apart.
+pub fn choices(letters: Str) -> List<Choice> {
+  letters.replace(" ", "").bytes.map(letter => match letter {
+    'U' => Choice.up_front
+    'W' => Choice.weekly
+    'D' => Choice.decline
+    else => panic("a choice is U, W or D")
+  })
 }
