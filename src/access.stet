@@ -4,7 +4,7 @@ import error
 import server/http { SignedIn }
 import server/private_rows { Private, Reader }
 import server/saved_state { Tx }
-import ./state { CrewMember, State, Study }
+import ./state { CrewMember, Household, State, Study }
 
 pub type Role = operator | field_worker
 
@@ -56,3 +56,5 @@ fn Viewer.open<T>(self, stored: Private<T>) -> read T {
 }
 
 pub fn Viewer.crew_member(self, stored: Private<CrewMember>) -> CrewMember { @open(stored) }
+
+pub fn Viewer.household(self, stored: Private<Household>) -> Household { @open(stored) }

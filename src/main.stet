@@ -14,6 +14,7 @@ import server/saved_state
 import ./access
 import ./accounts
 import ./crew
+import ./households
 import ./state { database }
 import ./studies
 
@@ -25,6 +26,7 @@ fn add_routes(edit router: http.Router<Text>) {
   accounts.add_routes(edit router)
   studies.add_routes(edit router)
   crew.add_routes(edit router)
+  households.add_routes(edit router)
   router.health("/healthz", () => true)
 }
 

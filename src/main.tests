@@ -144,12 +144,42 @@ test "only the operator changes the crew, and stays on it" with scenarios {
   })
 }
 
+fn enroll(worker: TestClient, study: Str, code: Str) -> Reply {
+  household = json.object().put("code", code).put("name", "known to {worker.name}")
+  worker.post("{study}/households", household.finish())
+}
+
+test "a household is enrolled once, even by two workers at the same time" with scenarios {
+  with_server(() => {
+    workers = [sign_up("ann"), sign_up("wen")]
+    study = create_study(workers[0])
+    _ = hire(workers[0], study, workers[1])
+    statuses =
+      simulate(only: [], () => tasks.map_index(2, i => enroll(workers[i], study, "h1").status()))
+    expect statuses.sorted() == [201, 409]
+    for code in ["H1", "h1 ", "", "a/b"] { expect enroll(workers[0], study, code).status() == 400 }
+  })
+}
+
+test "households are listed in pages" with scenarios {
+  with_server(() => {
+    ann = sign_up("ann")
+    study = create_study(ann)
+    for code in ["h3", "h1", "h2"] { _ = enroll(ann, study, code) }
+    first = ann.get("{study}/households?limit=2")
+    expect first.text_at("households.0.code") == "h1" and first.int_at("households.size") == 2
+    expect ann.get("{study}/households?from={first.text_at("next")}").body
+      == `{"households":[{"code":"h3","name":"known to ann"}]}`
+  })
+}
+
 // The next two tests find each route by themselves, starting from the requests that are sent here.
 fn set_up_customer(name: Str) -> Customer {
   (operator, spare, worker) = (sign_up(name), sign_up("{name}-spare"), sign_up("{name}-worker"))
   study = create_study(operator)
   spare_place = hire(operator, study, spare)
   _ = hire(operator, study, worker)
+  _ = enroll(worker, study, "{name}-1")
   second_session = log_in(name)
   Customer {
     people: [operator, worker, spare],

@@ -27,6 +27,8 @@ pub CrewIndexes is store.Indexes<(Text, Text), Private<CrewMember>> {
   fn add_keys(edit self, key: (Text, Text), _row: Private<CrewMember>) { @member.add(key.1) }
 }
 
+pub data Household { name: Name }
+
 // A study's own row is owned by its operator. Every other private row is owned by its study, whose
 // id begins its key.
 pub type State {
@@ -36,6 +38,8 @@ pub type State {
     store.Table(),
   // When each expires, by study and the hash of its code.
   pub invitations: store.Table<(Text, [u8; 32]), Moment> = store.Table(),
+  // By study and code.
+  pub households: store.Table<(Text, Text), Private<Household>> = store.Table(),
 }
 
 pub State is store.Tables
@@ -47,7 +51,7 @@ pub State is saved_state.Stored {
 
   fn rules(before: State, after: State, edit tx: Tx) {
     // A new table won't compile until it's listed here.
-    State { studies, crew, invitations } = after
+    State { studies, crew, invitations, households } = after
 
     by_operator = studies.all_changes(before.studies, (_, old_row, new_row) => {
       new_row?.owner == tx.user_id and (old_row is none or old_row?.owner == tx.user_id)
@@ -70,5 +74,13 @@ pub State is saved_state.Stored {
     kept_crew_by_operator =
       tx.keeps_rule("only its operator chooses a study's crew", crew_by_operator)
     proved require kept_crew_by_operator
+
+    enrolled_by_crew = households.all_changes(before.households, ((study_id, _), old_row, _) => {
+      old_row is none and before.crew.has((study_id, tx.user_id))
+    })
+
+    kept_enrolled_by_crew =
+      tx.keeps_rule("only the crew enrolls a household, and it then stays", enrolled_by_crew)
+    proved require kept_enrolled_by_crew
   }
 }

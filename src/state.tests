@@ -16,11 +16,16 @@ fn add_to_crew(edit state: State, member_id: Str) {
   state.crew.put(("s", member_id), Private("s", CrewMember { name: member_id }))
 }
 
-// Ann runs the study "s", and Wen is its field worker.
+fn enroll(edit state: State, code: Str) {
+  state.households.put(("s", code), Private("s", Household { name: "Amina" }))
+}
+
+// Ann runs the study "s", Wen is its field worker, and "h1" is enrolled.
 fn open_state() -> State {
   var state = State {}
   state.studies.put("s", Private("ann", sample_study()))
   for member_id in ["ann", "wen"] { add_to_crew(edit state, member_id) }
+  enroll(edit state, "h1")
   state
 }
 
@@ -49,4 +54,10 @@ test "only its operator chooses a study's crew" {
     state.invitations.remove(key)
     add_to_crew(edit state, "bo")
   })
+}
+
+test "only the crew enrolls a household, and it then stays" {
+  expect is_allowed(open_state(), "wen", state => enroll(edit state, "h2"))
+  expect not is_allowed(open_state(), "bo", state => enroll(edit state, "h2"))
+  expect not is_allowed(open_state(), "ann", state => state.households.remove(("s", "h1")))
 }

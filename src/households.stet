@@ -1,0 +1,52 @@
+// The routes that enroll a study's households and list them.
+import error
+import json { Json }
+import server/http { Created, Request, Response, SignedIn }
+import server/private_rows { Private }
+import server/verbs { Verbs }
+import ./access
+import ./paging { Paging }
+import ./plans { Code }
+import ./state { database, Household, Name }
+
+// Closing draws for all of them in one change, which other writers wait for.
+const max_households = 5_000
+
+pub fn add_routes(edit router: http.Router<Text>) {
+  router.write("POST /studies/:study/households", enroll)
+  router.read("GET /studies/:study/households", list)
+}
+
+data HouseholdView is Json { code: Text, name: Text }
+data NewHousehold is Json { code: Code, name: Name }
+
+fn enroll(caller: SignedIn<Text>, request: Request, study: Str, new: NewHousehold) -> Response {
+  database.write(request, caller, (state, tx) => {
+    viewer = access.writer_for(state, tx, study)
+    if state.households.has(viewer.key(new.code)) {
+      fail error.conflict("a household already has that code", code: "already_enrolled")
+    }
+
+    if state.households.count_under(study) >= max_households {
+      fail error.conflict("the study has too many households", code: "study_full")
+    }
+
+    state.households.insert(viewer.key(new.code), Private(study, Household { name: new.name }))
+    Created(HouseholdView { code: new.code, name: new.name }).respond()
+  })
+}
+
+data HouseholdsView is Json { households: List<HouseholdView>, next: Text? }
+
+fn list(caller: SignedIn<Text>, request: Request, study: Str, paging: Paging) -> HouseholdsView {
+  database.read(request, state => {
+    viewer = access.viewer_for(state, caller, study)
+    page = state.households.all()
+      .under(study)
+      .page(paging.from, paging.limit, ((_, code), stored) => {
+        HouseholdView { code, name: viewer.household(stored).name }
+      })
+
+    HouseholdsView { households: page.items, next: page.next }
+  })
+}
