@@ -4,6 +4,8 @@ import error
 import server/http { SignedIn }
 import server/private_rows { Private, Reader }
 import server/saved_state { Tx }
+import ./answers { Choice }
+import ./sheets { Sheet, Visit }
 import ./state { CrewMember, Household, State, Study }
 
 pub type Role = operator | field_worker
@@ -58,3 +60,21 @@ fn Viewer.open<T>(self, stored: Private<T>) -> read T {
 pub fn Viewer.crew_member(self, stored: Private<CrewMember>) -> CrewMember { @open(stored) }
 
 pub fn Viewer.household(self, stored: Private<Household>) -> Household { @open(stored) }
+
+// All that field work may see of a sheet. Of its choices, that's just the flagged ones, by
+// position.
+pub data Progress { visits: Int, flagged: List<(Size, Choice)> }
+
+pub fn Viewer.progress(self, stored: Private<Sheet>) -> Progress {
+  sheet = @open(stored)
+  Progress {
+    visits: sheet.visit_count(),
+    flagged: sheet.latest.flagged.map(at => (at, sheet.latest.choices[at])),
+  }
+}
+
+// Adds a visit to a sheet, or begins one, without showing what it already holds.
+pub fn Viewer.with_visit(self, stored: Private<Sheet>?, take visit: Visit) -> Private<Sheet> {
+  sheet = if stored is some(row) { @open(row).revisited(visit) } else { Sheet { latest: visit } }
+  Private(@study_id(), sheet)
+}

@@ -17,16 +17,18 @@ import ./crew
 import ./households
 import ./state { database }
 import ./studies
+import ./visits
 
 // A study's rows can only be read for someone who works on it. This trusts sign-in, and doesn't
 // follow what has been read, or hide keys, counts and indexes.
-claim never uses private_rows.read_as except [access.admit]
+claim never uses private_rows.read_as except [access.admit, state.State.rules]
 
 fn add_routes(edit router: http.Router<Text>) {
   accounts.add_routes(edit router)
   studies.add_routes(edit router)
   crew.add_routes(edit router)
   households.add_routes(edit router)
+  visits.add_routes(edit router)
   router.health("/healthz", () => true)
 }
 

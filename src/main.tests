@@ -5,7 +5,7 @@ import server/access_test { Customer }
 import server/request_search
 import server/scenarios { Reply, TestClient, anonymous, as_user, wait }
 import ./plans { Plan }
-import ./samples { fridge, lights }
+import ./samples { choices, fridge, lights }
 
 fn with_server(scenario: fn()) { scenarios.run(main, scenario) }
 
@@ -173,6 +173,73 @@ test "households are listed in pages" with scenarios {
   })
 }
 
+fn visit(
+  worker: TestClient,
+  study: Str,
+  household: Str,
+  letters: Str,
+  plan: Str = "lights",
+) -> Reply {
+  body = json.object().put("plan", plan).put("choices", choices(letters)).finish()
+  worker.post("{study}/households/{household}/visits", body)
+}
+
+// Returns the operator, and the path of a study in which "h1" is enrolled.
+fn study_with_household(plans: [Plan] = [lights()]) -> (TestClient, Text) {
+  ann = sign_up("ann")
+  study = create_study(ann, plans)
+  expect enroll(ann, study, "h1").status() == 201
+  (ann, study)
+}
+
+test "contradictory answers are flagged until a revisit settles them" with scenarios {
+  with_server(() => {
+    (ann, study) = study_with_household([lights(), fridge()])
+    expect visit(ann, study, "h1", "UUD WDW UUU").json_at("flagged")
+      == `[{"row":5,"weekly":120.00,"choice":"decline","contradicts":[6]},`
+        + `{"row":6,"weekly":180.00,"choice":"weekly","contradicts":[5]}]`
+    expect ann.get("{study}/revisits").json_at("revisits")
+      == `[{"household":"h1","plan":"lights","visits":1,"rows":[5,6]}]`
+
+    expect visit(ann, study, "h1", "UUD WWD WWU").status() == 201
+    expect ann.get("{study}/revisits").json_at("revisits") == "[]"
+    expect ann.get("{study}/households/h1").json_at("plans")
+      == `[{"plan":"lights","status":"sealed","visits":2,"flagged":[]},`
+        + `{"plan":"fridge","status":"unanswered","visits":0,"flagged":[]}]`
+  })
+}
+
+test "a visit needs a household, a plan and a choice that each row offers" with scenarios {
+  with_server(() => {
+    (ann, study) = study_with_household()
+    expect visit(ann, study, "h2", "UUD WWD WWU").status() == 404
+    expect is_refused(visit(ann, study, "h1", "U W U", "fridge"), 400, "unknown_plan")
+    expect is_refused(visit(ann, study, "h1", "UUD WWD WW"), 400, "bad_choices")
+    expect is_refused(visit(ann, study, "h1", "WWD WWD WWU"), 400, "bad_choices")
+  })
+}
+
+test "of two visits at the same time, the first to be saved seals the answers" with scenarios {
+  with_server(() => {
+    (ann, study) = study_with_household()
+    answers = ["UUD WWD WWU", "DDD DDD DDD"]
+    replies = simulate(only: [], () => tasks.map_index(2, i => visit(ann, study, "h1", answers[i])))
+    expect replies.count(reply => reply.status() == 201) == 1
+    expect replies.count(reply => is_refused(reply, 409, "sealed")) == 1
+  })
+}
+
+test "a household is asked about a plan at most 20 times" with scenarios {
+  with_server(() => {
+    (ann, study) = study_with_household()
+    for _ in 0..20 {
+      expect visit(ann, study, "h1", "UUD WDW UUU").status() == 201
+    }
+
+    expect is_refused(visit(ann, study, "h1", "UUD WWD WWU"), 409, "too_many_visits")
+  })
+}
+
 // The next two tests find each route by themselves, starting from the requests that are sent here.
 fn set_up_customer(name: Str) -> Customer {
   (operator, spare, worker) = (sign_up(name), sign_up("{name}-spare"), sign_up("{name}-worker"))
@@ -180,6 +247,7 @@ fn set_up_customer(name: Str) -> Customer {
   spare_place = hire(operator, study, spare)
   _ = hire(operator, study, worker)
   _ = enroll(worker, study, "{name}-1")
+  _ = visit(worker, study, "{name}-1", "UUD WDW UUU")
   second_session = log_in(name)
   Customer {
     people: [operator, worker, spare],

@@ -1,7 +1,8 @@
 // These tests break each rule in `State.rules` on purpose. The routes never do, so nothing else
 // would notice if a rule were weakened or removed.
 import sha256
-import ./samples { lights }
+import ./samples { choices, lights }
+import ./sheets { Visit }
 
 fn is_allowed(before: State, user_id: Str, make_edit: fn(edit State)) -> Bool {
   var after = copy before, tx = saved_state.fake_tx(user_id, Moment.epoch())
@@ -60,4 +61,44 @@ test "only the crew enrolls a household, and it then stays" {
   expect is_allowed(open_state(), "wen", state => enroll(edit state, "h2"))
   expect not is_allowed(open_state(), "bo", state => enroll(edit state, "h2"))
   expect not is_allowed(open_state(), "ann", state => state.households.remove(("s", "h1")))
+}
+
+fn visit(letters: Str) -> Visit {
+  sheets.visit_of(lights(), choices(letters), "wen", Moment.epoch()) else panic("the letters fit")
+}
+
+fn record(edit state: State, sheet: Sheet, household: Str = "h1") {
+  state.sheets.put(("s", household, "lights"), Private("s", sheet))
+}
+
+fn answered_state(letters: Str) -> State {
+  var state = open_state()
+  record(edit state, Sheet { latest: visit(letters) })
+  state
+}
+
+const steady = "UUD WWD WWU"
+const muddled = "UUD WDW UUU"
+
+test "only the crew records answers, for enrolled households" {
+  sheet = Sheet { latest: visit(steady) }
+  expect is_allowed(open_state(), "wen", state => record(edit state, sheet))
+  expect not is_allowed(open_state(), "bo", state => record(edit state, sheet))
+  expect not is_allowed(open_state(), "wen", state => record(edit state, sheet, "h2"))
+}
+
+test "only flagged answers are revisited, and they're kept" {
+  for first in [steady, muddled] {
+    (before, latest) = (answered_state(first), visit("DDD DDD DDD"))
+    revisited = Sheet { earlier: [visit(first)], latest }
+    expect is_allowed(before, "wen", state => record(edit state, revisited)) == (first == muddled)
+    expect not is_allowed(before, "wen", state => record(edit state, Sheet { latest }))
+    expect not is_allowed(before, "ann", state => state.sheets.remove(("s", "h1", "lights")))
+  }
+}
+
+test "answers fit their plan, and each contradiction is flagged" {
+  for latest in [Visit { ..visit(muddled), flagged: [] }, Visit { ..visit(steady), choices: [] }] {
+    expect not is_allowed(open_state(), "wen", state => record(edit state, Sheet { latest }))
+  }
 }

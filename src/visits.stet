@@ -1,0 +1,128 @@
+// The routes that record a household's choices, and say which need a revisit.
+import error
+import json { Json }
+import server/http { Created, Request, Response, SignedIn }
+import server/verbs { Verbs }
+import ./access { Viewer }
+import ./answers { Answer, Choice }
+import ./paging { Paging }
+import ./plans { Code, Plan, Price }
+import ./sheets
+import ./state { database, State }
+
+pub fn add_routes(edit router: http.Router<Text>) {
+  router.write("POST /studies/:study/households/:household/visits", record)
+  router.read("GET /studies/:study/households/:household", show)
+  router.read("GET /studies/:study/revisits", list_revisits)
+}
+
+type Status = unanswered | flagged | sealed
+
+// `contradicts` has the numbers of the rows that this answer disagrees with.
+data FlaggedRow {
+  row: Int,
+  up_front: Price?,
+  weekly: Price?,
+  choice: Choice,
+  contradicts: List<Int>,
+}
+
+data ProgressView is Json {
+  plan: Text,
+  status: Status,
+  visits: Int = 0,
+  flagged: List<FlaggedRow> = [],
+}
+
+fn progress_view(state: State, viewer: Viewer, household: Str, plan: Plan) -> ProgressView {
+  stored = state.sheets.get((viewer.study_id(), household, plan.code))
+    else return ProgressView { plan: plan.code, status: :unanswered }
+  (progress, rows) = (viewer.progress(stored), plan.rows())
+  flagged = progress.flagged.map(((at, choice)) => (at + 1, Answer { row: rows[at], choice }))
+  ProgressView {
+    plan: plan.code,
+    status: if flagged.is_empty() { :sealed } else { :flagged },
+    visits: progress.visits,
+    flagged: flagged.map(((number, answer)) => FlaggedRow {
+      row: number,
+      up_front: answer.row.up_front,
+      weekly: answer.row.weekly,
+      choice: answer.choice,
+      contradicts: flagged
+        .filter(other => answers.contradict(answer, other.1))
+        .map(other => other.0),
+    }),
+  }
+}
+
+data NewVisit is Json { plan: Code, choices: List<Choice> }
+
+fn record(
+  caller: SignedIn<Text>,
+  request: Request,
+  study: Str,
+  household: Str,
+  new: NewVisit,
+) -> Response {
+  database.write(request, caller, (state, tx) => {
+    viewer = access.writer_for(state, tx, study)
+    if not state.households.has(viewer.key(household)) { fail error.not_found() }
+    plan = viewer.study.plan(new.plan)
+      else fail error.bad_request("the study has no such plan", code: "unknown_plan")
+    visit = sheets.visit_of(plan, new.choices, tx.user_id, tx.now) else fail error.bad_request(
+      "each row needs one of the choices that it offers",
+      code: "bad_choices",
+    )
+
+    key = (study, household, new.plan)
+    sheet = viewer.with_visit(state.sheets.get(key), visit) catch refusal {
+      fail match refusal {
+        :sealed => error.conflict("those answers agree, so they're sealed", code: "sealed")
+        :too_many_visits =>
+          error.conflict("there have been too many visits", code: "too_many_visits")
+      }
+    }
+
+    state.sheets.put(key, sheet)
+    Created(progress_view(state, viewer, household, plan)).respond()
+  })
+}
+
+data HouseholdView is Json { code: Text, name: Text, plans: List<ProgressView> }
+
+fn show(caller: SignedIn<Text>, request: Request, study: Str, household: Str) -> HouseholdView {
+  database.read(request, state => {
+    viewer = access.viewer_for(state, caller, study)
+    HouseholdView {
+      code: household,
+      name: viewer.household(error.found(state.households.get(viewer.key(household)))).name,
+      plans: viewer.study.plans.map(plan => progress_view(state, viewer, household, plan)),
+    }
+  })
+}
+
+data Revisit { household: Text, plan: Text, visits: Int, rows: List<Int> }
+data RevisitsView is Json { revisits: List<Revisit>, next: Text? }
+
+fn list_revisits(
+  caller: SignedIn<Text>,
+  request: Request,
+  study: Str,
+  paging: Paging,
+) -> RevisitsView {
+  database.read(request, state => {
+    viewer = access.viewer_for(state, caller, study)
+    flagged = state.sheets.all_with_key(it => it.flagged_in, study)
+    page = flagged.page(paging.from, paging.limit, ((_, household, plan), stored) => {
+      progress = viewer.progress(stored)
+      Revisit {
+        household,
+        plan,
+        visits: progress.visits,
+        rows: progress.flagged.map(((at, _)) => at + 1),
+      }
+    })
+
+    RevisitsView { revisits: page.items, next: page.next }
+  })
+}
