@@ -54,6 +54,14 @@ test "a study shows its numbered rows to its operator alone" with scenarios {
   })
 }
 
+test "each study commits to a seed of its own" with scenarios {
+  with_server(() => {
+    ann = sign_up("ann")
+    (first, second) = (ann.get(create_study(ann)), ann.get(create_study(ann)))
+    expect first.text_at("seed_sha256") != second.text_at("seed_sha256")
+  })
+}
+
 test "an operator has at most 100 studies" with scenarios {
   with_server(() => {
     ann = sign_up("ann")

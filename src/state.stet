@@ -2,6 +2,7 @@
 import server/private_rows { Private }
 import server/saved_state { Tx }
 import server/store
+import ./lottery { Lottery }
 import ./plans { Plan, Plans }
 import ./sheets { Sheet }
 
@@ -11,7 +12,7 @@ pub type Name = Text
 pub type Currency = Text
   where it.size == 3 and it.bytes.all(letter => letter is 'A'..='Z'), "must be a code such as KES"
 
-pub data Study { name: Name, currency: Currency, plans: Plans }
+pub data Study { name: Name, currency: Currency, plans: Plans, lottery: Lottery }
 
 pub fn Study.plan(self, code: Str) -> Plan? { @plans.first_where(plan => plan.code == code) }
 

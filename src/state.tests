@@ -11,7 +11,9 @@ fn is_allowed(before: State, user_id: Str, make_edit: fn(edit State)) -> Bool {
   tx.broken_rule is none
 }
 
-fn sample_study() -> Study { Study { name: "Kijiji", currency: "KES", plans: [lights()] } }
+fn sample_study() -> Study {
+  Study { name: "Kijiji", currency: "KES", plans: [lights()], lottery: Lottery([1]) }
+}
 
 fn add_to_crew(edit state: State, member_id: Str) {
   state.crew.put(("s", member_id), Private("s", CrewMember { name: member_id }))

@@ -6,6 +6,7 @@ import server/private_rows { Private }
 import server/verbs { Verbs }
 import ./access { Role, Viewer }
 import ./crew
+import ./lottery { Lottery }
 import ./paging { Paging }
 import ./plans { Plan, Plans, RowView }
 import ./state { Currency, database, Name, Study }
@@ -19,7 +20,14 @@ pub fn add_routes(edit router: http.Router<Text>) {
 }
 
 data PlanView { code: Text, description: Text, weeks: Int, rows: List<RowView> }
-data StudyView is Json { id: Text, name: Text, currency: Text, plans: List<PlanView> }
+
+data StudyView is Json {
+  id: Text,
+  name: Text,
+  currency: Text,
+  seed_sha256: Text,
+  plans: List<PlanView>,
+}
 
 fn plan_view(plan: Plan) -> PlanView {
   rows = plan.rows()
@@ -37,6 +45,7 @@ fn study_view(viewer: Viewer) -> StudyView {
     id: viewer.study_id(),
     name: study.name,
     currency: study.currency,
+    seed_sha256: study.lottery.commitment(),
     plans: study.plans.map(plan_view),
   }
 }
@@ -50,7 +59,13 @@ fn create(caller: SignedIn<Text>, request: Request, new: NewStudy) -> Response {
     }
 
     id = tx.new_id()
-    study = Study { name: new.name, currency: new.currency, plans: new.plans }
+    study = Study {
+      name: new.name,
+      currency: new.currency,
+      plans: new.plans,
+      lottery: Lottery(Random.bytes(32)),
+    }
+
     state.studies.insert(id, Private(tx.user_id, study))
     crew.add_caller(edit state, tx, id)
     Created(study_view(access.writer_for(state, tx, id))).respond()
