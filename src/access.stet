@@ -78,3 +78,10 @@ pub fn Viewer.with_visit(self, stored: Private<Sheet>?, take visit: Visit) -> Pr
   sheet = if stored is some(row) { @open(row).revisited(visit) } else { Sheet { latest: visit } }
   Private(@study_id(), sheet)
 }
+
+// The only way to read answers that agree.
+pub fn Viewer.unsealed(self, stored: Private<Sheet>) -> Sheet {
+  proved require @role is :operator and @study.lottery.is_closed()
+
+  @open(stored)
+}

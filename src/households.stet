@@ -23,6 +23,7 @@ data NewHousehold is Json { code: Code, name: Name }
 fn enroll(caller: SignedIn<Text>, request: Request, study: Str, new: NewHousehold) -> Response {
   database.write(request, caller, (state, tx) => {
     viewer = access.writer_for(state, tx, study)
+    viewer.study.require_open()
     if state.households.has(viewer.key(new.code)) {
       fail error.conflict("a household already has that code", code: "already_enrolled")
     }

@@ -1,5 +1,7 @@
 // These tests run the real server on a simulated network, disk and clock.
+import codec
 import json
+import sha256
 import tasks
 import server/access_test { Customer }
 import server/request_search
@@ -248,6 +250,35 @@ test "a household is asked about a plan at most 20 times" with scenarios {
   })
 }
 
+test "closing waits for the field work, unless the operator says to leave it" with scenarios {
+  with_server(() => {
+    (ann, study) = study_with_household()
+    expect is_refused(ann.post("{study}/close", ""), 409, "visits_left")
+    _ = visit(ann, study, "h1", "UUD WDW UUU")
+    expect is_refused(ann.post("{study}/close", ""), 409, "revisits_left")
+    expect ann.post("{study}/close?leave_unfinished=true", "").status() == 200
+
+    expect is_refused(visit(ann, study, "h1", "UUD WWD WWU"), 409, "closed")
+    expect is_refused(enroll(ann, study, "h2"), 409, "closed")
+    expect is_refused(ann.post("{study}/close", ""), 409, "closed")
+  })
+}
+
+test "the operator's closing reveals the seed that was committed to" with scenarios {
+  with_server(() => {
+    (ann, study) = study_with_household()
+    wen = sign_up("wen")
+    _ = hire(ann, study, wen)
+    _ = visit(wen, study, "h1", "UUD WWD WWU")
+    expect is_refused(wen.post("{study}/close", ""), 403, "not_operator")
+
+    open = ann.get(study)
+    seed = ann.post("{study}/close", "").text_at("seed")
+    expect seed.size == 64 and not open.contains(seed)
+    expect codec.hex(sha256.sha256(seed)) == open.text_at("seed_sha256")
+  })
+}
+
 // The next two tests find each route by themselves, starting from the requests that are sent here.
 fn set_up_customer(name: Str) -> Customer {
   (operator, spare, worker) = (sign_up(name), sign_up("{name}-spare"), sign_up("{name}-worker"))
@@ -256,11 +287,20 @@ fn set_up_customer(name: Str) -> Customer {
   _ = hire(operator, study, worker)
   _ = enroll(worker, study, "{name}-1")
   _ = visit(worker, study, "{name}-1", "UUD WDW UUU")
+  _ = visit(worker, study, "{name}-1", "DUU DDD UUU")
+
+  closed = create_study(operator)
+  _ = hire(operator, closed, worker)
+  _ = enroll(worker, closed, "{name}-2")
+  _ = visit(worker, closed, "{name}-2", "UUU WWW WWW")
+  _ = operator.post("{closed}/close?leave_unfinished=false", "")
+
   second_session = log_in(name)
   Customer {
     people: [operator, worker, spare],
     refused: [
       (worker, "DELETE /studies/:study/crew/:member"),
+      (worker, "POST /studies/:study/close"),
       (worker, "POST DELETE /studies/:study/invitations"),
     ],
     leavers: [
@@ -280,5 +320,6 @@ test "each route keeps operators apart" with scenarios {
 }
 
 test "no sequence of requests breaks a rule" (seed: request_search.Seed) with scenarios {
+  set_time_limit(5m)
   request_search.run(with_server, seed, set_up_customer)
 }

@@ -1,6 +1,7 @@
 // Plans and answers that several files' tests use.
 import ./answers { Choice }
 import ./plans { Either, Plan }
+import ./sheets { Sheet }
 
 // Rows 1 to 3 are up front, 4 to 6 are weekly, and 7 to 9 offer both.
 pub fn lights() -> Plan {
@@ -34,4 +35,12 @@ pub fn choices(letters: Str) -> List<Choice> {
     'D' => Choice.decline
     else => panic("a choice is U, W or D")
   })
+}
+
+// A sheet for `lights`, from one visit.
+pub fn sheet(letters: Str) -> Sheet {
+  Sheet {
+    latest: sheets.visit_of(lights(), choices(letters), "wen", Moment.epoch())
+      else panic("the letters fit"),
+  }
 }

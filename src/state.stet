@@ -1,7 +1,9 @@
 // The stored data, and the rules that every change to it has to follow.
+import error
 import server/private_rows { Private }
 import server/saved_state { Tx }
 import server/store
+import ./draws { Draw }
 import ./lottery { Lottery }
 import ./plans { Plan, Plans }
 import ./sheets { Sheet }
@@ -15,6 +17,10 @@ pub type Currency = Text
 pub data Study { name: Name, currency: Currency, plans: Plans, lottery: Lottery }
 
 pub fn Study.plan(self, code: Str) -> Plan? { @plans.first_where(plan => plan.code == code) }
+
+pub fn Study.require_open(self) {
+  if @lottery.is_closed() { fail error.conflict("the study has closed", code: "closed") }
+}
 
 pub data StudyIndexes { operator: store.Index<Text> }
 
@@ -44,6 +50,10 @@ pub SheetIndexes is store.Indexes<SheetKey, Private<Sheet>> {
   }
 }
 
+pub type Sheets = store.Table<SheetKey, Private<Sheet>, store.InMemory, SheetIndexes>
+
+pub type Draws = store.Table<(Text, Text), Private<Draw>>
+
 // A study's own row is owned by its operator. Every other private row is owned by its study, whose
 // id begins its key.
 pub type State {
@@ -55,7 +65,9 @@ pub type State {
   pub invitations: store.Table<(Text, [u8; 32]), Moment> = store.Table(),
   // By study and code.
   pub households: store.Table<(Text, Text), Private<Household>> = store.Table(),
-  pub sheets: store.Table<SheetKey, Private<Sheet>, store.InMemory, SheetIndexes> = store.Table(),
+  pub sheets: Sheets = store.Table(),
+  // By study and household.
+  pub draws: Draws = store.Table(),
 }
 
 pub State is store.Tables
@@ -67,7 +79,7 @@ pub State is saved_state.Stored {
 
   fn rules(before: State, after: State, edit tx: Tx) {
     // A new table won't compile until it's listed here.
-    State { studies, crew, invitations, households, sheets } = after
+    State { studies, crew, invitations, households, sheets, draws } = after
 
     by_operator = studies.all_changes(before.studies, (_, old_row, new_row) => {
       new_row?.owner == tx.user_id and (old_row is none or old_row?.owner == tx.user_id)
@@ -129,11 +141,70 @@ pub State is saved_state.Stored {
     kept_truly_flagged =
       tx.keeps_rule("answers fit their plan, and each contradiction is flagged", truly_flagged)
     proved require kept_truly_flagged
+
+    only_closes = studies.all_changes(before.studies, (_, old_row, new_row) => {
+      match (peek(old_row), peek(new_row)) {
+        (_, none) => false
+        (none, some(study)) => not study.lottery.is_closed()
+        (some(was), some(study)) => not was.lottery.is_closed()
+          and study == Study { ..was, lottery: was.lottery.closed(tx.now) }
+      }
+    })
+
+    kept_only_closes = tx.keeps_rule("a study's only change is to close, once", only_closes)
+    proved require kept_only_closes
+
+    while_open = households.all_changes(before.households, ((id, _), _, _) => after.is_open(id))
+      and sheets.all_changes(before.sheets, ((id, _, _), _, _) => after.is_open(id))
+    kept_while_open =
+      tx.keeps_rule("households and answers are only added before closing", while_open)
+    proved require kept_while_open
+
+    drawn_once = draws.all_changes(
+      before.draws,
+      ((study_id, _), old_row, _) => old_row is none and before.is_open(study_id),
+    )
+    kept_drawn_once = tx.keeps_rule("a draw is made at closing, and never changes", drawn_once)
+    proved require kept_drawn_once
+
+    true_draws = draws.all_changes(before.draws, ((study_id, household), _, new_row) => {
+      peek(studies.get(study_id)) is some(study)
+        and peek(new_row) is some(draw)
+        and is_true_draw(study, sheets, study_id, household, draw)
+    })
+
+    kept_true_draws =
+      tx.keeps_rule("the seed picks the row, and the offer is what was chosen there", true_draws)
+    proved require kept_true_draws
+
+    all_drawn = studies.all_changes(before.studies, (id, _, _) => {
+      after.is_open(id) or draws.count_under(id) == households.count_under(id)
+    }) and draws.all_changes(before.draws, (key, _, _) => households.has(key))
+
+    tx.guard_rule("closing draws for every household", all_drawn)
   }
 }
 
-// The rules read every owner's rows. main.stet's claim keeps other code from calling this.
-fn peek<T: Copy>(row: Private<T>?) -> T? {
+fn State.is_open(self, study_id: Str) -> Bool {
+  peek(@studies.get(study_id)) is some(study) and not study.lottery.is_closed()
+}
+
+// This is for the rules and for claims, since it reads any owner's sheets.
+pub fn is_true_draw(
+  study: Study,
+  sheets: Sheets,
+  study_id: Str,
+  household: Str,
+  draw: Draw,
+) -> Bool {
+  seed = study.lottery.revealed_seed() else return false
+  if draw.place != lottery.drawn_place(seed, household, study.plans) { return false }
+  plan = study.plans[draw.place.plan]
+  draw.is_true_to(plan, peek(sheets.get((study_id, household, plan.code))))
+}
+
+// Rules and claims read every owner's rows. main.stet's claim keeps other code from calling this.
+pub fn peek<T: Copy>(row: Private<T>?) -> T? {
   stored = try row
   stored.read(private_rows.read_as(stored.owner))
 }

@@ -1,7 +1,7 @@
 // These tests break each rule in `State.rules` on purpose. The routes never do, so nothing else
 // would notice if a rule were weakened or removed.
 import sha256
-import ./samples { choices, lights }
+import ./samples { lights }
 import ./sheets { Visit }
 
 fn is_allowed(before: State, user_id: Str, make_edit: fn(edit State)) -> Bool {
@@ -12,7 +12,7 @@ fn is_allowed(before: State, user_id: Str, make_edit: fn(edit State)) -> Bool {
 }
 
 fn sample_study() -> Study {
-  Study { name: "Kijiji", currency: "KES", plans: [lights()], lottery: Lottery([1]) }
+  Study { name: "Kijiji", currency: "KES", plans: [lights()], lottery: Lottery([3]) }
 }
 
 fn add_to_crew(edit state: State, member_id: Str) {
@@ -65,9 +65,7 @@ test "only the crew enrolls a household, and it then stays" {
   expect not is_allowed(open_state(), "ann", state => state.households.remove(("s", "h1")))
 }
 
-fn visit(letters: Str) -> Visit {
-  sheets.visit_of(lights(), choices(letters), "wen", Moment.epoch()) else panic("the letters fit")
-}
+fn visit(letters: Str) -> Visit { samples.sheet(letters).latest }
 
 fn record(edit state: State, sheet: Sheet, household: Str = "h1") {
   state.sheets.put(("s", household, "lights"), Private("s", sheet))
@@ -103,4 +101,65 @@ test "answers fit their plan, and each contradiction is flagged" {
   for latest in [Visit { ..visit(muddled), flagged: [] }, Visit { ..visit(steady), choices: [] }] {
     expect not is_allowed(open_state(), "wen", state => record(edit state, Sheet { latest }))
   }
+}
+
+fn closed_study() -> Study {
+  Study { ..sample_study(), lottery: sample_study().lottery.closed(Moment.epoch()) }
+}
+
+// The sample's seed draws row 8 for "h1".
+const true_draw = Draw { place: lottery.Place { plan: 0, row: 7 }, outcome: :weekly(110) }
+
+fn close(edit state: State, study: Study = closed_study(), draw: Draw? = true_draw) {
+  state.studies.put("s", Private("ann", study))
+  if draw is some(made) { state.draws.put(("s", "h1"), Private("s", made)) }
+}
+
+fn closed_state() -> State {
+  var state = answered_state(steady)
+  close(edit state)
+  state
+}
+
+test "a study's only change is to close, once" {
+  repriced = Study { ..sample_study(), plans: [Plan { ..lights(), up_front: [1, 2, 3] }] }
+  for study in [repriced, Study { ..sample_study(), lottery: Lottery([0]) }] {
+    expect not is_allowed(
+      open_state(),
+      "ann",
+      state => state.studies.put("s", Private("ann", study)),
+    )
+  }
+
+  expect not is_allowed(
+    closed_state(),
+    "ann",
+    state => state.studies.put("s", Private("ann", sample_study())),
+  )
+}
+
+test "closing draws the seed's row for every household, and offers what was chosen there" {
+  before = answered_state(steady)
+  expect is_allowed(before, "ann", state => close(edit state))
+  expect not is_allowed(before, "ann", state => close(edit state, draw: none))
+  expect not is_allowed(before, "ann", state => close(edit state, sample_study()))
+  for draw in [
+    Draw { place: lottery.Place { plan: 0, row: 0 }, outcome: :up_front(500) },
+    Draw { ..true_draw, outcome: :weekly(110.01) },
+    Draw { ..true_draw, outcome: :up_front(1000) },
+    Draw { ..true_draw, outcome: :declined },
+    Draw { ..true_draw, outcome: :unanswered },
+    Draw { ..true_draw, is_contradicted: true },
+  ] {
+    expect not is_allowed(before, "ann", state => close(edit state, draw: draw))
+  }
+}
+
+test "after closing, the households, answers and draws are fixed" {
+  expect not is_allowed(closed_state(), "wen", state => enroll(edit state, "h2"))
+  expect not is_allowed(closed_state(), "ann", state => state.draws.remove(("s", "h1")))
+
+  var unanswered = open_state()
+  close(edit unanswered, draw: Draw { ..true_draw, outcome: :unanswered })
+  expect not is_allowed(unanswered, "wen", state => record(edit state, samples.sheet(steady)))
 }

@@ -19,13 +19,15 @@ pub fn add_routes(edit router: http.Router<Text>) {
   router.read("GET /studies/:study", show)
 }
 
-data PlanView { code: Text, description: Text, weeks: Int, rows: List<RowView> }
+pub data PlanView { code: Text, description: Text, weeks: Int, rows: List<RowView> }
 
-data StudyView is Json {
+pub data StudyView is Json {
   id: Text,
   name: Text,
   currency: Text,
+  closed_at: Moment?,
   seed_sha256: Text,
+  seed: Text?,
   plans: List<PlanView>,
 }
 
@@ -39,13 +41,15 @@ fn plan_view(plan: Plan) -> PlanView {
   }
 }
 
-fn study_view(viewer: Viewer) -> StudyView {
+pub fn study_view(viewer: Viewer) -> StudyView {
   study = viewer.study
   StudyView {
     id: viewer.study_id(),
     name: study.name,
     currency: study.currency,
+    closed_at: study.lottery.closed_at,
     seed_sha256: study.lottery.commitment(),
+    seed: study.lottery.revealed_seed(),
     plans: study.plans.map(plan_view),
   }
 }

@@ -66,6 +66,7 @@ fn record(
 ) -> Response {
   database.write(request, caller, (state, tx) => {
     viewer = access.writer_for(state, tx, study)
+    viewer.study.require_open()
     if not state.households.has(viewer.key(household)) { fail error.not_found() }
     plan = viewer.study.plan(new.plan)
       else fail error.bad_request("the study has no such plan", code: "unknown_plan")
