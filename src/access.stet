@@ -5,6 +5,7 @@ import server/http { SignedIn }
 import server/private_rows { Private, Reader }
 import server/saved_state { Tx }
 import ./answers { Choice }
+import ./draws { Draw }
 import ./sheets { Sheet, Visit }
 import ./state { CrewMember, Household, State, Study }
 
@@ -60,6 +61,8 @@ fn Viewer.open<T>(self, stored: Private<T>) -> read T {
 pub fn Viewer.crew_member(self, stored: Private<CrewMember>) -> CrewMember { @open(stored) }
 
 pub fn Viewer.household(self, stored: Private<Household>) -> Household { @open(stored) }
+
+pub fn Viewer.draw(self, stored: Private<Draw>) -> Draw { @open(stored) }
 
 // All that field work may see of a sheet. Of its choices, that's just the flagged ones, by
 // position.

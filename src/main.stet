@@ -16,6 +16,7 @@ import ./accounts
 import ./closing
 import ./crew
 import ./households
+import ./offers
 import ./state { database }
 import ./studies
 import ./visits
@@ -31,6 +32,7 @@ fn add_routes(edit router: http.Router<Text>) {
   households.add_routes(edit router)
   visits.add_routes(edit router)
   closing.add_routes(edit router)
+  offers.add_routes(edit router)
   router.health("/healthz", () => true)
 }
 

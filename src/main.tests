@@ -5,7 +5,8 @@ import sha256
 import tasks
 import server/access_test { Customer }
 import server/request_search
-import server/scenarios { Reply, TestClient, anonymous, as_user, wait }
+import server/scenarios { kill, start, Reply, TestClient, anonymous, as_user, wait }
+import server/two_worlds
 import ./plans { Plan }
 import ./samples { choices, fridge, lights }
 
@@ -279,6 +280,140 @@ test "the operator's closing reveals the seed that was committed to" with scenar
   })
 }
 
+// The row of `lights` that a seed draws, worked out as README.md tells a checker to.
+fn recipe_row(seed: Str, household: Str) -> Int {
+  digest = codec.hex(sha256.sha256("{seed}:{household}"))
+  Int(digest[8..16].parse_digits(16) else panic("that's hex")) % 9 + 1
+}
+
+test "each household is offered what it last chose on the row that the seed draws" with scenarios {
+  offers = [
+    `{"pay":"up_front","price":500.00,"payments":1,"total":500.00}`,
+    `{"pay":"up_front","price":1000.00,"payments":1,"total":1000.00}`,
+    "",
+    `{"pay":"weekly","price":60.00,"payments":10,"total":600.00}`,
+    `{"pay":"weekly","price":120.00,"payments":10,"total":1200.00}`,
+    "",
+    `{"pay":"weekly","price":100.00,"payments":10,"total":1000.00}`,
+    `{"pay":"weekly","price":110.00,"payments":10,"total":1100.00}`,
+    `{"pay":"up_front","price":1000.00,"payments":1,"total":1000.00}`,
+  ]
+
+  with_server(() => {
+    (ann, study) = study_with_household()
+    codes = List.filled_by(60, number => "answered-{number}")
+    for code in codes {
+      _ = enroll(ann, study, code)
+      for letters in ["DDU DDW UUW", "UUD WWD WWU"] {
+        expect visit(ann, study, code, letters).status() == 201
+      }
+    }
+
+    expect is_refused(ann.get("{study}/draws"), 409, "still_open")
+    seed = ann.post("{study}/close?leave_unfinished=true", "").text_at("seed")
+    for code in codes {
+      (draw, row) = (ann.get("{study}/households/{code}/draw"), recipe_row(seed, code))
+      expect draw.int_at("row") == row and draw.json_at("contradicted") == "false"
+      if offers[row - 1] == "" {
+        expect draw.text_at("outcome") == "declined" and not draw.contains("price")
+      } else {
+        expect draw.text_at("outcome") == "offered" and draw.json_at("offer") == offers[row - 1]
+      }
+    }
+
+    expect ann.get("{study}/households/h1/draw").body
+      == json.object()
+        .put("household", "h1")
+        .put("plan", "lights")
+        .put("row", recipe_row(seed, "h1"))
+        .put("outcome", "unanswered")
+        .put("contradicted", false)
+        .finish()
+    expect ann.get("{study}/draws?limit=200").int_at("draws.size") == 61
+  })
+}
+
+test "after closing, the operator can read every visit, and a flagged draw says so" with scenarios {
+  with_server(() => {
+    (ann, study) = study_with_household([fridge()])
+    for letters in ["U D D", "U W D"] { _ = visit(ann, study, "h1", letters, "fridge") }
+    expect is_refused(ann.get("{study}/households/h1/visits"), 409, "still_open")
+
+    _ = ann.post("{study}/close?leave_unfinished=true", "")
+    listed = ann.get("{study}/households/h1/visits")
+    expect listed.json_at("visits.0.choices") == `["up_front","decline","decline"]`
+    expect listed.json_at("visits.1.flagged_rows") == "[1,2,3]"
+    expect ann.get("{study}/households/h1/draw").json_at("contradicted") == "true"
+  })
+}
+
+// The test needs a secret's owner to see that its two worlds differ. Not even the worker can read
+// answers back, so they also jot them down as the name of a study of their own.
+fn visit_and_jot_down(worker: TestClient, study: Str, letters: Str) -> Reply {
+  expect visit(worker, study, "h1", letters).status() == 201
+  worker.post("/studies", study_json(letters))
+}
+
+// This runs in two worlds that differ in a household's answers, and compares every route's reply.
+test "until closing, not even the operator can tell what a household chose" with scenarios {
+  set_time_limit(5m)
+  two_worlds.run(
+    with_server,
+    worlds => {
+      (ann, study) = study_with_household()
+      wen = sign_up("wen")
+      _ = hire(ann, study, wen)
+      _ = worlds.secretly_either(
+        owner: wen,
+        outsiders: [ann],
+        () => visit_and_jot_down(wen, study, "UUD WWD WWU"),
+        () => visit_and_jot_down(wen, study, "DDD DDD DDD"),
+      )
+    },
+    except: ["POST /studies/:study/close"],
+  )
+}
+
+test "a visit that races the closing is either drawn from or refused" with scenarios {
+  with_server(() => {
+    (ann, study) = study_with_household()
+    replies = simulate(only: [], () => tasks.map_index(3, i => {
+      if i == 0 {
+        visit(ann, study, "h1", "UUU WWW WWW")
+      } else {
+        ann.post("{study}/close?leave_unfinished=true", "")
+      }
+    }))
+
+    expect replies[1..].map(reply => reply.status()).sorted() == [200, 409]
+    outcome = ann.get("{study}/households/h1/draw").text_at("outcome")
+    expect (replies[0].status(), outcome) is (201, "offered") | (409, "unanswered")
+  })
+}
+
+// This runs many times, with a crash, a power loss or a disk fault at each write and sync in turn.
+test "whatever fails, retries leave one visit and one draw, from the committed seed"
+    with scenarios {
+  with_server(() => {
+    (ann, study) = study_with_household()
+    commitment = ann.get(study).text_at("seed_sha256")
+    visitor = ann.with_header("idempotency-key", "visit")
+    closer = ann.with_header("idempotency-key", "close")
+    _ = simulate(() => [
+      visit(visitor, study, "h1", "UUU WWW WWW"),
+      closer.post("{study}/close", ""),
+    ])
+
+    expect visit(visitor, study, "h1", "UUU WWW WWW").status() == 201
+    seed = closer.post("{study}/close", "").text_at("seed")
+    kill()
+    start([])
+    expect codec.hex(sha256.sha256(seed)) == commitment
+    expect ann.get("{study}/households/h1/visits").int_at("visits.size") == 1
+    expect ann.get("{study}/households/h1/draw").int_at("row") == recipe_row(seed, "h1")
+  })
+}
+
 // The next two tests find each route by themselves, starting from the requests that are sent here.
 fn set_up_customer(name: Str) -> Customer {
   (operator, spare, worker) = (sign_up(name), sign_up("{name}-spare"), sign_up("{name}-worker"))
@@ -294,6 +429,7 @@ fn set_up_customer(name: Str) -> Customer {
   _ = enroll(worker, closed, "{name}-2")
   _ = visit(worker, closed, "{name}-2", "UUU WWW WWW")
   _ = operator.post("{closed}/close?leave_unfinished=false", "")
+  for page in ["draw", "visits"] { _ = operator.get("{closed}/households/{name}-2/{page}") }
 
   second_session = log_in(name)
   Customer {
@@ -301,6 +437,7 @@ fn set_up_customer(name: Str) -> Customer {
     refused: [
       (worker, "DELETE /studies/:study/crew/:member"),
       (worker, "POST /studies/:study/close"),
+      (worker, "GET /studies/:study/households/:household/visits"),
       (worker, "POST DELETE /studies/:study/invitations"),
     ],
     leavers: [

@@ -22,6 +22,12 @@ pub fn Study.require_open(self) {
   if @lottery.is_closed() { fail error.conflict("the study has closed", code: "closed") }
 }
 
+pub fn Study.require_closed(self) {
+  if not @lottery.is_closed() {
+    fail error.conflict("the study hasn't closed yet", code: "still_open")
+  }
+}
+
 pub data StudyIndexes { operator: store.Index<Text> }
 
 pub StudyIndexes is store.Indexes<Text, Private<Study>> {

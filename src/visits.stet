@@ -13,6 +13,7 @@ import ./state { database, State }
 pub fn add_routes(edit router: http.Router<Text>) {
   router.write("POST /studies/:study/households/:household/visits", record)
   router.read("GET /studies/:study/households/:household", show)
+  router.read("GET /studies/:study/households/:household/visits", list_visits)
   router.read("GET /studies/:study/revisits", list_revisits)
 }
 
@@ -125,5 +126,41 @@ fn list_revisits(
     })
 
     RevisitsView { revisits: page.items, next: page.next }
+  })
+}
+
+data VisitView {
+  plan: Text,
+  choices: List<Choice>,
+  flagged_rows: List<Int>,
+  recorded_by: Text,
+  recorded_at: Moment,
+}
+
+data VisitsView is Json { visits: List<VisitView> }
+
+// With these and the seed, the operator can check a household's offer.
+fn list_visits(caller: SignedIn<Text>, request: Request, study: Str, household: Str) -> VisitsView {
+  database.read(request, state => {
+    viewer = access.viewer_for(state, caller, study)
+    viewer.require_operator()
+    viewer.study.require_closed()
+    if not state.households.has(viewer.key(household)) { fail error.not_found() }
+
+    var visits = List<VisitView>()
+    for plan in viewer.study.plans {
+      sheet = viewer.unsealed(state.sheets.get((study, household, plan.code)) else continue)
+      for visit in sheet.earlier + [sheet.latest] {
+        visits.push(VisitView {
+          plan: plan.code,
+          choices: visit.choices,
+          flagged_rows: visit.flagged.map(at => at + 1),
+          recorded_by: visit.recorded_by,
+          recorded_at: visit.recorded_at,
+        })
+      }
+    }
+
+    VisitsView { visits }
   })
 }
