@@ -5,7 +5,7 @@ import server/http { SignedIn }
 import server/private_rows { Private, Reader }
 import server/saved_state { Tx }
 import ./answers { Choice }
-import ./draws { Draw }
+import ./draws { Draw, FollowUp }
 import ./sheets { Sheet, Visit }
 import ./state { CrewMember, Household, State, Study }
 
@@ -63,6 +63,11 @@ pub fn Viewer.crew_member(self, stored: Private<CrewMember>) -> CrewMember { @op
 pub fn Viewer.household(self, stored: Private<Household>) -> Household { @open(stored) }
 
 pub fn Viewer.draw(self, stored: Private<Draw>) -> Draw { @open(stored) }
+
+// Returns none until someone has followed the household's offer up.
+pub fn Viewer.followed_through(self, state: State, household: Str) -> Bool? {
+  @open<FollowUp>(try state.follow_ups.get(@key(household))).followed_through
+}
 
 // All that field work may see of a sheet. Of its choices, that's just the flagged ones, by
 // position.

@@ -9,6 +9,11 @@ pub type Outcome = unanswered | declined | up_front(Price) | weekly(Price)
 // `is_contradicted` says that the choice on this row still disagreed with another at closing.
 pub data Draw { place: Place, outcome: Outcome, is_contradicted: Bool = false }
 
+pub fn Draw.is_offer(self) -> Bool { @outcome is :up_front(_) | :weekly(_) }
+
+// Whether a household that had an offer paid the price up front, or made its first weekly payment.
+pub data FollowUp { followed_through: Bool, recorded_by: Text, recorded_at: Moment }
+
 // `sheet` is the household's, for the plan that was drawn. Only its choice on the drawn row decides
 // the outcome, so there's nothing to gain by shading the others.
 pub fn draw_at(plans: Plans, place: Place, sheet: Sheet?) -> Draw {

@@ -369,6 +369,8 @@ test "until closing, not even the operator can tell what a household chose" with
         () => visit_and_jot_down(wen, study, "UUD WWD WWU"),
         () => visit_and_jot_down(wen, study, "DDD DDD DDD"),
       )
+
+      expect is_refused(follow_up(ann, study, "h1", true), 409, "still_open")
     },
     except: ["POST /studies/:study/close"],
   )
@@ -414,6 +416,31 @@ test "whatever fails, retries leave one visit and one draw, from the committed s
   })
 }
 
+fn follow_up(worker: TestClient, study: Str, household: Str, followed_through: Bool) -> Reply {
+  body = json.object().put("followed_through", followed_through).finish()
+  worker.put("{study}/households/{household}/follow-up", body)
+}
+
+test "only an offer can be followed up, and the latest word counts" with scenarios {
+  with_server(() => {
+    (ann, study) = study_with_household()
+    _ = enroll(ann, study, "h2")
+    _ = visit(ann, study, "h1", "UUU WWW WWW")
+    _ = visit(ann, study, "h2", "DDD DDD DDD")
+    expect is_refused(follow_up(ann, study, "h1", true), 409, "still_open")
+
+    _ = ann.post("{study}/close", "")
+    expect is_refused(follow_up(ann, study, "h2", true), 409, "no_offer")
+    expect follow_up(ann, study, "h3", true).status() == 404
+    offer = ann.get("{study}/households/h1/draw")
+    expect not offer.contains("followed_through")
+    for paid in [false, true] {
+      expect follow_up(ann, study, "h1", paid).json_at("offer") == offer.json_at("offer")
+      expect ann.get("{study}/draws").json_at("draws.0.followed_through") == "{paid}"
+    }
+  })
+}
+
 // The next two tests find each route by themselves, starting from the requests that are sent here.
 fn set_up_customer(name: Str) -> Customer {
   (operator, spare, worker) = (sign_up(name), sign_up("{name}-spare"), sign_up("{name}-worker"))
@@ -429,6 +456,7 @@ fn set_up_customer(name: Str) -> Customer {
   _ = enroll(worker, closed, "{name}-2")
   _ = visit(worker, closed, "{name}-2", "UUU WWW WWW")
   _ = operator.post("{closed}/close?leave_unfinished=false", "")
+  _ = follow_up(worker, closed, "{name}-2", true)
   for page in ["draw", "visits"] { _ = operator.get("{closed}/households/{name}-2/{page}") }
 
   second_session = log_in(name)

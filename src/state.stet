@@ -3,7 +3,7 @@ import error
 import server/private_rows { Private }
 import server/saved_state { Tx }
 import server/store
-import ./draws { Draw }
+import ./draws { Draw, FollowUp }
 import ./lottery { Lottery }
 import ./plans { Plan, Plans }
 import ./sheets { Sheet }
@@ -74,6 +74,8 @@ pub type State {
   pub sheets: Sheets = store.Table(),
   // By study and household.
   pub draws: Draws = store.Table(),
+  // By study and household.
+  pub follow_ups: store.Table<(Text, Text), Private<FollowUp>> = store.Table(),
 }
 
 pub State is store.Tables
@@ -85,7 +87,7 @@ pub State is saved_state.Stored {
 
   fn rules(before: State, after: State, edit tx: Tx) {
     // A new table won't compile until it's listed here.
-    State { studies, crew, invitations, households, sheets, draws } = after
+    State { studies, crew, invitations, households, sheets, draws, follow_ups } = after
 
     by_operator = studies.all_changes(before.studies, (_, old_row, new_row) => {
       new_row?.owner == tx.user_id and (old_row is none or old_row?.owner == tx.user_id)
@@ -188,6 +190,17 @@ pub State is saved_state.Stored {
     }) and draws.all_changes(before.draws, (key, _, _) => households.has(key))
 
     tx.guard_rule("closing draws for every household", all_drawn)
+
+    follows_an_offer = follow_ups.all_changes(before.follow_ups, (key, _, new_row) => {
+      new_row is not none
+        and before.crew.has((key.0, tx.user_id))
+        and peek(draws.get(key)) is some(draw)
+        and draw.is_offer()
+    })
+
+    kept_follows_an_offer =
+      tx.keeps_rule("only the crew follows up, and only on an offer", follows_an_offer)
+    proved require kept_follows_an_offer
   }
 }
 

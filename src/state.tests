@@ -163,3 +163,17 @@ test "after closing, the households, answers and draws are fixed" {
   close(edit unanswered, draw: Draw { ..true_draw, outcome: :unanswered })
   expect not is_allowed(unanswered, "wen", state => record(edit state, samples.sheet(steady)))
 }
+
+test "only the crew follows up, and only on an offer" {
+  paid = Private("s", FollowUp {
+    followed_through: true,
+    recorded_by: "wen",
+    recorded_at: Moment.epoch(),
+  })
+
+  var declined = answered_state("DDD DDD DDD")
+  close(edit declined, draw: Draw { ..true_draw, outcome: :declined })
+  expect is_allowed(closed_state(), "wen", state => state.follow_ups.put(("s", "h1"), paid))
+  expect not is_allowed(closed_state(), "bo", state => state.follow_ups.put(("s", "h1"), paid))
+  expect not is_allowed(declined, "wen", state => state.follow_ups.put(("s", "h1"), paid))
+}
