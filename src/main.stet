@@ -17,6 +17,7 @@ import ./closing
 import ./crew
 import ./households
 import ./offers
+import ./report
 import ./state { database }
 import ./studies
 import ./visits
@@ -33,6 +34,7 @@ fn add_routes(edit router: http.Router<Text>) {
   visits.add_routes(edit router)
   closing.add_routes(edit router)
   offers.add_routes(edit router)
+  report.add_routes(edit router)
   router.health("/healthz", () => true)
 }
 

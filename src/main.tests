@@ -441,6 +441,25 @@ test "only an offer can be followed up, and the latest word counts" with scenari
   })
 }
 
+test "the report counts the latest answers that agree, once the study has closed" with scenarios {
+  with_server(() => {
+    (ann, study) = study_with_household([lights(), fridge()])
+    for code in ["h2", "h3", "h4"] { _ = enroll(ann, study, code) }
+    for letters in ["DDU DDW UUW", "UUD WWD WWU"] { _ = visit(ann, study, "h1", letters) }
+    _ = visit(ann, study, "h2", "UDD WWW WWW")
+    _ = visit(ann, study, "h3", "UUD WDW UUU")
+    expect is_refused(ann.get("{study}/report"), 409, "still_open")
+
+    _ = ann.post("{study}/close?leave_unfinished=true", "")
+    report = ann.get("{study}/report")
+    expect report.int_at("households") == 4
+    expect ["counted", "flagged", "unanswered"].map(name => report.int_at("plans.0.{name}"))
+      == [2, 1, 1]
+    expect report.json_at("plans.0.demand.weekly.2") == `{"price":180.00,"buyers":1,"share":0.5000}`
+    expect report.json_at("plans.1.demand.up_front") == `[{"price":9000.00,"buyers":0}]`
+  })
+}
+
 // The next two tests find each route by themselves, starting from the requests that are sent here.
 fn set_up_customer(name: Str) -> Customer {
   (operator, spare, worker) = (sign_up(name), sign_up("{name}-spare"), sign_up("{name}-worker"))
@@ -457,6 +476,7 @@ fn set_up_customer(name: Str) -> Customer {
   _ = visit(worker, closed, "{name}-2", "UUU WWW WWW")
   _ = operator.post("{closed}/close?leave_unfinished=false", "")
   _ = follow_up(worker, closed, "{name}-2", true)
+  _ = operator.get("{closed}/report")
   for page in ["draw", "visits"] { _ = operator.get("{closed}/households/{name}-2/{page}") }
 
   second_session = log_in(name)
@@ -465,6 +485,7 @@ fn set_up_customer(name: Str) -> Customer {
     refused: [
       (worker, "DELETE /studies/:study/crew/:member"),
       (worker, "POST /studies/:study/close"),
+      (worker, "GET /studies/:study/report"),
       (worker, "GET /studies/:study/households/:household/visits"),
       (worker, "POST DELETE /studies/:study/invitations"),
     ],

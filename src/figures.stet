@@ -1,0 +1,125 @@
+// The figures of the operator's report. Each is a count of choices on a row that households were
+// really asked, so no price is ever estimated. A flagged visit is left out whole.
+import ./answers { Choice }
+import ./plans { Plan, Price, Row }
+import ./sheets { Visit }
+
+pub type Share = Decimal(4)
+
+// Returns none if there's nobody to take a share of.
+pub fn share(part: Int, whole: Int) -> Share? {
+  require 0 <= part <= whole
+
+  if whole == 0 {
+    none
+  } else {
+    Share.from_ratio(part, whole, :half_even) else panic("a share is at most 1")
+  }
+}
+
+pub fn count_sealed(visits: [Visit]) -> Int { visits.count(visit => visit.flagged.is_empty()) }
+
+fn count_choosing(visits: [Visit], at: Int, choice: Choice) -> Int {
+  visits.count(visit => visit.flagged.is_empty() and visit.choices.get(at) == choice)
+}
+
+pub data Point { price: Price, buyers: Int, share: Share? }
+pub data Demand { up_front: List<Point>, weekly: List<Point> }
+
+// `visits` has each household's latest for the plan.
+pub fn demand(plan: Plan, visits: [Visit]) -> Demand {
+  claim result.up_front.size == plan.up_front.size and result.weekly.size == plan.weekly.size
+  claim every i in 0..plan.up_front.size {
+    is_true_point(result.up_front[i], plan, visits, i, :up_front)
+  }
+
+  claim every i in 0..plan.weekly.size {
+    is_true_point(result.weekly[i], plan, visits, plan.up_front.size + i, :weekly)
+  }
+
+  Demand {
+    up_front: curve(plan.up_front, visits, 0, :up_front),
+    weekly: curve(plan.weekly, visits, plan.up_front.size, :weekly),
+  }
+}
+
+fn curve(prices: [Price], visits: [Visit], first_row: Int, payment: Choice) -> List<Point> {
+  List.filled_by(prices.size, step => {
+    buyers = count_choosing(visits, first_row + step, payment)
+    Point { price: prices[step], buyers, share: share(buyers, count_sealed(visits)) }
+  })
+}
+
+// Whether the point has the price on row `at`, and counts just the unflagged households that chose
+// to pay it there.
+spec fn is_true_point(point: Point, plan: Plan, visits: [Visit], at: Int, payment: Choice) -> Bool {
+  plan.rows().get(at) is some(row)
+    and answers.price_of(row, payment) == point.price
+    and point.buyers == stated(visits, at, payment)
+}
+
+spec fn stated(visits: [Visit], at: Int, choice: Choice) -> Int {
+  visits.count(
+    visit => visit.flagged.size == 0
+      and 0 <= at < visit.choices.size
+      and visit.choices[at] == choice
+  )
+}
+
+// The harm that flags are there to prevent: a curve which says that a higher price sells more.
+pub proof fn demand_never_rises(plan: Plan, visits: [Visit], step: Size) {
+  require every visit in visits { visit.is_true_to(plan) }
+
+  claim if step + 1 < plan.up_front.size {
+    demand(plan, visits).up_front[step + 1].buyers <= demand(plan, visits).up_front[step].buyers
+  }
+
+  claim if step + 1 < plan.weekly.size {
+    demand(plan, visits).weekly[step + 1].buyers <= demand(plan, visits).weekly[step].buyers
+  }
+
+  if step + 1 < plan.up_front.size { cheaper_row_sells_as_many(plan, visits, step, :up_front) }
+  if step + 1 < plan.weekly.size {
+    cheaper_row_sells_as_many(plan, visits, plan.up_front.size + step, :weekly)
+  }
+}
+
+proof fn cheaper_row_sells_as_many(plan: Plan, visits: [Visit], at: Size, payment: Choice) {
+  require every visit in visits { visit.is_true_to(plan) }
+  require at + 1 < plan.rows().size, is_next_step(plan.rows()[at], plan.rows()[at + 1], payment)
+
+  claim stated(visits, at + 1, payment) <= stated(visits, at, payment)
+
+  prove every visit in visits {
+    if visit.flagged.size == 0 and visit.choices[at + 1] == payment { visit.choices[at] == payment }
+  } by {
+    buys_when_cheaper(plan.rows(), visit.choices, at, payment)
+  }
+}
+
+proof fn buys_when_cheaper(rows: [Row], choices: [Choice], at: Size, payment: Choice) {
+  require answers.fit(rows, choices),
+    at + 1 < rows.size,
+    is_next_step(rows[at], rows[at + 1], payment)
+
+  claim if answers.flagged_rows(rows, choices).size == 0 and choices[at + 1] == payment {
+    choices[at] == payment
+  }
+
+  prove if choices[at + 1] == payment and choices[at] != payment {
+    answers.is_contradicted(rows, choices, at)
+  }
+}
+
+// Whether `row` offers just this way to pay, and `next` offers it at a higher price.
+spec fn is_next_step(row: Row, next: Row, payment: Choice) -> Bool {
+  match payment {
+    :up_front => row.weekly is none
+      and row.up_front is some(low)
+      and next.up_front is some(high)
+      and low < high
+    :weekly =>
+      row.up_front is none and row.weekly is some(low) and next.weekly is some(high) and low < high
+    :decline => false
+  }
+}
