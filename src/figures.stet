@@ -1,7 +1,7 @@
 // The figures of the operator's report. Each is a count of choices on a row that households were
 // really asked, so no price is ever estimated. A flagged visit is left out whole.
 import ./answers { Choice }
-import ./plans { Plan, Price, Row }
+import ./plans { Money, Plan, Price, Row }
 import ./sheets { Visit }
 
 pub type Share = Decimal(4)
@@ -64,6 +64,78 @@ spec fn stated(visits: [Visit], at: Int, choice: Choice) -> Int {
       and 0 <= at < visit.choices.size
       and visit.choices[at] == choice
   )
+}
+
+pub type Percent = Decimal(2)
+
+// What paying weekly adds to the price up front. A discount is negative, and there's no percentage
+// of a price of 0.
+pub data Premium { weekly: Price, total: Money, extra: Money, extra_percent: Percent? }
+
+pub data PremiumStep { premium: Premium, chose_weekly: Int, chose_up_front: Int, declined: Int }
+
+// `buyers` bought on at least one of the steps. `median` is the highest premium that at least half
+// of them chose to pay, and is none if fewer than half paid even the lowest.
+pub data PayingLater {
+  up_front: Price,
+  steps: List<PremiumStep>,
+  buyers: Int,
+  median: Premium?,
+  median_is_top_step: Bool,  // If so, the ladder stopped too soon to find their limit.
+}
+
+fn premium(plan: Plan, weekly: Price) -> Premium {
+  claim result.weekly == weekly and result.extra == weekly * plan.weeks - plan.either.up_front
+
+  (total, up_front) = (weekly * plan.weeks, plan.either.up_front)
+  extra = total - up_front
+  extra_percent: Percent? = if up_front == 0 {
+    none
+  } else {
+    Percent.from_ratio(100 * extra.units, up_front.units, :half_even)
+      else panic("prices are bounded")
+  }
+
+  Premium { weekly, total, extra, extra_percent }
+}
+
+// This reads the ladder that offers both ways to pay.
+pub fn paying_later(plan: Plan, visits: [Visit]) -> PayingLater {
+  claim result.steps.size == plan.either.weekly.size
+  claim every i in 0..plan.either.weekly.size {
+    result.steps[i].premium.weekly == plan.either.weekly[i]
+      and result.steps[i].chose_weekly
+        == stated(visits, plan.up_front.size + plan.weekly.size + i, :weekly)
+  }
+
+  // The median is a premium that someone agreed to, and never a figure between two.
+  claim if result.median is some(median) {
+    any step in result.steps {
+      step.premium == median and step.chose_weekly > 0 and 2 * step.chose_weekly >= result.buyers
+    }
+  }
+
+  first_row = plan.up_front.size + plan.weekly.size
+  steps = List.filled_by(plan.either.weekly.size, step => PremiumStep {
+    premium: premium(plan, plan.either.weekly[step]),
+    chose_weekly: count_choosing(visits, first_row + step, :weekly),
+    chose_up_front: count_choosing(visits, first_row + step, :up_front),
+    declined: count_choosing(visits, first_row + step, :decline),
+  })
+
+  buyers = visits.count(
+    visit => visit.flagged.is_empty()
+      and visit.choices[first_row..].any(choice => choice is not :decline)
+  )
+  median_step =
+    steps.find_last_where(step => step.chose_weekly > 0 and 2 * step.chose_weekly >= buyers)
+  PayingLater {
+    up_front: plan.either.up_front,
+    buyers,
+    median: median_step.map(at => steps[at].premium),
+    median_is_top_step: median_step == steps.size - 1,
+    steps,
+  }
 }
 
 // The harm that flags are there to prevent: a curve which says that a higher price sells more.

@@ -1,3 +1,4 @@
+import ./plans
 import ./samples { lights }
 
 fn visits(households: [Str]) -> List<Visit> {
@@ -21,4 +22,41 @@ test "a flagged household is left out, even on the rows that agree" {
 
 test "with nobody to count there's no share, which isn't a share of 0" {
   expect demand(lights(), []).weekly[0] == Point { price: 60, buyers: 0, share: none }
+}
+
+test "each step of paying later has its premium, and who chose what" {
+  later =
+    paying_later(lights(), visits(["UUD WWD WWU", "UDD WWD WWD", "UUU DDD UUU", "UUD WWD UWU"]))
+  expect later.steps[2].premium
+    == Premium { weekly: 130, total: 1300, extra: 300, extra_percent: 30 }
+  expect later.steps.map(step => (step.chose_weekly, step.chose_up_front, step.declined))
+    == [(2, 1, 0), (2, 1, 0), (0, 2, 1)]
+  expect later.buyers == 3
+}
+
+fn median_extra(households: [Str]) -> Money? {
+  paying_later(lights(), visits(households)).median?.extra
+}
+
+test "the median premium is the highest that half of the buyers chose to pay" {
+  (never_later, up_to_100, always_later) = ("UUU DDD UUU", "UUD WWD WWU", "UDD WWW WWW")
+  expect median_extra([never_later, up_to_100, always_later]) == 100
+  expect median_extra([never_later, always_later]) == 300  // Exactly half is enough.
+  expect median_extra([up_to_100, "DDD DDD DDD", "DDD DDD DDD"]) == 100
+  expect median_extra([never_later, never_later, always_later]) is none
+  expect median_extra(["DDD DDD DDD"]) is none and median_extra([]) is none
+
+  expect paying_later(lights(), visits([always_later])).median_is_top_step
+  expect not paying_later(lights(), visits([up_to_100])).median_is_top_step
+}
+
+fn against(up_front: Price) -> Plan {
+  Plan { ..lights(), weeks: 520, either: plans.Either { up_front, weekly: [1] } }
+}
+
+test "a premium may be a discount, or be over a price of nothing" {
+  expect premium(against(780), 1)
+    == Premium { weekly: 1, total: 520, extra: -260, extra_percent: -33.33 }
+  expect premium(against(0), 1).extra_percent is none
+  expect premium(against(0.01), 1_000_000_000).extra_percent == 5_199_999_999_999_900
 }

@@ -456,6 +456,8 @@ test "the report counts the latest answers that agree, once the study has closed
     expect ["counted", "flagged", "unanswered"].map(name => report.int_at("plans.0.{name}"))
       == [2, 1, 1]
     expect report.json_at("plans.0.demand.weekly.2") == `{"price":180.00,"buyers":1,"share":0.5000}`
+    expect report.json_at("plans.0.paying_later.median")
+      == `{"weekly":130.00,"total":1300.00,"extra":300.00,"extra_percent":30.00}`
     expect report.json_at("plans.1.demand.up_front") == `[{"price":9000.00,"buyers":0}]`
   })
 }

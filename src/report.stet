@@ -3,7 +3,7 @@ import json { Json }
 import server/http { Request, SignedIn }
 import server/verbs { Verbs }
 import ./access
-import ./figures { Demand }
+import ./figures { Demand, PayingLater }
 import ./plans { Plan }
 import ./sheets { Visit }
 import ./state { database }
@@ -20,6 +20,7 @@ data PlanReport {
   flagged: Int,
   unanswered: Int,
   demand: Demand,
+  paying_later: PayingLater,
 }
 
 data Report is Json { study: Text, currency: Text, households: Int, plans: List<PlanReport> }
@@ -33,6 +34,7 @@ fn plan_report(plan: Plan, visits: [Visit], households: Int) -> PlanReport {
     flagged: visits.size - counted,
     unanswered: households - visits.size,
     demand: figures.demand(plan, visits),
+    paying_later: figures.paying_later(plan, visits),
   }
 }
 
