@@ -1,6 +1,8 @@
-// The figures of the operator's report. Each is a count of choices on a row that households were
-// really asked, so no price is ever estimated. A flagged visit is left out whole.
+// The figures of the operator's report. Demand and premiums come from counting the choices on rows
+// that households were really asked, so no price is ever estimated, and they leave a flagged visit
+// out whole.
 import ./answers { Choice }
+import ./draws { Outcome }
 import ./plans { Money, Plan, Price, Row }
 import ./sheets { Visit }
 
@@ -135,6 +137,28 @@ pub fn paying_later(plan: Plan, visits: [Visit]) -> PayingLater {
     median: median_step.map(at => steps[at].premium),
     median_is_top_step: median_step == steps.size - 1,
     steps,
+  }
+}
+
+// `share` is of all of the offers, so it can only be too low while some are `pending`.
+pub data Tally { offers: Int, followed_through: Int, did_not: Int, pending: Int, share: Share? }
+pub data FollowThrough { all: Tally, up_front: Tally, weekly: Tally }
+
+// Each household's outcome comes with whether it followed through, if that's known yet.
+pub fn follow_through(outcomes: [(Outcome, Bool?)]) -> FollowThrough {
+  up_front = outcomes.filter(it => it.0 is :up_front(_)).map(it => it.1)
+  weekly = outcomes.filter(it => it.0 is :weekly(_)).map(it => it.1)
+  FollowThrough { all: tally(up_front + weekly), up_front: tally(up_front), weekly: tally(weekly) }
+}
+
+fn tally(offers: [Bool?]) -> Tally {
+  followed_through = offers.count(it => it == true)
+  Tally {
+    offers: offers.size,
+    followed_through,
+    did_not: offers.count(it => it == false),
+    pending: offers.count(it => it is none),
+    share: share(followed_through, offers.size),
   }
 }
 

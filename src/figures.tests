@@ -60,3 +60,22 @@ test "a premium may be a discount, or be over a price of nothing" {
   expect premium(against(0), 1).extra_percent is none
   expect premium(against(0.01), 1_000_000_000).extra_percent == 5_199_999_999_999_900
 }
+
+test "the share who followed through is of those who had an offer" {
+  figures = follow_through([
+    (:up_front(500), true),
+    (:up_front(1000), false),
+    (:weekly(60), true),
+    (:weekly(60), true),
+    (:weekly(110), none),
+    (:declined, none),
+    (:unanswered, none),
+  ])
+
+  expect figures.all == Tally { offers: 5, followed_through: 3, did_not: 1, pending: 1, share: 0.6 }
+  expect figures.up_front
+    == Tally { offers: 2, followed_through: 1, did_not: 1, pending: 0, share: 0.5 }
+  expect figures.weekly
+    == Tally { offers: 3, followed_through: 2, did_not: 0, pending: 1, share: 0.6667 }
+  expect follow_through([(:declined, none)]).all.share is none
+}

@@ -438,6 +438,9 @@ test "only an offer can be followed up, and the latest word counts" with scenari
       expect follow_up(ann, study, "h1", paid).json_at("offer") == offer.json_at("offer")
       expect ann.get("{study}/draws").json_at("draws.0.followed_through") == "{paid}"
     }
+
+    expect ann.get("{study}/report").json_at("follow_through.all")
+      == `{"offers":1,"followed_through":1,"did_not":0,"pending":0,"share":1.0000}`
   })
 }
 

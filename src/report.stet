@@ -3,7 +3,7 @@ import json { Json }
 import server/http { Request, SignedIn }
 import server/verbs { Verbs }
 import ./access
-import ./figures { Demand, PayingLater }
+import ./figures { Demand, FollowThrough, PayingLater }
 import ./plans { Plan }
 import ./sheets { Visit }
 import ./state { database }
@@ -23,7 +23,13 @@ data PlanReport {
   paying_later: PayingLater,
 }
 
-data Report is Json { study: Text, currency: Text, households: Int, plans: List<PlanReport> }
+data Report is Json {
+  study: Text,
+  currency: Text,
+  households: Int,
+  plans: List<PlanReport>,
+  follow_through: FollowThrough,
+}
 
 fn plan_report(plan: Plan, visits: [Visit], households: Int) -> PlanReport {
   counted = figures.count_sealed(visits)
@@ -56,11 +62,17 @@ fn show(caller: SignedIn<Text>, request: Request, study: Str) -> Report {
       plans.push(plan_report(plan, visits, households.size))
     }
 
+    outcomes = households.map(key => {
+      draw = viewer.draw(state.draws.get(key) else panic("closing draws for every household"))
+      (draw.outcome, viewer.followed_through(state, key.1))
+    })
+
     Report {
       study: viewer.study.name,
       currency: viewer.study.currency,
       households: households.size,
       plans,
+      follow_through: figures.follow_through(outcomes),
     }
   })
 }
