@@ -14,7 +14,8 @@ import ./state { Currency, database, Name, Study }
 const max_studies_per_operator = 100
 
 pub fn add_routes(edit router: http.Router<Text>) {
-  router.write("POST /studies", create)
+  // The largest study is over 64 KiB if its client escapes the descriptions.
+  router.with(http.Options { max_body: 256 << 10 }, group => group.write("POST /studies", create))
   router.read("GET /studies", list)
   router.read("GET /studies/:study", show)
 }

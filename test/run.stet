@@ -1,7 +1,9 @@
-// Runs the built server, for what a simulation can't show: real sockets and files, and speed.
+// Takes the largest study that the limits allow through the built server, from enrolling to the
+// report, with a kill on the way.
 import exec
 import json { Json }
 import settings
+import tasks
 import unix
 import web
 
@@ -9,14 +11,16 @@ data Login is Json { name: Text, password: Text }
 data Joined is Json { token: Text }
 data Study is Json { id: Text }
 
+const household_count = 5_000
 const plan_count = 10
 const ladder_size = 20
 
 fn largest_study() -> Text {
+  description = `\ud83c\udf1e`.repeat(500)
   ladder = json.encode(List.filled_by(ladder_size, step => 50_000_000 * (step + 1)))
   plans = List.filled_by(plan_count, number => {
     """
-      \{"code":"plan-{number}","description":"{"☀".repeat(500)}","weeks":520,"up_front":{ladder},
+      \{"code":"plan-{number}","description":"{description}","weeks":520,"up_front":{ladder},
       "weekly":{ladder},"either":\{"up_front":500000000,"weekly":{ladder}}}
       """
   })
@@ -24,10 +28,35 @@ fn largest_study() -> Text {
   `{"name":"Kijiji","currency":"KES","plans":[` + plans.join(",") + "]}"
 }
 
+// Household number n buys on the first n % 21 steps of each ladder. Every hundredth says the
+// opposite, which contradicts itself.
+fn visit(household: Int, plan: Int) -> Text {
+  var choices = List<Str>()
+
+  // The price up front on the third ladder is the first ladder's tenth.
+  fallback = if household % 21 >= 10 { "up_front" } else { "decline" }
+  for (payment, otherwise) in [
+    ("up_front", "decline"),
+    ("weekly", "decline"),
+    ("weekly", fallback),
+  ] {
+    for step in 0..ladder_size {
+      buys = if household % 100 == 0 { step >= 10 } else { step < household % 21 }
+      choices.push(if buys { payment } else { otherwise })
+    }
+  }
+
+  json.object().put("plan", "plan-{plan}").put("choices", choices).finish()
+}
+
+fn check(holds: Bool, what: Str) {
+  if not holds { panic("it isn't so that {what}") }
+}
+
 // Starts the server, and waits until it says that it's ready.
 fn start() -> exec.Child {
   program = settings.program("PROGRAM") else panic("PROGRAM isn't set")
-  options = exec.Start { output: :pipe, error: :inherit, overrides: exec.any_environment() }
+  options = exec.Start { output: :pipe, overrides: exec.any_environment() }
   :started(server) = exec.start(program, options) else panic("the server didn't start")
   if Exec.stream(server, :output)?.next() is none { panic("the server didn't start") }
   server
@@ -39,7 +68,46 @@ fn main() {
   login = Login { name: "ann", password: "a long password" }
   token = api.post_json<Joined>("/join", json.encode(login)).token
   api.auth = web.bearer_from_secret(copy token, url)
-  _ = api.post_json<Study>("/studies", largest_study())
+  id = api.post_json<Study>("/studies", largest_study()).id
+
+  _ = tasks.map_index(household_count, 64, number => {
+    household = json.object().put("code", "h{number}").put("name", "Household {number}").finish()
+    _ = api.post("/studies/{id}/households", :json(household))
+    for plan in 0..plan_count {
+      _ = api.post("/studies/{id}/households/h{number}/visits", :json(visit(number, plan)))
+    }
+  })
+
+  one_more = web.Request { method: "POST", body: :json(`{"code":"one-more","name":"Amina"}`) }
+  check(
+    api.send("/studies/{id}/households", one_more) is :response(reply) and reply.status == 409,
+    "the study is full",
+  )
+  _ = api.post("/studies/{id}/close?leave_unfinished=true", :empty)
+  draws = api.get("/studies/{id}/draws?limit=200").body
+
+  _ = exec.stop(server, :kill, 0s)
+  server = start()
+  check(api.get("/studies/{id}/draws?limit=200").body == draws, "the draws outlast a kill")
+
+  report = json.parse(api.get("/studies/{id}/report").body)
+  for plan in report.at("plans").items() {
+    check(
+      plan.at("flagged").int() == 50 and plan.at("counted").int() == 4_950,
+      "50 households are flagged",
+    )
+    for step in 0..ladder_size {
+      var buyers = 0
+      for number in 0..household_count {
+        if number % 100 != 0 and step < number % 21 { buyers += 1 }
+      }
+
+      check(
+        plan.at("demand").at("weekly").item(step).at("buyers").int() == buyers,
+        "the demand is as answered",
+      )
+    }
+  }
 
   // On Windows, :term is a kill.
   stopped = exec.stop(server, :term, 10s)
