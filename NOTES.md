@@ -22,3 +22,21 @@
 5. There's one draw. Prices never change, and after closing nor do the answers or the offers.
 6. Only a study's operator and field workers can see or change it, and its answers stay sealed until
    it closes.
+
+## Other rules
+- A revisit asks the whole plan again, and only the latest visit counts.
+- Until closing, the crew can see the choices on flagged rows, and no others.
+- Answers about different plans never contradict each other. Nor does a taste for paying up front or
+  weekly, however much it costs.
+- The draw picks a plan and then a row, each evenly. A household that declined that row, or never
+  answered that plan, gets no offer and no second draw.
+- A later follow-up replaces an earlier one.
+- An invitation works once, for a week. Removing a field worker withdraws all of the study's
+  invitations, and leaves what they recorded. The operator can't leave the crew.
+- Studies, households and accounts can't be edited or deleted.
+- A price is 0 to 1,000,000,000, with up to two decimal places. A ladder's prices have to rise.
+- A code is 1 to 40 lower-case letters, digits or hyphens. A name has up to 120 characters, a
+  description up to 500, and a currency is three capitals.
+- An operator has up to 100 studies. A study has up to 10 plans, 5,000 households and a crew of 200,
+  counting invitations. A ladder has up to 20 prices, a plan runs up to 520 weeks, and a household
+  gets up to 20 visits for each plan.
