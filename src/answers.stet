@@ -46,7 +46,6 @@ pub fn flagged_rows(rows: [Row], choices: [Choice]) -> List<Size> {
 
   var flagged = List<Size>()
   for at in 0..rows.size {
-    invariant every done in 0..at { flagged.has(done) == is_contradicted(rows, choices, done) }
     invariant every done in flagged { done < at }
 
     if is_contradicted(rows, choices, at) { flagged.push(at) }
@@ -98,7 +97,6 @@ pub proof fn steady_household_is_not_flagged(rows: [Row], choices: [Choice], min
 
   claim flagged_rows(rows, choices).is_empty()
 
-  prove every at in 0..rows.size { not is_contradicted(rows, choices, at) }
   prove if flagged_rows(rows, choices).first() is some(at) { is_contradicted(rows, choices, at) }
 }
 

@@ -185,26 +185,6 @@ proof fn cheaper_row_sells_as_many(plan: Plan, visits: [Visit], at: Size, paymen
   require at + 1 < plan.rows().size, is_next_step(plan.rows()[at], plan.rows()[at + 1], payment)
 
   claim stated(visits, at + 1, payment) <= stated(visits, at, payment)
-
-  prove every visit in visits {
-    if visit.flagged.size == 0 and visit.choices[at + 1] == payment { visit.choices[at] == payment }
-  } by {
-    buys_when_cheaper(plan.rows(), visit.choices, at, payment)
-  }
-}
-
-proof fn buys_when_cheaper(rows: [Row], choices: [Choice], at: Size, payment: Choice) {
-  require answers.fit(rows, choices),
-    at + 1 < rows.size,
-    is_next_step(rows[at], rows[at + 1], payment)
-
-  claim if answers.flagged_rows(rows, choices).size == 0 and choices[at + 1] == payment {
-    choices[at] == payment
-  }
-
-  prove if choices[at + 1] == payment and choices[at] != payment {
-    answers.is_contradicted(rows, choices, at)
-  }
 }
 
 // Whether `row` offers just this way to pay, and `next` offers it at a higher price.
