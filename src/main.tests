@@ -92,17 +92,23 @@ fn hire(operator: TestClient, study: Str, worker: TestClient) -> Text {
   "{study}/crew/{listed.text_at("crew.{listed.int_at("crew.size") - 1}.id")}"
 }
 
-test "an invitation works once, for a week, on its own study, until it's withdrawn" with scenarios {
+test "an invitation works for a week, on its own study, until it's withdrawn" with scenarios {
   with_server(() => {
-    (ann, workers) = (sign_up("ann"), [sign_up("wen"), sign_up("yao")])
+    (ann, wen) = (sign_up("ann"), sign_up("wen"))
     (study, other_study) = (create_study(ann), create_study(ann))
     (expired, withdrawn) = (invite(ann, study), invite(ann, other_study))
-    expect accept(workers[0], study, withdrawn).status() == 404
+    expect accept(wen, study, withdrawn).status() == 404
     expect ann.delete("{other_study}/invitations").status() == 204
-    expect accept(workers[0], other_study, withdrawn).status() == 404
+    expect accept(wen, other_study, withdrawn).status() == 404
     wait(168h)
-    expect accept(workers[0], study, expired).status() == 404
+    expect accept(wen, study, expired).status() == 404
+  })
+}
 
+test "an invitation works once, even for two people at the same time" with scenarios {
+  with_server(() => {
+    (ann, workers) = (sign_up("ann"), [sign_up("wen"), sign_up("yao")])
+    study = create_study(ann)
     invitation = invite(ann, study)
     expect is_refused(accept(ann, study, invitation), 409, "already_on_crew")
     statuses = simulate(
