@@ -8,7 +8,7 @@ import server/request_search
 import server/scenarios { kill, start, Reply, TestClient, anonymous, as_user, wait }
 import server/two_worlds
 import ./plans { Plan }
-import ./samples { choices, fridge, lights }
+import ./samples { choices, fridge, lights, radio }
 
 fn with_server(scenario: fn()) { scenarios.run(main, scenario) }
 
@@ -286,11 +286,16 @@ test "the operator's closing reveals the seed that was committed to" with scenar
   })
 }
 
-// The row of `lights` that a seed draws, worked out as README.md tells a checker to.
-fn recipe_row(seed: Str, household: Str) -> Int {
+// The plan and the row that a seed draws, worked out as README.md tells a checker to. `row_counts`
+// has the number of rows in each plan. Both results count from 1.
+fn recipe(seed: Str, household: Str, row_counts: [Int]) -> (Int, Int) {
   digest = codec.hex(sha256.sha256("{seed}:{household}"))
-  Int(digest[8..16].parse_digits(16) else panic("that's hex")) % 9 + 1
+  plan = Int(digest[0..8].parse_digits(16) else panic("that's hex")) % row_counts.size
+  (plan + 1, Int(digest[8..16].parse_digits(16) else panic("that's hex")) % row_counts[plan] + 1)
 }
+
+// The same, in a study whose only plan is `lights`.
+fn recipe_row(seed: Str, household: Str) -> Int { recipe(seed, household, [9]).1 }
 
 test "each household is offered what it last chose on the row that the seed draws" with scenarios {
   offers = [
@@ -336,6 +341,56 @@ test "each household is offered what it last chose on the row that the seed draw
         .put("contradicted", false)
         .finish()
     expect ann.get("{study}/draws?limit=200").int_at("draws.size") == 61
+  })
+}
+
+test "in a study with several plans, a draw names the recipe's plan and has that plan's terms"
+    with scenarios {
+  // The plan's code, and for each of its rows, the offer and whether that was contradicted.
+  expected: List<(Text, List<(Text, Bool)>)> = [
+    (
+      "fridge",
+      [
+        (`{"pay":"up_front","price":9000.00,"payments":1,"total":9000.00}`, false),
+        (`{"pay":"weekly","price":199.99,"payments":52,"total":10399.48}`, false),
+        (`{"pay":"weekly","price":175.50,"payments":52,"total":9126.00}`, false),
+      ],
+    ),
+    (
+      "radio",
+      [
+        (`{"pay":"up_front","price":300.00,"payments":1,"total":300.00}`, false),
+        (`{"pay":"weekly","price":80.00,"payments":4,"total":320.00}`, false),
+        (`{"pay":"up_front","price":250.00,"payments":1,"total":250.00}`, true),
+        (`{"pay":"weekly","price":75.00,"payments":4,"total":300.00}`, true),
+      ],
+    ),
+  ]
+
+  with_server(() => {
+    ann = sign_up("ann")
+    study = create_study(ann, [fridge(), radio()])
+    codes = List.filled_by(50, number => "h{number.zero_pad(2)}")
+    for code in codes {
+      _ = enroll(ann, study, code)
+      expect visit(ann, study, code, "U W W", "fridge").status() == 201
+      expect visit(ann, study, code, "U W UW", "radio").status() == 201
+    }
+
+    seed = ann.post("{study}/close?leave_unfinished=true", "").text_at("seed")
+    listed = ann.get("{study}/draws")
+    for at, code in codes {
+      (plan, row) = recipe(seed, code, [3, 4])
+      (plan_code, rows) = expected[plan - 1]
+      draw = ann.get("{study}/households/{code}/draw")
+      expect draw.text_at("plan") == plan_code and draw.int_at("row") == row
+      expect draw.json_at("offer") == rows[row - 1].0
+      expect draw.json_at("contradicted") == "{rows[row - 1].1}"
+      expect listed.json_at("draws.{at}") == draw.body
+    }
+
+    // Each of the seven rows was drawn for someone.
+    expect Set.of(codes.map(code => recipe(seed, code, [3, 4]))).size == 7
   })
 }
 

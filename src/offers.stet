@@ -32,20 +32,34 @@ data DrawView is Json {
   followed_through: Bool?,
 }
 
+// Whether the reply names the plan and the row that were drawn, and has the offer that was saved
+// and no other.
+spec fn DrawView.shows(self, plans: Plans, draw: Draw) -> Bool {
+  plan = plans.get(draw.place.plan) else return false
+  @plan == plan.code
+    and @row == draw.place.row + 1
+    and @contradicted == draw.is_contradicted
+    and match draw.outcome {
+      :up_front(price) => @outcome is :offered
+        and @offer is some(offer)
+        and offer.pay is :up_front
+        and offer.price == price
+        and offer.payments == 1
+        and offer.total == price
+      :weekly(price) => @outcome is :offered
+        and @offer is some(offer)
+        and offer.pay is :weekly
+        and offer.price == price
+        and offer.payments == plan.weeks
+        and offer.total == price * plan.weeks
+      :unanswered => @outcome is :unanswered and @offer is none
+      :declined => @outcome is :declined and @offer is none
+    }
+}
+
 fn draw_view(plans: Plans, household: Str, draw: Draw, followed_through: Bool?) -> DrawView {
-  // The reply has the offer that was saved, and no other.
-  claim match draw.outcome {
-    :up_front(price) => result.offer is some(offer)
-      and offer.pay is :up_front
-      and offer.price == price
-      and offer.total == price
-    :weekly(price) => result.offer is some(offer)
-      and offer.pay is :weekly
-      and offer.price == price
-      and offer.payments == plans[draw.place.plan].weeks
-      and offer.total == price * offer.payments
-    :unanswered | :declined => result.offer is none
-  }
+  claim result.household == household and result.followed_through == followed_through
+  claim result.shows(plans, draw)
 
   plan = plans[draw.place.plan]
   (outcome, offer): (OutcomeName, OfferView?) = match draw.outcome {

@@ -27,6 +27,18 @@ pub fn fridge() -> Plan {
   }
 }
 
+// Rows 3 and 4 offer both ways to pay.
+pub fn radio() -> Plan {
+  Plan {
+    code: "radio",
+    description: "A radio for a month",
+    weeks: 4,
+    up_front: [300],
+    weekly: [80],
+    either: Either { up_front: 250, weekly: [70, 75] },
+  }
+}
+
 // Reads a letter for each row, such as "UUD WDD WWU". Spaces only set the ladders apart.
 pub fn choices(letters: Str) -> List<Choice> {
   letters.replace(" ", "").bytes.map(letter => match letter {
