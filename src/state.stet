@@ -16,7 +16,14 @@ pub type Currency = Text
 
 pub data Study { name: Name, currency: Currency, plans: Plans, lottery: Lottery }
 
-pub fn Study.plan(self, code: Str) -> Plan? { @plans.first_where(plan => plan.code == code) }
+pub fn Study.plan(self, code: Str) -> Plan? {
+  claim match result {
+    some(found) => found.code == code and @plans.has(found)
+    none => every plan in @plans { plan.code != code }
+  }
+
+  @plans.first_where(plan => plan.code == code)
+}
 
 pub fn Study.require_open(self) {
   if @lottery.is_closed() { fail error.conflict("the study has closed", code: "closed") }
@@ -126,6 +133,15 @@ pub State is saved_state.Stored {
     kept_recorded_by_crew =
       tx.keeps_rule("only the crew records answers, for enrolled households", recorded_by_crew)
     proved require kept_recorded_by_crew
+
+    truly_signed = sheets.all_changes(before.sheets, (_, _, new_row) => {
+      peek(new_row) is some(sheet)
+        and sheet.latest.recorded_by == tx.user_id
+        and sheet.latest.recorded_at == tx.now
+    })
+
+    kept_truly_signed = tx.keeps_rule("a visit says who recorded it, and when", truly_signed)
+    proved require kept_truly_signed
 
     never_rewritten = sheets.all_changes(before.sheets, (_, old_row, new_row) => {
       match (peek(old_row), peek(new_row)) {

@@ -83,8 +83,18 @@ const muddled = "UUD WDW UUU"
 test "only the crew records answers, for enrolled households" {
   sheet = Sheet { latest: visit(steady) }
   expect is_allowed(open_state(), "wen", state => record(edit state, sheet))
-  expect not is_allowed(open_state(), "bo", state => record(edit state, sheet))
+  strangers = Sheet { latest: Visit { ..visit(steady), recorded_by: "bo" } }
+  expect not is_allowed(open_state(), "bo", state => record(edit state, strangers))
   expect not is_allowed(open_state(), "wen", state => record(edit state, sheet, "h2"))
+}
+
+test "a visit says who recorded it, and when" {
+  for latest in [
+    Visit { ..visit(steady), recorded_by: "ann" },
+    Visit { ..visit(steady), recorded_at: Moment.epoch() + 1s },
+  ] {
+    expect not is_allowed(open_state(), "wen", state => record(edit state, Sheet { latest }))
+  }
 }
 
 test "only flagged answers are revisited, and they're kept" {

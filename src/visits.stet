@@ -2,13 +2,14 @@
 import error
 import json { Json }
 import server/http { Created, Request, Response, SignedIn }
+import server/saved_state { Tx }
 import server/verbs { Verbs }
 import ./access { Viewer }
 import ./answers { Answer, Choice }
 import ./paging { Paging }
 import ./plans { Code, Plan, Price }
 import ./sheets
-import ./state { database, State }
+import ./state { database, peek, State }
 
 pub fn add_routes(edit router: http.Router<Text>) {
   router.write("POST /studies/:study/households/:household/visits", record)
@@ -65,29 +66,72 @@ fn record(
   household: Str,
   new: NewVisit,
 ) -> Response {
+  // What's saved is what the request said, for the household that it named.
+  claim before save_visit(_, _, study_id, code, sent) {
+    study_id == study and code == household and sent == new
+  }
+
   database.write(request, caller, (state, tx) => {
-    viewer = access.writer_for(state, tx, study)
-    viewer.study.require_open()
-    if not state.households.has(viewer.key(household)) { fail error.not_found() }
-    plan = viewer.study.plan(new.plan)
-      else fail error.bad_request("the study has no such plan", code: "unknown_plan")
-    visit = sheets.visit_of(plan, new.choices, tx.user_id, tx.now) else fail error.bad_request(
-      "each row needs one of the choices that it offers",
-      code: "bad_choices",
-    )
-
-    key = (study, household, new.plan)
-    sheet = viewer.with_visit(state.sheets.get(key), visit) catch refusal {
-      fail match refusal {
-        :sealed => error.conflict("those answers agree, so they're sealed", code: "sealed")
-        :too_many_visits =>
-          error.conflict("there have been too many visits", code: "too_many_visits")
-      }
-    }
-
-    state.sheets.put(key, sheet)
-    Created(progress_view(state, viewer, household, plan)).respond()
+    Created(save_visit(edit state, tx, study, household, new)).respond()
   })
+}
+
+fn save_visit(
+  edit state: State,
+  tx: Tx,
+  study: Str,
+  household: Str,
+  new: NewVisit,
+) -> ProgressView {
+  claim succeeds == may_record(old state, tx.user_id, study, household, new)
+
+  // The choices are saved just as they were sent, and nothing else changes.
+  claim if succeeds {
+    peek(state.sheets.row((study, household, new.plan))) is some(sheet)
+      and sheet.latest.choices == new.choices
+      and state.sheets.differs_only_at(old state.sheets, (study, household, new.plan))
+      and identical(state, State { ..old state, sheets: state.sheets })
+  }
+
+  viewer = access.writer_for(state, tx, study)
+  viewer.study.require_open()
+  if not state.households.has(viewer.key(household)) { fail error.not_found() }
+  plan = viewer.study.plan(new.plan)
+    else fail error.bad_request("the study has no such plan", code: "unknown_plan")
+  visit = sheets.visit_of(plan, new.choices, tx.user_id, tx.now) else fail error.bad_request(
+    "each row needs one of the choices that it offers",
+    code: "bad_choices",
+  )
+
+  key = (study, household, new.plan)
+  saved = viewer.with_visit(state.sheets.get(key), visit) catch refusal {
+    fail match refusal {
+      :sealed => error.conflict("those answers agree, so they're sealed", code: "sealed")
+      :too_many_visits => error.conflict("there have been too many visits", code: "too_many_visits")
+    }
+  }
+
+  state.sheets.put(key, saved)
+  progress_view(state, viewer, household, plan)
+}
+
+// Every visit that has to be accepted. Contradicting itself is no reason to refuse one.
+spec fn may_record(
+  state: State,
+  member: Str,
+  study_id: Str,
+  household: Str,
+  new: NewVisit,
+) -> Bool {
+  state.crew.row((study_id, member)) is not none
+    and state.households.row((study_id, household)) is not none
+    and peek(state.studies.row(study_id)) is some(study)
+    and study.lottery.closed_at is none
+    and study.plan(new.plan) is some(plan)
+    and answers.fit(plan.rows(), new.choices)
+    and if peek(state.sheets.row((study_id, household, new.plan))) is some(sheet) {
+      sheet.latest.flagged.size > 0 and sheet.earlier.size + 1 < 20
+    }
 }
 
 data HouseholdView is Json { code: Text, name: Text, plans: List<ProgressView> }
