@@ -33,11 +33,19 @@ fn close(caller: SignedIn<Text>, request: Request, study: Str, closing: Closing)
 
 fn draw_all(edit table: Draws, viewer: Viewer, households: [(Text, Text)], sheets: Sheets) {
   proved require viewer.role is :operator and viewer.study.lottery.is_closed()
+  proved require every key in households { key.0 == viewer.study_id() }
 
-  claim every key: (Text, Text) { is_kept_or_drawn(old table, table, viewer, sheets, key) }
+  claim every key: (Text, Text) {
+    is_kept_or_drawn(old table, table, viewer, households, sheets, key)
+  }
 
-  for (_, household) in households {
-    invariant every key: (Text, Text) { is_kept_or_drawn(old table, table, viewer, sheets, key) }
+  claim every key in households { table.row((viewer.study_id(), key.1)) is not none }
+
+  for done, (_, household) in households {
+    invariant every i in 0..done { table.row((viewer.study_id(), households[i].1)) is not none }
+    invariant every key: (Text, Text) {
+      is_kept_or_drawn(old table, table, viewer, households, sheets, key)
+    }
 
     table.insert(
       viewer.key(household),
@@ -51,12 +59,14 @@ spec fn is_kept_or_drawn(
   before: Draws,
   after: Draws,
   viewer: Viewer,
+  households: [(Text, Text)],
   sheets: Sheets,
   key: (Text, Text),
 ) -> Bool {
   identical(after.row(key), before.row(key))
     or (before.row(key) is none
       and key.0 == viewer.study_id()
+      and households.has(key)
       and peek(after.row(key)) is some(draw)
       and is_true_draw(viewer.study, sheets, key.0, key.1, draw))
 }

@@ -217,8 +217,25 @@ pub State is saved_state.Stored {
     kept_follows_an_offer =
       tx.keeps_rule("only the crew follows up, and only on an offer", follows_an_offer)
     proved require kept_follows_an_offer
+
+    if not tx.skips_proof {
+      proved require if before.is_valid() { after.is_valid() }
+    }
   }
 }
+
+// What's true of the whole store between changes, and not just of the rows that one of them edits.
+pub spec fn State.is_valid(self) -> Bool {
+  every id: Text, household: Text {
+    // A study that has closed has a draw for each of its households, and there are no others.
+    (@draws.row((id, household)) is not none)
+      == (@households.row((id, household)) is not none
+        and peek(@studies.row(id)) is some(study)
+        and study.lottery.is_closed())
+  }
+}
+
+pub proof fn new_state_is_valid() { claim State {}.is_valid() }
 
 fn State.is_open(self, study_id: Str) -> Bool {
   peek(@studies.get(study_id)) is some(study) and not study.lottery.is_closed()
