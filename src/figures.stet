@@ -12,6 +12,8 @@ pub type Share = Decimal(4)
 pub fn share(part: Int, whole: Int) -> Share? {
   require 0 <= part <= whole
 
+  claim is_share(result, part, whole)
+
   if whole == 0 {
     none
   } else {
@@ -19,7 +21,25 @@ pub fn share(part: Int, whole: Int) -> Share? {
   }
 }
 
-pub fn count_sealed(visits: [Visit]) -> Int { visits.count(visit => visit.flagged.is_empty()) }
+// Whether it's as near to `part / whole` as four places allow.
+spec fn is_share(given: Share?, part: Int, whole: Int) -> Bool {
+  match given {
+    some(it) => whole > 0 and is_nearest(it.units, 10_000 * part, whole)
+    none => whole == 0
+  }
+}
+
+spec fn is_nearest(rounded: Int, dividend: Int, divisor: Int) -> Bool {
+  -divisor <= 2 * (rounded * divisor - dividend) <= divisor
+}
+
+pub fn count_sealed(visits: [Visit]) -> Int {
+  claim result == unflagged(visits)
+
+  visits.count(visit => visit.flagged.is_empty())
+}
+
+pub spec fn unflagged(visits: [Visit]) -> Int { visits.count(visit => visit.flagged.size == 0) }
 
 fn count_choosing(visits: [Visit], at: Int, choice: Choice) -> Int {
   visits.count(visit => visit.flagged.is_empty() and visit.choices.get(at) == choice)
@@ -53,11 +73,12 @@ fn curve(prices: [Price], visits: [Visit], first_row: Int, payment: Choice) -> L
 }
 
 // Whether the point has the price on row `at`, and counts just the unflagged households that chose
-// to pay it there.
+// to pay it there, as a number and as a share of all the unflagged ones.
 spec fn is_true_point(point: Point, plan: Plan, visits: [Visit], at: Int, payment: Choice) -> Bool {
   plan.rows().get(at) is some(row)
     and answers.price_of(row, payment) == point.price
     and point.buyers == stated(visits, at, payment)
+    and is_share(point.share, point.buyers, unflagged(visits))
 }
 
 spec fn stated(visits: [Visit], at: Int, choice: Choice) -> Int {
@@ -87,7 +108,7 @@ pub data PayingLater {
 }
 
 fn premium(plan: Plan, weekly: Price) -> Premium {
-  claim result.weekly == weekly and result.extra == weekly * plan.weeks - plan.either.up_front
+  claim is_true_premium(result, plan, weekly)
 
   (total, up_front) = (weekly * plan.weeks, plan.either.up_front)
   extra = total - up_front
@@ -101,21 +122,38 @@ fn premium(plan: Plan, weekly: Price) -> Premium {
   Premium { weekly, total, extra, extra_percent }
 }
 
+spec fn is_true_premium(given: Premium, plan: Plan, weekly: Price) -> Bool {
+  up_front = plan.either.up_front
+  given.weekly == weekly
+    and given.total == weekly * plan.weeks
+    and given.extra == weekly * plan.weeks - up_front
+    and match given.extra_percent {
+      some(percent) =>
+        up_front > 0 and is_nearest(percent.units, 10_000 * given.extra.units, up_front.units)
+      none => up_front == 0
+    }
+}
+
 // This reads the ladder that offers both ways to pay.
 pub fn paying_later(plan: Plan, visits: [Visit]) -> PayingLater {
+  claim result.up_front == plan.either.up_front
   claim result.steps.size == plan.either.weekly.size
-  claim every i in 0..plan.either.weekly.size {
-    result.steps[i].premium.weekly == plan.either.weekly[i]
-      and result.steps[i].chose_weekly
-        == stated(visits, plan.up_front.size + plan.weekly.size + i, :weekly)
+  claim every i in 0..plan.either.weekly.size { is_true_step(result.steps[i], plan, visits, i) }
+  claim result.buyers == bought_from(visits, plan.up_front.size + plan.weekly.size)
+
+  // The median is the highest step that half of the buyers chose, and never a figure between two.
+  claim match result.median {
+    some(median) => any i in 0..result.steps.size {
+      result.steps[i].premium == median
+        and has_half(result.steps[i], result.buyers)
+        and every higher in i + 1..result.steps.size {
+          not has_half(result.steps[higher], result.buyers)
+        }
+    }
+    none => every step in result.steps { not has_half(step, result.buyers) }
   }
 
-  // The median is a premium that someone agreed to, and never a figure between two.
-  claim if result.median is some(median) {
-    any step in result.steps {
-      step.premium == median and step.chose_weekly > 0 and 2 * step.chose_weekly >= result.buyers
-    }
-  }
+  claim result.median_is_top_step == has_half(result.steps[result.steps.size - 1], result.buyers)
 
   first_row = plan.up_front.size + plan.weekly.size
   steps = List.filled_by(plan.either.weekly.size, step => PremiumStep {
@@ -140,25 +178,76 @@ pub fn paying_later(plan: Plan, visits: [Visit]) -> PayingLater {
   }
 }
 
+// Whether step `i` has its row's prices, and counts just the unflagged households' choices there.
+spec fn is_true_step(step: PremiumStep, plan: Plan, visits: [Visit], i: Int) -> Bool {
+  at = plan.up_front.size + plan.weekly.size + i
+  plan.either.weekly.get(i) is some(weekly)
+    and is_true_premium(step.premium, plan, weekly)
+    and step.chose_weekly == stated(visits, at, :weekly)
+    and step.chose_up_front == stated(visits, at, :up_front)
+    and step.declined == stated(visits, at, :decline)
+}
+
+// How many unflagged households bought on row `first` or a later one.
+spec fn bought_from(visits: [Visit], first: Size) -> Int {
+  visits.count(
+    visit => visit.flagged.size == 0
+      and any at in first..visit.choices.size { visit.choices[at] is :up_front | :weekly }
+  )
+}
+
+spec fn has_half(step: PremiumStep, buyers: Int) -> Bool {
+  step.chose_weekly > 0 and step.chose_weekly >= buyers - step.chose_weekly
+}
+
 // `share` is of all of the offers, so it can only be too low while some are `pending`.
 pub data Tally { offers: Int, followed_through: Int, did_not: Int, pending: Int, share: Share? }
 pub data FollowThrough { all: Tally, up_front: Tally, weekly: Tally }
 
 // Each household's outcome comes with whether it followed through, if that's known yet.
 pub fn follow_through(outcomes: [(Outcome, Bool?)]) -> FollowThrough {
-  up_front = outcomes.filter(it => it.0 is :up_front(_)).map(it => it.1)
-  weekly = outcomes.filter(it => it.0 is :weekly(_)).map(it => it.1)
-  FollowThrough { all: tally(up_front + weekly), up_front: tally(up_front), weekly: tally(weekly) }
+  claim is_true_tally(result.all, outcomes, [:up_front, :weekly])
+  claim is_true_tally(result.up_front, outcomes, [:up_front])
+  claim is_true_tally(result.weekly, outcomes, [:weekly])
+
+  FollowThrough {
+    all: tally(outcomes, [:up_front, :weekly]),
+    up_front: tally(outcomes, [:up_front]),
+    weekly: tally(outcomes, [:weekly]),
+  }
 }
 
-fn tally(offers: [Bool?]) -> Tally {
-  followed_through = offers.count(it => it == true)
+fn tally(outcomes: [(Outcome, Bool?)], ways: [Choice]) -> Tally {
+  claim is_true_tally(result, outcomes, ways)
+
+  offers = outcomes.filter(
+    it => (it.0 is :up_front(_) and ways.has(:up_front))
+      or (it.0 is :weekly(_) and ways.has(:weekly))
+  )
+  followed_through = offers.count(it => it.1 == true)
   Tally {
     offers: offers.size,
     followed_through,
-    did_not: offers.count(it => it == false),
-    pending: offers.count(it => it is none),
+    did_not: offers.count(it => it.1 == false),
+    pending: offers.count(it => it.1 is none),
     share: share(followed_through, offers.size),
+  }
+}
+
+// Whether the tally counts just the offers that are paid in one of these ways.
+spec fn is_true_tally(given: Tally, outcomes: [(Outcome, Bool?)], ways: [Choice]) -> Bool {
+  given.offers == outcomes.count(it => is_paid_by(it.0, ways))
+    and given.followed_through == outcomes.count(it => is_paid_by(it.0, ways) and it.1 == true)
+    and given.did_not == outcomes.count(it => is_paid_by(it.0, ways) and it.1 == false)
+    and given.pending == given.offers - given.followed_through - given.did_not
+    and is_share(given.share, given.followed_through, given.offers)
+}
+
+spec fn is_paid_by(outcome: Outcome, ways: [Choice]) -> Bool {
+  match outcome {
+    :up_front(_) => ways.has(:up_front)
+    :weekly(_) => ways.has(:weekly)
+    :unanswered | :declined => false
   }
 }
 
