@@ -2,11 +2,12 @@
 import json { Json }
 import server/http { Request, SignedIn }
 import server/verbs { Verbs }
-import ./access
+import ./access { Viewer }
+import ./draws { Outcome }
 import ./figures { Demand, FollowThrough, PayingLater }
 import ./plans { Plan }
 import ./sheets { Visit }
-import ./state { database }
+import ./state { database, peek, State }
 
 pub fn add_routes(edit router: http.Router<Text>) {
   router.read("GET /studies/:study/report", show)
@@ -31,7 +32,49 @@ data Report is Json {
   follow_through: FollowThrough,
 }
 
+fn show(caller: SignedIn<Text>, request: Request, study: Str) -> Report {
+  database.read(request, state => report(state, access.viewer_for(state, caller, study)))
+}
+
+fn report(state: State, viewer: Viewer) -> Report {
+  claim succeeds == (viewer.role is :operator and viewer.study.lottery.closed_at is not none)
+
+  // It's made from all of this study's households, each once, and from nobody else's.
+  spec keys = state.households.keys_in(:under(viewer.study_id()))
+  claim if succeeds {
+    result.study == viewer.study.name
+      and result.currency == viewer.study.currency
+      and result.households == keys.size
+      and result.plans.size == viewer.study.plans.size
+      and result.follow_through == figures.follow_through(saved_outcomes(state, keys))
+  }
+
+  claim if succeeds {
+    every i, plan in viewer.study.plans {
+      result.plans[i].is_made_from(plan, saved_visits(state, keys, plan.code), keys.size)
+    }
+  }
+
+  viewer.require_operator()
+  viewer.study.require_closed()
+
+  households = state.households.keys_in(:under(viewer.study_id()))
+  plans = viewer.study.plans.map(plan => {
+    plan_report(plan, latest_visits(state, viewer, households, plan.code), households.size)
+  })
+
+  Report {
+    study: viewer.study.name,
+    currency: viewer.study.currency,
+    households: households.size,
+    plans,
+    follow_through: figures.follow_through(outcomes(state, viewer, households)),
+  }
+}
+
 fn plan_report(plan: Plan, visits: [Visit], households: Int) -> PlanReport {
+  claim result.is_made_from(plan, visits, households)
+
   counted = figures.count_sealed(visits)
   PlanReport {
     plan: plan.code,
@@ -44,35 +87,59 @@ fn plan_report(plan: Plan, visits: [Visit], households: Int) -> PlanReport {
   }
 }
 
-fn show(caller: SignedIn<Text>, request: Request, study: Str) -> Report {
-  database.read(request, state => {
-    viewer = access.viewer_for(state, caller, study)
-    viewer.require_operator()
-    viewer.study.require_closed()
+spec fn PlanReport.is_made_from(self, plan: Plan, visits: [Visit], households: Int) -> Bool {
+  @plan == plan.code
+    and @weeks == plan.weeks
+    and @counted == figures.unflagged(visits)
+    and @flagged == visits.count(visit => visit.flagged.size > 0)
+    and @counted + @flagged + @unanswered == households
+    and @demand == figures.demand(plan, visits)
+    and @paying_later == figures.paying_later(plan, visits)
+}
 
-    households = state.households.keys_in(:under(study))
-    var plans = List<PlanReport>()
-    for plan in viewer.study.plans {
-      var visits = List<Visit>()
-      for (_, household) in households {
-        stored = state.sheets.get((study, household, plan.code)) else continue
-        visits.push(viewer.unsealed(stored).latest)
-      }
+fn latest_visits(
+  state: State,
+  viewer: Viewer,
+  households: [(Text, Text)],
+  plan: Str,
+) -> List<Visit> {
+  proved require viewer.role is :operator and viewer.study.lottery.is_closed()
 
-      plans.push(plan_report(plan, visits, households.size))
-    }
+  claim result == saved_visits(state, households, plan)
 
-    outcomes = households.map(key => {
-      draw = viewer.draw(state.draws.get(key) else panic("closing draws for every household"))
-      (draw.outcome, viewer.followed_through(state, key.1))
-    })
+  var visits = List<Visit>()
+  for done, (study, household) in households {
+    invariant visits == saved_visits(state, households[..done], plan)
 
-    Report {
-      study: viewer.study.name,
-      currency: viewer.study.currency,
-      households: households.size,
-      plans,
-      follow_through: figures.follow_through(outcomes),
-    }
+    stored = state.sheets.get((study, household, plan)) else continue
+    visits.push(viewer.unsealed(stored).latest)
+  }
+
+  visits
+}
+
+// The last visit of each household that has answered the plan.
+spec fn saved_visits(state: State, households: [(Text, Text)], plan: Str) -> [Visit] {
+  households.filter_map(key => peek(state.sheets.row((key.0, key.1, plan)))?.latest)
+}
+
+fn outcomes(state: State, viewer: Viewer, households: [(Text, Text)]) -> List<(Outcome, Bool?)> {
+  proved require every key in households { key.0 == viewer.study_id() }
+
+  claim result == saved_outcomes(state, households)
+
+  households.map(key => {
+    draw = viewer.draw(state.draws.get(key) else panic("closing draws for every household"))
+    (draw.outcome, viewer.followed_through(state, key.1))
   })
+}
+
+// Each household's outcome, and the last word on whether it followed through.
+spec fn saved_outcomes(state: State, households: [(Text, Text)]) -> [(Outcome, Bool?)] {
+  households.map(
+    key => (
+      peek(state.draws.row(key))?.outcome else Outcome.unanswered,
+      peek(state.follow_ups.row(key))?.followed_through,
+    )
+  )
 }
