@@ -7,7 +7,7 @@ import server/saved_state { Tx }
 import ./answers { Choice }
 import ./draws { Draw, FollowUp }
 import ./sheets { Sheet, Visit }
-import ./state { CrewMember, Household, State, Study }
+import ./state { CrewMember, Household, peek, State, Study }
 
 pub type Role = operator | field_worker
 
@@ -18,6 +18,11 @@ pub fn Viewer.study_id(self) -> Str { @reader.owner }
 
 // The key of one of the study's rows.
 pub fn Viewer.key(self, id: Str) -> (Text, Text) { (@study_id(), id) }
+
+// Whether the viewer has its study as it's saved.
+pub spec fn Viewer.is_current(self, state: State) -> Bool {
+  peek(state.studies.row(@study_id())) == @study
+}
 
 pub fn viewer_for(state: State, caller: SignedIn<Text>, study_id: Str) -> Viewer {
   admit(state, caller.id, study_id)
@@ -30,9 +35,10 @@ pub fn writer_for(state: State, tx: Tx, study_id: Str) -> Viewer {
 
 // Someone else's study gets 404, as if it didn't exist.
 fn admit(state: State, member_id: Str, study_id: Str) -> Viewer {
+  claim succeeds == (state.crew.row((study_id, member_id)) is not none)
   claim if succeeds {
     result.reader.owner == study_id
-      and state.crew.row((study_id, member_id)) is not none
+      and result.is_current(state)
       and (result.role is :operator) == (state.studies.row(study_id)?.owner == member_id)
   }
 

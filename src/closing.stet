@@ -6,7 +6,7 @@ import server/verbs { Verbs }
 import ./access { Viewer }
 import ./draws { Draw }
 import ./lottery
-import ./state { database, Draws, is_true_draw, peek, Sheets, State, Study }
+import ./state { database, Draws, is_as_chosen, is_true_draw, peek, Sheets, State, Study }
 import ./studies
 
 pub fn add_routes(edit router: http.Router<Text>) {
@@ -39,10 +39,15 @@ fn draw_all(edit table: Draws, viewer: Viewer, households: [(Text, Text)], sheet
     is_kept_or_drawn(old table, table, viewer, households, sheets, key)
   }
 
+  claim every key: (Text, Text) { is_kept_or_as_chosen(old table, table, viewer, sheets, key) }
   claim every key in households { table.row((viewer.study_id(), key.1)) is not none }
 
   for done, (_, household) in households {
     invariant every i in 0..done { table.row((viewer.study_id(), households[i].1)) is not none }
+    invariant every key: (Text, Text) {
+      is_kept_or_as_chosen(old table, table, viewer, sheets, key)
+    }
+
     invariant every key: (Text, Text) {
       is_kept_or_drawn(old table, table, viewer, households, sheets, key)
     }
@@ -71,10 +76,25 @@ spec fn is_kept_or_drawn(
       and is_true_draw(viewer.study, sheets, key.0, key.1, draw))
 }
 
+// This says less, but a proof can use it without knowing that hashing the seed returns.
+spec fn is_kept_or_as_chosen(
+  before: Draws,
+  after: Draws,
+  viewer: Viewer,
+  sheets: Sheets,
+  key: (Text, Text),
+) -> Bool {
+  identical(after.row(key), before.row(key))
+    or (key.0 == viewer.study_id()
+      and peek(after.row(key)) is some(draw)
+      and is_as_chosen(viewer.study, sheets, key.0, key.1, draw))
+}
+
 fn draw_for(viewer: Viewer, sheets: Sheets, household: Str) -> Draw {
   proved require viewer.role is :operator and viewer.study.lottery.is_closed()
 
   claim is_true_draw(viewer.study, sheets, viewer.study_id(), household, result)
+  claim is_as_chosen(viewer.study, sheets, viewer.study_id(), household, result)
 
   plans = viewer.study.plans
   seed = viewer.study.lottery.revealed_seed() else panic("closing reveals the seed")

@@ -4,11 +4,11 @@ import json { Json }
 import server/http { Request, Response, SignedIn }
 import server/private_rows { Private }
 import server/verbs { Verbs }
-import ./access
+import ./access { Viewer }
 import ./draws { Draw, FollowUp }
 import ./paging { Paging }
 import ./plans { Money, Plans, Price }
-import ./state { database }
+import ./state { database, peek, State }
 
 pub fn add_routes(edit router: http.Router<Text>) {
   router.read("GET /studies/:study/draws", list)
@@ -57,11 +57,38 @@ spec fn DrawView.shows(self, plans: Plans, draw: Draw) -> Bool {
     }
 }
 
-fn draw_view(plans: Plans, household: Str, draw: Draw, followed_through: Bool?) -> DrawView {
-  claim result.household == household and result.followed_through == followed_through
-  claim result.shows(plans, draw)
+// The harm, from the household's side: the reply's offer is one that it didn't choose, or isn't at
+// the price on the row that the reply names. This goes by the reply and the saved answers alone.
+spec fn DrawView.offers_only_what_was_chosen(self, state: State, study_id: Str) -> Bool {
+  offer = @offer else return true
+  study = peek(state.studies.row(study_id)) else return false
+  sheet = peek(state.sheets.row((study_id, @household, @plan))) else return false
+  any plan in study.plans {
+    plan.code == @plan and plan.rows().get(@row - 1) is some(row) and match offer.pay {
+      :up_front =>
+        sheet.latest.choices.get(@row - 1) is some(:up_front) and row.up_front == offer.price
+      :weekly => sheet.latest.choices.get(@row - 1) is some(:weekly) and row.weekly == offer.price
+    }
+  }
+}
 
-  plan = plans[draw.place.plan]
+// Every route that shows a draw makes its reply here.
+fn draw_view(state: State, viewer: Viewer, household: Str) -> DrawView {
+  spec key = (viewer.study_id(), household)
+  claim succeeds == (state.draws.row(key) is not none)
+  claim if succeeds {
+    result.household == household
+      and peek(state.draws.row(key)) is some(saved)
+      and result.shows(viewer.study.plans, saved)
+      and result.followed_through == peek(state.follow_ups.row(key))?.followed_through
+  }
+
+  claim if succeeds and state.is_valid() and viewer.is_current(state) {
+    result.offers_only_what_was_chosen(state, viewer.study_id())
+  }
+
+  draw = viewer.draw(error.found(state.draws.get(viewer.key(household))))
+  plan = viewer.study.plans[draw.place.plan]
   (outcome, offer): (OutcomeName, OfferView?) = match draw.outcome {
     :unanswered => (:unanswered, none)
     :declined => (:declined, none)
@@ -77,7 +104,7 @@ fn draw_view(plans: Plans, household: Str, draw: Draw, followed_through: Bool?) 
     outcome,
     offer,
     contradicted: draw.is_contradicted,
-    followed_through,
+    followed_through: viewer.followed_through(state, household),
   }
 }
 
@@ -85,8 +112,7 @@ fn show(caller: SignedIn<Text>, request: Request, study: Str, household: Str) ->
   database.read(request, state => {
     viewer = access.viewer_for(state, caller, study)
     viewer.study.require_closed()
-    draw = viewer.draw(error.found(state.draws.get(viewer.key(household))))
-    draw_view(viewer.study.plans, household, draw, viewer.followed_through(state, household))
+    draw_view(state, viewer, household)
   })
 }
 
@@ -98,14 +124,7 @@ fn list(caller: SignedIn<Text>, request: Request, study: Str, paging: Paging) ->
     viewer.study.require_closed()
     page = state.draws.all()
       .under(study)
-      .page(paging.from, paging.limit, ((_, household), stored) => {
-        draw_view(
-          viewer.study.plans,
-          household,
-          viewer.draw(stored),
-          viewer.followed_through(state, household),
-        )
-      })
+      .page(paging.from, paging.limit, ((_, household), _) => draw_view(state, viewer, household))
 
     DrawsView { draws: page.items, next: page.next }
   })
@@ -136,6 +155,6 @@ fn follow_up(
     }
 
     state.follow_ups.put(viewer.key(household), Private(study, row))
-    http.json_of(200, draw_view(viewer.study.plans, household, draw, new.followed_through))
+    http.json_of(200, draw_view(state, viewer, household))
   })
 }

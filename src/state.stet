@@ -219,20 +219,45 @@ pub State is saved_state.Stored {
     proved require kept_follows_an_offer
 
     if not tx.skips_proof {
-      proved require if before.is_valid() { after.is_valid() }
+      proved require if before.is_valid() { after.is_fully_drawn() }
+      proved require if before.is_valid() { after.has_true_draws() }
     }
   }
 }
 
 // What's true of the whole store between changes, and not just of the rows that one of them edits.
-pub spec fn State.is_valid(self) -> Bool {
+pub spec fn State.is_valid(self) -> Bool { @is_fully_drawn() and @has_true_draws() }
+
+// A study that has closed has a draw for each of its households, and there are no others.
+spec fn State.is_fully_drawn(self) -> Bool {
   every id: Text, household: Text {
-    // A study that has closed has a draw for each of its households, and there are no others.
     (@draws.row((id, household)) is not none)
       == (@households.row((id, household)) is not none
         and peek(@studies.row(id)) is some(study)
         and study.lottery.is_closed())
   }
+}
+
+// Each draw stays true to the answers and the prices, however long ago it was made.
+spec fn State.has_true_draws(self) -> Bool {
+  every id: Text, household: Text {
+    if peek(@draws.row((id, household))) is some(draw) {
+      peek(@studies.row(id)) is some(study) and is_as_chosen(study, @sheets, id, household, draw)
+    }
+  }
+}
+
+pub spec fn is_as_chosen(
+  study: Study,
+  sheets: Sheets,
+  id: Str,
+  household: Str,
+  draw: Draw,
+) -> Bool {
+  opaque
+
+  study.plans.get(draw.place.plan) is some(plan)
+    and draw.is_true_to(plan, peek(sheets.row((id, household, plan.code))))
 }
 
 pub proof fn new_state_is_valid() { claim State {}.is_valid() }
