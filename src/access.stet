@@ -80,6 +80,13 @@ pub fn Viewer.followed_through(self, state: State, household: Str) -> Bool? {
 pub data Progress { visits: Int, flagged: List<(Size, Choice)> }
 
 pub fn Viewer.progress(self, stored: Private<Sheet>) -> Progress {
+  claim peek(stored) is some(sheet)
+    and result.visits == sheet.earlier.size + 1
+    and result.flagged.size == sheet.latest.flagged.size
+    and every i, at in sheet.latest.flagged {
+      result.flagged[i].0 == at and sheet.latest.choices.get(at) == result.flagged[i].1
+    }
+
   sheet = @open(stored)
   Progress {
     visits: sheet.visit_count(),

@@ -33,6 +33,8 @@ pub data StudyView is Json {
 }
 
 fn plan_view(plan: Plan) -> PlanView {
+  claim result.shows(plan)
+
   rows = plan.rows()
   PlanView {
     code: plan.code,
@@ -42,7 +44,24 @@ fn plan_view(plan: Plan) -> PlanView {
   }
 }
 
+// Field workers ask what's shown here, so it has to be what the draw and the report go by.
+spec fn PlanView.shows(self, plan: Plan) -> Bool {
+  @code == plan.code
+    and @description == plan.description
+    and @weeks == plan.weeks
+    and @rows.size == plan.rows().size
+    and every at, shown in @rows {
+      shown.row == at + 1
+        and shown.up_front == plan.rows()[at].up_front
+        and shown.weekly == plan.rows()[at].weekly
+    }
+}
+
 pub fn study_view(viewer: Viewer) -> StudyView {
+  claim result.currency == viewer.study.currency
+  claim result.plans.size == viewer.study.plans.size
+  claim every i, plan in viewer.study.plans { result.plans[i].shows(plan) }
+
   study = viewer.study
   StudyView {
     id: viewer.study_id(),

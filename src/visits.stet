@@ -8,7 +8,7 @@ import ./access { Viewer }
 import ./answers { Answer, Choice }
 import ./paging { Paging }
 import ./plans { Code, Plan, Price }
-import ./sheets
+import ./sheets { Sheet }
 import ./state { database, peek, State }
 
 pub fn add_routes(edit router: http.Router<Text>) {
@@ -37,6 +37,8 @@ data ProgressView is Json {
 }
 
 fn progress_view(state: State, viewer: Viewer, household: Str, plan: Plan) -> ProgressView {
+  claim result.shows(plan, peek(state.sheets.row((viewer.study_id(), household, plan.code))))
+
   stored = state.sheets.get((viewer.study_id(), household, plan.code))
     else return ProgressView { plan: plan.code, status: :unanswered }
   (progress, rows) = (viewer.progress(stored), plan.rows())
@@ -55,6 +57,23 @@ fn progress_view(state: State, viewer: Viewer, household: Str, plan: Plan) -> Pr
         .map(other => other.0),
     }),
   }
+}
+
+// Whether the reply has each flagged row of the latest visit, as it was asked and answered, and no
+// other row.
+spec fn ProgressView.shows(self, plan: Plan, saved: Sheet?) -> Bool {
+  if @plan != plan.code { return false }
+  sheet = saved else return @status is :unanswered and @visits == 0 and @flagged.size == 0
+  @status == (if sheet.latest.flagged.size > 0 { Status.flagged } else { Status.sealed })
+    and @visits == sheet.earlier.size + 1
+    and @flagged.size == sheet.latest.flagged.size
+    and every i, at in sheet.latest.flagged {
+      @flagged[i].row == at + 1
+        and sheet.latest.choices.get(at) == @flagged[i].choice
+        and plan.rows().get(at) is some(row)
+        and @flagged[i].up_front == row.up_front
+        and @flagged[i].weekly == row.weekly
+    }
 }
 
 data NewVisit is Json { plan: Code, choices: List<Choice> }
@@ -91,6 +110,12 @@ fn save_visit(
       and sheet.latest.choices == new.choices
       and state.sheets.differs_only_at(old state.sheets, (study, household, new.plan))
       and identical(state, State { ..old state, sheets: state.sheets })
+  }
+
+  // The field worker is told at once what was flagged.
+  claim if succeeds {
+    peek(state.studies.row(study))?.plan(new.plan) is some(asked)
+      and result.shows(asked, peek(state.sheets.row((study, household, new.plan))))
   }
 
   viewer = access.writer_for(state, tx, study)
