@@ -5,7 +5,7 @@ import server/private_rows { Private }
 import server/verbs { Verbs }
 import ./access { Viewer }
 import ./draws { Draw }
-import ./lottery
+import ./lottery { Lottery }
 import ./state { database, Draws, is_as_chosen, is_true_draw, peek, Sheets, State, Study }
 import ./studies
 
@@ -17,6 +17,17 @@ data Closing is http.Query { leave_unfinished: Bool = false }
 
 fn close(caller: SignedIn<Text>, request: Request, study: Str, closing: Closing) -> Response {
   database.write(request, caller, (state, tx) => {
+    // This unlocks the study's own seed alone, and only in a change that goes on to be saved.
+    claim before Lottery.closed(unlocked, _) {
+      peek((old state).studies.row(study))?.lottery == unlocked
+    }
+
+    claim if Lottery.closed called {
+      succeeds
+        and result.status == 200
+        and peek(state.studies.row(study))?.lottery.closed_at == tx.now
+    }
+
     before = access.writer_for(state, tx, study)
     before.require_operator()
     before.study.require_open()

@@ -16,6 +16,7 @@ import ./accounts
 import ./closing
 import ./crew
 import ./households
+import ./lottery
 import ./offers
 import ./report
 import ./state { database }
@@ -25,6 +26,10 @@ import ./visits
 // A study's rows can only be read for someone who works on it. This trusts sign-in, and doesn't
 // follow what has been read, or hide keys, counts and indexes.
 claim never uses private_rows.read_as except [access.admit, state.State.rules]
+
+// A copy of a lottery that's marked as closed gives up its seed, and unseals the answers. So only
+// the route that closes a study may make one.
+claim never uses lottery.Lottery.closed except [closing.close, state.State.rules]
 
 fn add_routes(edit router: http.Router<Text>) {
   accounts.add_routes(edit router)

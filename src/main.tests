@@ -286,6 +286,81 @@ test "the operator's closing reveals the seed that was committed to" with scenar
   })
 }
 
+// A study that's still open, and every reply that its crew was sent. `own_texts` has what's bound
+// to differ from one such study to another.
+data Fieldwork { operator: TestClient, study: Text, replies: List<Reply>, own_texts: List<Text> }
+
+// Does the same work each time, and then calls every GET route, including any that's added later.
+fn do_fieldwork(team: Str) -> Fieldwork {
+  (operator, worker) = (sign_up("{team}-operator"), sign_up("{team}-worker"))
+  created = operator.post("/studies", study_json("Kijiji", [lights(), fridge()]))
+  id = created.text_at("id")
+  study = "/studies/{id}"
+  _ = hire(operator, study, worker)
+
+  var replies: List<Reply> = [created]
+  codes = List.filled_by(12, number => "h{number}")
+  for number, code in codes {
+    replies.push(enroll(worker, study, code))
+    replies.push(operator.post("{study}/close", ""))
+
+    // A household is unanswered, flagged, sealed, or refused another visit.
+    for letters in ["UUD WDW UUU", "UUD WWD WWU", "DDD DDD DDD"][..number % 4] {
+      replies.push(visit(worker, study, code, letters))
+    }
+
+    replies.push(worker.post("{study}/close", ""))
+    replies.push(follow_up(worker, study, code, true))
+  }
+
+  for (method, pattern) in scenarios.served_routes() {
+    if method != "GET" { continue }
+    for path in scenarios.fill_in_path(pattern.replace(":study", id), codes) {
+      for client in [operator, worker] { replies.push(client.get(path)) }
+    }
+  }
+
+  crew = operator.get("{study}/crew")
+  own_texts: List<Text> = [
+    id,
+    created.text_at("seed_sha256"),
+    team,
+    crew.text_at("crew.0.id"),
+    crew.text_at("crew.1.id"),
+  ]
+  Fieldwork { operator, study, replies, own_texts }
+}
+
+fn Fieldwork.transcript(self) -> List<Text> {
+  @replies.map(reply => {
+    var text =
+      "{reply.status()} {reply.header_text} {reply.body}".replace(reply.header("date"), "…")
+    for own in @own_texts { text = text.replace(own, "…") }
+    text
+  })
+}
+
+test "until closing, two studies with different seeds and draws give the same replies"
+    with scenarios {
+  with_server(() => {
+    since = scenarios.checkpoint()
+    (first, second) = (do_fieldwork("red-team"), do_fieldwork("tan-team"))
+    (one, other) = (first.transcript(), second.transcript())
+    expect one.size == other.size
+    for at, reply in one { expect reply == other[at] }
+
+    var draws = List<Text>()
+    for work in [first, second] {
+      seed = work.operator.post("{work.study}/close?leave_unfinished=true", "").text_at("seed")
+      expect not work.replies.any(reply => reply.contains(seed))
+      expect since.places_reached(seed) == []
+      draws.push(work.operator.get("{work.study}/draws").body)
+    }
+
+    expect draws[0] != draws[1]
+  })
+}
+
 // The plan and the row that a seed draws, worked out as README.md tells a checker to. `row_counts`
 // has the number of rows in each plan. Both results count from 1.
 fn recipe(seed: Str, household: Str, row_counts: [Int]) -> (Int, Int) {

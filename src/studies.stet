@@ -77,6 +77,9 @@ pub fn study_view(viewer: Viewer) -> StudyView {
 data NewStudy is Json { name: Name, currency: Currency, plans: Plans }
 
 fn create(caller: SignedIn<Text>, request: Request, new: NewStudy) -> Response {
+  // Nobody picks the seed, or could work it out.
+  claim before Lottery.new(bytes) { bytes.size == 32 and Random.bytes returned bytes }
+
   database.write(request, caller, (state, tx) => {
     if state.studies.count_by(it => it.operator, tx.user_id) >= max_studies_per_operator {
       fail error.conflict("you have too many studies", code: "too_many_studies")
