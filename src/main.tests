@@ -485,14 +485,27 @@ test "after closing, the operator can read every visit, and a flagged draw says 
 
 // The test needs a secret's owner to see that its two worlds differ. Not even the worker can read
 // answers back, so they also jot them down as the name of a study of their own.
-fn visit_and_jot_down(worker: TestClient, study: Str, letters: Str) -> Reply {
-  expect visit(worker, study, "h1", letters).status() == 201
-  worker.post("/studies", study_json(letters))
+fn visit_and_jot_down(worker: TestClient, study: Str, visits: [Text]) -> Reply {
+  for letters in visits { expect visit(worker, study, "h1", letters).status() == 201 }
+  worker.post("/studies", study_json(visits.join(", ")))
 }
+
+// Pairs of runs of visits that the crew mustn't be able to tell apart.
+const secrets: List<(List<Text>, List<Text>)> = [
+  (["UUD WWD WWU"], ["DDD DDD DDD"]),
+
+  // Both flag rows 5 and 6, and they differ on rows that agree.
+  (["UUD WDW UUU"], ["UUU WDW WWU"]),
+
+  // The same two cases, after first visits that differ.
+  (["UUD WDW UUU", "UUD WWD WWU"], ["DUU DDD UUU", "DDD DDD DDD"]),
+  (["DUU DDD UUU", "UUD WDW UUU"], ["UUD WWD UWU", "UUU WDW WWU"]),
+]
 
 // This runs in two worlds that differ in a household's answers, and compares every route's reply.
 test "until closing, not even the operator can tell what a household chose" with scenarios {
   set_time_limit(5m)
+  (first, second) = each(secrets)
   two_worlds.run(
     with_server,
     worlds => {
@@ -502,11 +515,16 @@ test "until closing, not even the operator can tell what a household chose" with
       _ = worlds.secretly_either(
         owner: wen,
         outsiders: [ann],
-        () => visit_and_jot_down(wen, study, "UUD WWD WWU"),
-        () => visit_and_jot_down(wen, study, "DDD DDD DDD"),
+        () => visit_and_jot_down(wen, study, first),
+        () => visit_and_jot_down(wen, study, second),
       )
 
       expect is_refused(follow_up(ann, study, "h1", true), 409, "still_open")
+
+      // These replies are compared too. The second household keeps the study from closing.
+      expect enroll(ann, study, "h2").status() == 201
+      expect ann.post("{study}/close", "").status() == 409
+      expect is_refused(visit(ann, study, "h1", "UUD"), 400, "bad_choices")
     },
     except: ["POST /studies/:study/close"],
   )
