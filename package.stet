@@ -9,3 +9,5 @@ limits src/main.stet
   nobody may use saved_state.Tx.skip_proof
   // A closing that was answered and then not saved would give the seed away.
   nobody may use saved_state.Tx.dry_run, saved_state.Tx.rollback
+  // This reads any private row.
+  only src/state may use private_rows.Private.read_for_index

@@ -6,7 +6,7 @@ import server/private_rows { Private, Reader }
 import server/saved_state { Tx }
 import ./answers { Choice }
 import ./draws { Draw, FollowUp }
-import ./sheets { Sheet, Visit }
+import ./sheets { Refusal, Sheet, Visit }
 import ./state { CrewMember, Household, peek, State, Study }
 
 pub type Role = operator | field_worker
@@ -96,6 +96,13 @@ pub fn Viewer.progress(self, stored: Private<Sheet>) -> Progress {
 
 // Adds a visit to a sheet, or begins one, without showing what it already holds.
 pub fn Viewer.with_visit(self, stored: Private<Sheet>?, take visit: Visit) -> Private<Sheet> {
+  // A refusal tells no more than `progress` does.
+  claim match peek(stored) {
+    some(was) if was.latest.flagged.size == 0 => fails Refusal.sealed
+    some(was) if was.earlier.size + 1 >= sheets.max_visits => fails Refusal.too_many_visits
+    else => succeeds
+  }
+
   sheet = if stored is some(row) { @open(row).revisited(visit) } else { Sheet { latest: visit } }
   Private(@study_id(), sheet)
 }

@@ -8,7 +8,7 @@ import server/http { Created, Request, Response, SignedIn }
 import server/private_rows { Private }
 import server/saved_state { Tx }
 import server/verbs { Verbs }
-import ./access
+import ./access { Viewer }
 import ./state { CrewMember, database, State }
 
 const max_crew = 200  // This counts those who are invited.
@@ -76,19 +76,20 @@ fn join(caller: SignedIn<Text>, request: Request, study: Str, acceptance: Accept
   })
 }
 
-data MemberView is Json { id: Text, name: Text }
-data CrewView is Json { crew: List<MemberView> }
+pub data MemberView is Json { id: Text, name: Text }
+pub data CrewView is Json { crew: List<MemberView> }
 
 fn list(caller: SignedIn<Text>, request: Request, study: Str) -> CrewView {
-  database.read(request, state => {
-    viewer = access.viewer_for(state, caller, study)
-    var crew = List<MemberView>()
-    for row in state.crew.all().under(viewer.study_id()) {
-      crew.push(MemberView { id: row.key().1, name: viewer.crew_member(row.value()).name })
-    }
+  database.read(request, state => crew_view(state, access.viewer_for(state, caller, study)))
+}
 
-    CrewView { crew }
-  })
+pub fn crew_view(state: State, viewer: Viewer) -> CrewView {
+  var crew = List<MemberView>()
+  for row in state.crew.all().under(viewer.study_id()) {
+    crew.push(MemberView { id: row.key().1, name: viewer.crew_member(row.value()).name })
+  }
+
+  CrewView { crew }
 }
 
 fn remove(caller: SignedIn<Text>, request: Request, study: Str, member: Str) -> Response {

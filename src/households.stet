@@ -4,10 +4,10 @@ import json { Json }
 import server/http { Created, Request, Response, SignedIn }
 import server/private_rows { Private }
 import server/verbs { Verbs }
-import ./access
+import ./access { Viewer }
 import ./paging { Paging }
 import ./plans { Code }
-import ./state { database, Household, Name }
+import ./state { database, Household, Name, State }
 
 // Closing draws for all of them in one change, which other writers wait for.
 const max_households = 5_000
@@ -17,7 +17,7 @@ pub fn add_routes(edit router: http.Router<Text>) {
   router.read("GET /studies/:study/households", list)
 }
 
-data HouseholdView is Json { code: Text, name: Text }
+pub data HouseholdView is Json { code: Text, name: Text }
 data NewHousehold is Json { code: Code, name: Name }
 
 fn enroll(caller: SignedIn<Text>, request: Request, study: Str, new: NewHousehold) -> Response {
@@ -37,17 +37,21 @@ fn enroll(caller: SignedIn<Text>, request: Request, study: Str, new: NewHousehol
   })
 }
 
-data HouseholdsView is Json { households: List<HouseholdView>, next: Text? }
+pub data HouseholdsView is Json { households: List<HouseholdView>, next: Text? }
 
 fn list(caller: SignedIn<Text>, request: Request, study: Str, paging: Paging) -> HouseholdsView {
-  database.read(request, state => {
-    viewer = access.viewer_for(state, caller, study)
-    page = state.households.all()
-      .under(study)
-      .page(paging.from, paging.limit, ((_, code), stored) => {
-        HouseholdView { code, name: viewer.household(stored).name }
-      })
+  database.read(
+    request,
+    state => households_view(state, access.viewer_for(state, caller, study), paging),
+  )
+}
 
-    HouseholdsView { households: page.items, next: page.next }
-  })
+pub fn households_view(state: State, viewer: Viewer, paging: Paging) -> HouseholdsView {
+  page = state.households.all()
+    .under(viewer.study_id())
+    .page(paging.from, paging.limit, ((_, code), stored) => {
+      HouseholdView { code, name: viewer.household(stored).name }
+    })
+
+  HouseholdsView { households: page.items, next: page.next }
 }

@@ -18,6 +18,7 @@ import ./crew
 import ./households
 import ./lottery
 import ./offers
+import ./privacy
 import ./report
 import ./state { database }
 import ./studies
@@ -26,6 +27,20 @@ import ./visits
 // A study's rows can only be read for someone who works on it. This trusts sign-in, and doesn't
 // follow what has been read, or hide keys, counts and indexes.
 claim never uses private_rows.read_as except [access.admit, state.State.rules]
+
+// Just three functions look inside a sheet: `progress` shows its flagged rows, `with_visit` shows
+// nothing, and `unsealed` is for the operator of a closed study. The rest read other tables.
+claim never uses private_rows.Private.read except [
+  access.Viewer.progress,
+  access.Viewer.with_visit,
+  access.Viewer.unsealed,
+  access.admit,
+  access.Viewer.crew_member,
+  access.Viewer.household,
+  access.Viewer.draw,
+  access.Viewer.followed_through,
+  state.State.rules,
+]
 
 // A copy of a lottery that's marked as closed gives up its seed, and unseals the answers. So only
 // the route that closes a study may make one.

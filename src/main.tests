@@ -530,6 +530,26 @@ test "until closing, not even the operator can tell what a household chose" with
   )
 }
 
+// If this fails for a new route, give that a case in privacy.stet, and then list it here.
+test "privacy.stet has every GET route under a study, apart from the revisits" with scenarios {
+  with_server(() => {
+    routes = scenarios.served_routes()
+      .filter(((method, pattern)) => method == "GET" and pattern.starts_with("/studies/"))
+      .map(((_, pattern)) => pattern.replace("/studies/:study", "…"))
+    expect routes.sorted() == [
+      "…",
+      "…/crew",
+      "…/draws",
+      "…/households",
+      "…/households/:household",
+      "…/households/:household/draw",
+      "…/households/:household/visits",
+      "…/report",
+      "…/revisits",
+    ]
+  })
+}
+
 test "a visit that races the closing is either drawn from or refused" with scenarios {
   with_server(() => {
     (ann, study) = study_with_household()

@@ -16,13 +16,13 @@ pub fn add_routes(edit router: http.Router<Text>) {
   router.write("PUT /studies/:study/households/:household/follow-up", follow_up)
 }
 
-type OutcomeName = unanswered | declined | offered
-type Payment = up_front | weekly
+pub type OutcomeName = unanswered | declined | offered
+pub type Payment = up_front | weekly
 
 // `price` is for each of the `payments`.
-data OfferView { pay: Payment, price: Price, payments: Int, total: Money }
+pub data OfferView { pay: Payment, price: Price, payments: Int, total: Money }
 
-data DrawView is Json {
+pub data DrawView is Json {
   household: Text,
   plan: Text,
   row: Int,
@@ -73,9 +73,9 @@ spec fn DrawView.offers_only_what_was_chosen(self, state: State, study_id: Str) 
 }
 
 // Every route that shows a draw makes its reply here.
-fn draw_view(state: State, viewer: Viewer, household: Str) -> DrawView {
+pub fn draw_view(state: State, viewer: Viewer, household: Str) -> DrawView {
   spec key = (viewer.study_id(), household)
-  claim succeeds == (state.draws.row(key) is not none)
+  claim succeeds == (viewer.study.lottery.is_closed() and state.draws.row(key) is not none)
   claim if succeeds {
     result.household == household
       and peek(state.draws.row(key)) is some(saved)
@@ -87,6 +87,7 @@ fn draw_view(state: State, viewer: Viewer, household: Str) -> DrawView {
     result.offers_only_what_was_chosen(state, viewer.study_id())
   }
 
+  viewer.study.require_closed()
   draw = viewer.draw(error.found(state.draws.get(viewer.key(household))))
   plan = viewer.study.plans[draw.place.plan]
   (outcome, offer): (OutcomeName, OfferView?) = match draw.outcome {
@@ -109,25 +110,28 @@ fn draw_view(state: State, viewer: Viewer, household: Str) -> DrawView {
 }
 
 fn show(caller: SignedIn<Text>, request: Request, study: Str, household: Str) -> DrawView {
-  database.read(request, state => {
-    viewer = access.viewer_for(state, caller, study)
-    viewer.study.require_closed()
-    draw_view(state, viewer, household)
-  })
+  database.read(
+    request,
+    state => draw_view(state, access.viewer_for(state, caller, study), household),
+  )
 }
 
-data DrawsView is Json { draws: List<DrawView>, next: Text? }
+pub data DrawsView is Json { draws: List<DrawView>, next: Text? }
 
 fn list(caller: SignedIn<Text>, request: Request, study: Str, paging: Paging) -> DrawsView {
-  database.read(request, state => {
-    viewer = access.viewer_for(state, caller, study)
-    viewer.study.require_closed()
-    page = state.draws.all()
-      .under(study)
-      .page(paging.from, paging.limit, ((_, household), _) => draw_view(state, viewer, household))
+  database.read(
+    request,
+    state => draws_view(state, access.viewer_for(state, caller, study), paging),
+  )
+}
 
-    DrawsView { draws: page.items, next: page.next }
-  })
+pub fn draws_view(state: State, viewer: Viewer, paging: Paging) -> DrawsView {
+  viewer.study.require_closed()
+  page = state.draws.all()
+    .under(viewer.study_id())
+    .page(paging.from, paging.limit, ((_, household), _) => draw_view(state, viewer, household))
+
+  DrawsView { draws: page.items, next: page.next }
 }
 
 data NewFollowUp is Json { followed_through: Bool }

@@ -14,7 +14,7 @@ pub fn add_routes(edit router: http.Router<Text>) {
 }
 
 // Each household is `counted`, `flagged` or `unanswered`.
-data PlanReport {
+pub data PlanReport {
   plan: Text,
   weeks: Int,
   counted: Int,
@@ -24,7 +24,7 @@ data PlanReport {
   paying_later: PayingLater,
 }
 
-data Report is Json {
+pub data Report is Json {
   study: Text,
   currency: Text,
   households: Int,
@@ -36,27 +36,25 @@ fn show(caller: SignedIn<Text>, request: Request, study: Str) -> Report {
   database.read(request, state => report(state, access.viewer_for(state, caller, study)))
 }
 
-fn report(state: State, viewer: Viewer) -> Report {
+pub fn report(state: State, viewer: Viewer) -> Report {
   claim succeeds == (viewer.role is :operator and viewer.study.lottery.closed_at is not none)
-
-  // It's made from all of this study's households, each once, and from nobody else's.
-  spec keys = state.households.keys_in(:under(viewer.study_id()))
-  claim if succeeds {
-    result.study == viewer.study.name
-      and result.currency == viewer.study.currency
-      and result.households == keys.size
-      and result.plans.size == viewer.study.plans.size
-      and result.follow_through == figures.follow_through(saved_outcomes(state, keys))
-  }
-
-  claim if succeeds {
-    every i, plan in viewer.study.plans {
-      result.plans[i].is_made_from(plan, saved_visits(state, keys, plan.code), keys.size)
-    }
-  }
 
   viewer.require_operator()
   viewer.study.require_closed()
+  gather(state, viewer)
+}
+
+fn gather(state: State, viewer: Viewer) -> Report {
+  proved require viewer.role is :operator and viewer.study.lottery.is_closed()
+
+  // It's made from all of this study's households, each once, and from nobody else's.
+  spec keys = state.households.keys_in(:under(viewer.study_id()))
+  claim result.study == viewer.study.name and result.currency == viewer.study.currency
+  claim result.households == keys.size and result.plans.size == viewer.study.plans.size
+  claim result.follow_through == figures.follow_through(saved_outcomes(state, keys))
+  claim every i, plan in viewer.study.plans {
+    result.plans[i].is_made_from(plan, saved_visits(state, keys, plan.code), keys.size)
+  }
 
   households = state.households.keys_in(:under(viewer.study_id()))
   plans = viewer.study.plans.map(plan => {

@@ -4,7 +4,7 @@ import json { Json }
 import server/http { Created, Request, Response, SignedIn }
 import server/saved_state { Tx }
 import server/verbs { Verbs }
-import ./access { Viewer }
+import ./access { Progress, Viewer }
 import ./answers { Answer, Choice }
 import ./paging { Paging }
 import ./plans { Code, Plan, Price }
@@ -18,10 +18,10 @@ pub fn add_routes(edit router: http.Router<Text>) {
   router.read("GET /studies/:study/revisits", list_revisits)
 }
 
-type Status = unanswered | flagged | sealed
+pub type Status = unanswered | flagged | sealed
 
 // `contradicts` has the numbers of the rows that this answer disagrees with.
-data FlaggedRow {
+pub data FlaggedRow {
   row: Int,
   up_front: Price?,
   weekly: Price?,
@@ -29,7 +29,7 @@ data FlaggedRow {
   contradicts: List<Int>,
 }
 
-data ProgressView is Json {
+pub data ProgressView is Json {
   plan: Text,
   status: Status,
   visits: Int = 0,
@@ -41,7 +41,11 @@ fn progress_view(state: State, viewer: Viewer, household: Str, plan: Plan) -> Pr
 
   stored = state.sheets.get((viewer.study_id(), household, plan.code))
     else return ProgressView { plan: plan.code, status: :unanswered }
-  (progress, rows) = (viewer.progress(stored), plan.rows())
+  answered_view(plan, viewer.progress(stored))
+}
+
+fn answered_view(plan: Plan, progress: Progress) -> ProgressView {
+  rows = plan.rows()
   flagged = progress.flagged.map(((at, choice)) => (at + 1, Answer { row: rows[at], choice }))
   ProgressView {
     plan: plan.code,
@@ -76,7 +80,7 @@ spec fn ProgressView.shows(self, plan: Plan, saved: Sheet?) -> Bool {
     }
 }
 
-data NewVisit is Json { plan: Code, choices: List<Choice> }
+pub data NewVisit is Json { plan: Code, choices: List<Choice> }
 
 fn record(
   caller: SignedIn<Text>,
@@ -95,7 +99,7 @@ fn record(
   })
 }
 
-fn save_visit(
+pub fn save_visit(
   edit state: State,
   tx: Tx,
   study: Str,
@@ -112,10 +116,12 @@ fn save_visit(
       and identical(state, State { ..old state, sheets: state.sheets })
   }
 
-  // The field worker is told at once what was flagged.
+  // Each contradiction is flagged, and the field worker is told at once.
   claim if succeeds {
     peek(state.studies.row(study))?.plan(new.plan) is some(asked)
-      and result.shows(asked, peek(state.sheets.row((study, household, new.plan))))
+      and peek(state.sheets.row((study, household, new.plan))) is some(sheet)
+      and sheet.latest.is_true_to(asked)
+      and result.shows(asked, sheet)
   }
 
   viewer = access.writer_for(state, tx, study)
@@ -159,17 +165,21 @@ spec fn may_record(
     }
 }
 
-data HouseholdView is Json { code: Text, name: Text, plans: List<ProgressView> }
+pub data HouseholdView is Json { code: Text, name: Text, plans: List<ProgressView> }
 
 fn show(caller: SignedIn<Text>, request: Request, study: Str, household: Str) -> HouseholdView {
-  database.read(request, state => {
-    viewer = access.viewer_for(state, caller, study)
-    HouseholdView {
-      code: household,
-      name: viewer.household(error.found(state.households.get(viewer.key(household)))).name,
-      plans: viewer.study.plans.map(plan => progress_view(state, viewer, household, plan)),
-    }
-  })
+  database.read(
+    request,
+    state => household_view(state, access.viewer_for(state, caller, study), household),
+  )
+}
+
+pub fn household_view(state: State, viewer: Viewer, household: Str) -> HouseholdView {
+  HouseholdView {
+    code: household,
+    name: viewer.household(error.found(state.households.get(viewer.key(household)))).name,
+    plans: viewer.study.plans.map(plan => progress_view(state, viewer, household, plan)),
+  }
 }
 
 data Revisit { household: Text, plan: Text, visits: Int, rows: List<Int> }
@@ -198,7 +208,7 @@ fn list_revisits(
   })
 }
 
-data VisitView {
+pub data VisitView {
   plan: Text,
   choices: List<Choice>,
   flagged_rows: List<Int>,
@@ -206,30 +216,35 @@ data VisitView {
   recorded_at: Moment,
 }
 
-data VisitsView is Json { visits: List<VisitView> }
+pub data VisitsView is Json { visits: List<VisitView> }
 
 // With these and the seed, the operator can check a household's offer.
 fn list_visits(caller: SignedIn<Text>, request: Request, study: Str, household: Str) -> VisitsView {
-  database.read(request, state => {
-    viewer = access.viewer_for(state, caller, study)
-    viewer.require_operator()
-    viewer.study.require_closed()
-    if not state.households.has(viewer.key(household)) { fail error.not_found() }
+  database.read(
+    request,
+    state => visits_view(state, access.viewer_for(state, caller, study), household),
+  )
+}
 
-    var visits = List<VisitView>()
-    for plan in viewer.study.plans {
-      sheet = viewer.unsealed(state.sheets.get((study, household, plan.code)) else continue)
-      for visit in sheet.earlier + [sheet.latest] {
-        visits.push(VisitView {
-          plan: plan.code,
-          choices: visit.choices,
-          flagged_rows: visit.flagged.map(at => at + 1),
-          recorded_by: visit.recorded_by,
-          recorded_at: visit.recorded_at,
-        })
-      }
+pub fn visits_view(state: State, viewer: Viewer, household: Str) -> VisitsView {
+  viewer.require_operator()
+  viewer.study.require_closed()
+  if not state.households.has(viewer.key(household)) { fail error.not_found() }
+
+  var visits = List<VisitView>()
+  for plan in viewer.study.plans {
+    sheet =
+      viewer.unsealed(state.sheets.get((viewer.study_id(), household, plan.code)) else continue)
+    for visit in sheet.earlier + [sheet.latest] {
+      visits.push(VisitView {
+        plan: plan.code,
+        choices: visit.choices,
+        flagged_rows: visit.flagged.map(at => at + 1),
+        recorded_by: visit.recorded_by,
+        recorded_at: visit.recorded_at,
+      })
     }
+  }
 
-    VisitsView { visits }
-  })
+  VisitsView { visits }
 }
