@@ -97,6 +97,7 @@ spec fn is_kept_or_as_chosen(
 ) -> Bool {
   identical(after.row(key), before.row(key))
     or (key.0 == viewer.study_id()
+      and after.row(key)?.owner == key.0
       and peek(after.row(key)) is some(draw)
       and is_as_chosen(viewer.study, sheets, key.0, key.1, draw))
 }

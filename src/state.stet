@@ -118,6 +118,15 @@ pub State is saved_state.Stored {
       tx.keeps_rule("only its operator chooses a study's crew", crew_by_operator)
     proved require kept_crew_by_operator
 
+    owned_by_study = crew.all_changes(before.crew, (key, _, row) => is_owned_by(key.0, row))
+      and households.all_changes(before.households, (key, _, row) => is_owned_by(key.0, row))
+      and sheets.all_changes(before.sheets, (key, _, row) => is_owned_by(key.0, row))
+      and draws.all_changes(before.draws, (key, _, row) => is_owned_by(key.0, row))
+      and follow_ups.all_changes(before.follow_ups, (key, _, row) => is_owned_by(key.0, row))
+
+    kept_owned_by_study = tx.keeps_rule("a study's rows are private to it", owned_by_study)
+    proved require kept_owned_by_study
+
     enrolled_by_crew = households.all_changes(before.households, ((study_id, _), old_row, _) => {
       old_row is none and before.crew.has((study_id, tx.user_id))
     })
@@ -261,6 +270,8 @@ pub spec fn is_as_chosen(
 }
 
 pub proof fn new_state_is_valid() { claim State {}.is_valid() }
+
+fn is_owned_by<T>(study_id: Str, row: Private<T>?) -> Bool { row is none or row?.owner == study_id }
 
 fn State.is_open(self, study_id: Str) -> Bool {
   peek(@studies.get(study_id)) is some(study) and not study.lottery.is_closed()

@@ -4,11 +4,16 @@ import sha256
 import ./samples { lights }
 import ./sheets { Visit }
 
-fn is_allowed(before: State, user_id: Str, make_edit: fn(edit State)) -> Bool {
+// Returns the name of the first rule that the edit breaks.
+fn broken_rule(before: State, user_id: Str, make_edit: fn(edit State)) -> Text? {
   var after = copy before, tx = saved_state.fake_tx(user_id, Moment.epoch())
   make_edit(edit after)
   saved_state.run_rules(before, after, edit tx)
-  tx.broken_rule is none
+  tx.broken_rule.map(broken => "{broken.text()}")
+}
+
+fn is_allowed(before: State, user_id: Str, make_edit: fn(edit State)) -> Bool {
+  broken_rule(before, user_id, make_edit) is none
 }
 
 fn sample_study() -> Study {
@@ -186,4 +191,35 @@ test "only the crew follows up, and only on an offer" {
   expect is_allowed(closed_state(), "wen", state => state.follow_ups.put(("s", "h1"), paid))
   expect not is_allowed(closed_state(), "bo", state => state.follow_ups.put(("s", "h1"), paid))
   expect not is_allowed(declined, "wen", state => state.follow_ups.put(("s", "h1"), paid))
+}
+
+test "a study's rows are private to it" {
+  rule = "a study's rows are private to it"
+  (member, household) = (CrewMember { name: "bo" }, Household { name: "Amina" })
+  expect broken_rule(
+    open_state(),
+    "ann",
+    state => state.crew.put(("s", "bo"), Private("t", member)),
+  ) == rule
+  expect broken_rule(
+    open_state(),
+    "wen",
+    state => state.households.put(("s", "h2"), Private("t", household)),
+  ) == rule
+  expect broken_rule(
+    open_state(),
+    "wen",
+    state => state.sheets.put(("s", "h1", "lights"), Private("t", samples.sheet(steady))),
+  ) == rule
+  expect broken_rule(answered_state(steady), "ann", state => {
+    close(edit state)
+    state.draws.put(("s", "h1"), Private("t", true_draw))
+  }) == rule
+
+  paid = FollowUp { followed_through: true, recorded_by: "wen", recorded_at: Moment.epoch() }
+  expect broken_rule(
+    closed_state(),
+    "wen",
+    state => state.follow_ups.put(("s", "h1"), Private("t", paid)),
+  ) == rule
 }

@@ -112,6 +112,7 @@ pub fn save_visit(
   claim if succeeds {
     peek(state.sheets.row((study, household, new.plan))) is some(sheet)
       and sheet.latest.choices == new.choices
+      and state.sheets.row((study, household, new.plan))?.owner == study
       and state.sheets.differs_only_at(old state.sheets, (study, household, new.plan))
       and identical(state, State { ..old state, sheets: state.sheets })
   }
