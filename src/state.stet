@@ -143,15 +143,6 @@ pub State is saved_state.Stored {
       tx.keeps_rule("only the crew records answers, for enrolled households", recorded_by_crew)
     proved require kept_recorded_by_crew
 
-    truly_signed = sheets.all_changes(before.sheets, (_, _, new_row) => {
-      peek(new_row) is some(sheet)
-        and sheet.latest.recorded_by == tx.user_id
-        and sheet.latest.recorded_at == tx.now
-    })
-
-    kept_truly_signed = tx.keeps_rule("a visit says who recorded it, and when", truly_signed)
-    proved require kept_truly_signed
-
     never_rewritten = sheets.all_changes(before.sheets, (_, old_row, new_row) => {
       match (peek(old_row), peek(new_row)) {
         (_, none) => false
@@ -163,6 +154,15 @@ pub State is saved_state.Stored {
     kept_never_rewritten =
       tx.keeps_rule("only flagged answers are revisited, and they're kept", never_rewritten)
     proved require kept_never_rewritten
+
+    truly_signed = sheets.all_changes(before.sheets, (_, _, new_row) => {
+      peek(new_row) is some(sheet)
+        and sheet.latest.recorded_by == tx.user_id
+        and sheet.latest.recorded_at == tx.now
+    })
+
+    kept_truly_signed = tx.keeps_rule("a visit says who recorded it, and when", truly_signed)
+    proved require kept_truly_signed
 
     truly_flagged = sheets.all_changes(before.sheets, ((study_id, _, plan_code), _, new_row) => {
       peek(studies.get(study_id)) is some(study)

@@ -1,5 +1,6 @@
 // These tests break each rule in `State.rules` on purpose. The routes never do, so nothing else
-// would notice if a rule were weakened or removed.
+// would notice if a rule were weakened or removed. Each names the rule that it expects to break,
+// since another could otherwise stand in for it.
 import sha256
 import ./samples { lights }
 import ./sheets { Visit }
@@ -37,39 +38,6 @@ fn open_state() -> State {
   state
 }
 
-test "only its operator changes a study, and nobody removes one" {
-  anns = Private("ann", sample_study())
-  expect is_allowed(State {}, "ann", state => state.studies.put("s", anns))
-  expect not is_allowed(State {}, "bo", state => state.studies.put("s", anns))
-  expect not is_allowed(
-    open_state(),
-    "bo",
-    state => state.studies.put("s", Private("bo", sample_study())),
-  )
-  expect not is_allowed(open_state(), "ann", state => state.studies.remove("s"))
-}
-
-test "only its operator chooses a study's crew" {
-  key = ("s", sha256.sha256("code"))
-  expect is_allowed(open_state(), "ann", state => state.invitations.put(key, Moment.epoch()))
-  expect not is_allowed(open_state(), "wen", state => state.invitations.put(key, Moment.epoch()))
-  expect not is_allowed(open_state(), "wen", state => state.crew.remove(("s", "ann")))
-
-  var invited = open_state()
-  invited.invitations.put(key, Moment.epoch())
-  expect not is_allowed(invited, "bo", state => add_to_crew(edit state, "bo"))
-  expect is_allowed(invited, "bo", state => {
-    state.invitations.remove(key)
-    add_to_crew(edit state, "bo")
-  })
-}
-
-test "only the crew enrolls a household, and it then stays" {
-  expect is_allowed(open_state(), "wen", state => enroll(edit state, "h2"))
-  expect not is_allowed(open_state(), "bo", state => enroll(edit state, "h2"))
-  expect not is_allowed(open_state(), "ann", state => state.households.remove(("s", "h1")))
-}
-
 fn visit(letters: Str) -> Visit { samples.sheet(letters).latest }
 
 fn record(edit state: State, sheet: Sheet, household: Str = "h1") {
@@ -84,39 +52,6 @@ fn answered_state(letters: Str) -> State {
 
 const steady = "UUD WWD WWU"
 const muddled = "UUD WDW UUU"
-
-test "only the crew records answers, for enrolled households" {
-  sheet = Sheet { latest: visit(steady) }
-  expect is_allowed(open_state(), "wen", state => record(edit state, sheet))
-  strangers = Sheet { latest: Visit { ..visit(steady), recorded_by: "bo" } }
-  expect not is_allowed(open_state(), "bo", state => record(edit state, strangers))
-  expect not is_allowed(open_state(), "wen", state => record(edit state, sheet, "h2"))
-}
-
-test "a visit says who recorded it, and when" {
-  for latest in [
-    Visit { ..visit(steady), recorded_by: "ann" },
-    Visit { ..visit(steady), recorded_at: Moment.epoch() + 1s },
-  ] {
-    expect not is_allowed(open_state(), "wen", state => record(edit state, Sheet { latest }))
-  }
-}
-
-test "only flagged answers are revisited, and they're kept" {
-  for first in [steady, muddled] {
-    (before, latest) = (answered_state(first), visit("DDD DDD DDD"))
-    revisited = Sheet { earlier: [visit(first)], latest }
-    expect is_allowed(before, "wen", state => record(edit state, revisited)) == (first == muddled)
-    expect not is_allowed(before, "wen", state => record(edit state, Sheet { latest }))
-    expect not is_allowed(before, "ann", state => state.sheets.remove(("s", "h1", "lights")))
-  }
-}
-
-test "answers fit their plan, and each contradiction is flagged" {
-  for latest in [Visit { ..visit(muddled), flagged: [] }, Visit { ..visit(steady), choices: [] }] {
-    expect not is_allowed(open_state(), "wen", state => record(edit state, Sheet { latest }))
-  }
-}
 
 fn closed_study() -> Study {
   Study { ..sample_study(), lottery: sample_study().lottery.closed(Moment.epoch()) }
@@ -136,28 +71,134 @@ fn closed_state() -> State {
   state
 }
 
-test "a study's only change is to close, once" {
-  repriced = Study { ..sample_study(), plans: [Plan { ..lights(), up_front: [1, 2, 3] }] }
-  for study in [repriced, Study { ..sample_study(), lottery: Lottery([0]) }] {
-    expect not is_allowed(
-      open_state(),
-      "ann",
-      state => state.studies.put("s", Private("ann", study)),
-    )
-  }
-
-  expect not is_allowed(
-    closed_state(),
-    "ann",
-    state => state.studies.put("s", Private("ann", sample_study())),
-  )
+fn put_study(edit state: State, study: Study, owner: Str = "ann") {
+  state.studies.put("s", Private(owner, study))
 }
 
-test "closing draws the seed's row for every household, and offers what was chosen there" {
+test "only its operator changes a study, and nobody removes one" {
+  rule = "only its operator changes a study, and nobody removes one"
+  expect is_allowed(State {}, "ann", state => put_study(edit state, sample_study()))
+  expect broken_rule(State {}, "bo", state => put_study(edit state, sample_study())) == rule
+  expect broken_rule(open_state(), "bo", state => put_study(edit state, sample_study(), "bo"))
+    == rule
+  expect broken_rule(open_state(), "ann", state => put_study(edit state, sample_study(), "bo"))
+    == rule
+  expect broken_rule(answered_state(steady), "wen", state => close(edit state)) == rule
+  expect broken_rule(open_state(), "ann", state => state.studies.remove("s")) == rule
+}
+
+test "only its operator chooses a study's crew" {
+  rule = "only its operator chooses a study's crew"
+  key = ("s", sha256.sha256("code"))
+  expect is_allowed(open_state(), "ann", state => state.invitations.put(key, Moment.epoch()))
+  expect broken_rule(open_state(), "wen", state => state.invitations.put(key, Moment.epoch()))
+    == rule
+  expect broken_rule(open_state(), "wen", state => state.crew.remove(("s", "ann"))) == rule
+
+  var invited = open_state()
+  invited.invitations.put(key, Moment.epoch())
+  expect broken_rule(invited, "bo", state => add_to_crew(edit state, "bo")) == rule
+  for joiner in ["bo", "yao"] {
+    expect broken_rule(invited, "bo", state => {
+      state.invitations.remove(key)
+      add_to_crew(edit state, joiner)
+    }) == if joiner == "bo" { none } else { rule }
+  }
+}
+
+test "only the crew enrolls a household, and it then stays" {
+  rule = "only the crew enrolls a household, and it then stays"
+  renamed = Private("s", Household { name: "Baraka" })
+  expect is_allowed(open_state(), "wen", state => enroll(edit state, "h2"))
+  expect broken_rule(open_state(), "bo", state => enroll(edit state, "h2")) == rule
+  expect broken_rule(open_state(), "ann", state => state.households.remove(("s", "h1"))) == rule
+  expect broken_rule(open_state(), "ann", state => state.households.put(("s", "h1"), renamed))
+    == rule
+}
+
+test "only the crew records answers, for enrolled households" {
+  rule = "only the crew records answers, for enrolled households"
+  sheet = Sheet { latest: visit(steady) }
+  strangers = Sheet { latest: Visit { ..visit(steady), recorded_by: "bo" } }
+  expect is_allowed(open_state(), "wen", state => record(edit state, sheet))
+  expect broken_rule(open_state(), "bo", state => record(edit state, strangers)) == rule
+  expect broken_rule(open_state(), "wen", state => record(edit state, sheet, "h2")) == rule
+}
+
+test "a visit says who recorded it, and when" {
+  rule = "a visit says who recorded it, and when"
+  for latest in [
+    Visit { ..visit(steady), recorded_by: "ann" },
+    Visit { ..visit(steady), recorded_at: Moment.epoch() + 1s },
+  ] {
+    expect broken_rule(open_state(), "wen", state => record(edit state, Sheet { latest })) == rule
+  }
+}
+
+test "only flagged answers are revisited, and they're kept" {
+  rule = "only flagged answers are revisited, and they're kept"
+  latest = visit("DDD DDD DDD")
+  for first in [steady, muddled] {
+    before = answered_state(first)
+    revisited = Sheet { earlier: [visit(first)], latest }
+    expect broken_rule(before, "wen", state => record(edit state, revisited))
+      == if first == muddled { none } else { rule }
+    expect broken_rule(before, "wen", state => record(edit state, Sheet { latest })) == rule
+    expect broken_rule(before, "ann", state => state.sheets.remove(("s", "h1", "lights"))) == rule
+  }
+
+  made_up = Sheet { earlier: [visit("DUU DDD UUU")], latest }
+  for before in [open_state(), answered_state(muddled)] {
+    expect broken_rule(before, "wen", state => record(edit state, made_up)) == rule
+  }
+}
+
+test "answers fit their plan, and each contradiction is flagged" {
+  rule = "answers fit their plan, and each contradiction is flagged"
+  for latest in [
+    Visit { ..visit(muddled), flagged: [] },
+    Visit { ..visit(muddled), flagged: [4] },
+    Visit { ..visit(steady), flagged: [0] },
+    Visit { ..visit(steady), choices: [] },
+    Visit { ..visit(steady), choices: samples.choices("WWD WWD WWU") },
+  ] {
+    expect broken_rule(open_state(), "wen", state => record(edit state, Sheet { latest })) == rule
+  }
+
+  stray = Private("s", samples.sheet(steady))
+  expect broken_rule(open_state(), "wen", state => state.sheets.put(("s", "h1", "fridge"), stray))
+    == rule
+}
+
+test "a study's only change is to close, once" {
+  rule = "a study's only change is to close, once"
+  repriced = Plan { ..lights(), up_front: [1, 2, 3] }
+  for study in [
+    Study { ..sample_study(), plans: [repriced] },
+    Study { ..sample_study(), lottery: Lottery([0]) },
+    Study { ..closed_study(), plans: [repriced] },
+    Study { ..closed_study(), lottery: Lottery([0]).closed(Moment.epoch()) },
+  ] {
+    expect broken_rule(open_state(), "ann", state => put_study(edit state, study)) == rule
+  }
+
+  expect broken_rule(State {}, "ann", state => put_study(edit state, closed_study())) == rule
+  expect broken_rule(closed_state(), "ann", state => put_study(edit state, sample_study())) == rule
+
+  var closed_before = answered_state(steady)
+  close(edit closed_before, Study {
+    ..sample_study(),
+    lottery: sample_study().lottery.closed(Moment.epoch() - 1s),
+  })
+
+  expect broken_rule(closed_before, "ann", state => put_study(edit state, closed_study())) == rule
+}
+
+test "the seed picks the row, and the offer is what was chosen there" {
+  rule = "the seed picks the row, and the offer is what was chosen there"
   before = answered_state(steady)
   expect is_allowed(before, "ann", state => close(edit state))
-  expect not is_allowed(before, "ann", state => close(edit state, draw: none))
-  expect not is_allowed(before, "ann", state => close(edit state, sample_study()))
+  expect broken_rule(before, "ann", state => close(edit state, sample_study())) == rule
   for draw in [
     Draw { place: lottery.Place { plan: 0, row: 0 }, outcome: :up_front(500) },
     Draw { ..true_draw, outcome: :weekly(110.01) },
@@ -166,31 +207,68 @@ test "closing draws the seed's row for every household, and offers what was chos
     Draw { ..true_draw, outcome: :unanswered },
     Draw { ..true_draw, is_contradicted: true },
   ] {
-    expect not is_allowed(before, "ann", state => close(edit state, draw: draw))
+    expect broken_rule(before, "ann", state => close(edit state, draw: draw)) == rule
   }
+
+  expect broken_rule(open_state(), "ann", state => close(edit state)) == rule
 }
 
-test "after closing, the households, answers and draws are fixed" {
-  expect not is_allowed(closed_state(), "wen", state => enroll(edit state, "h2"))
-  expect not is_allowed(closed_state(), "ann", state => state.draws.remove(("s", "h1")))
+test "the seed picks the plan too" {
+  study = Study { ..sample_study(), plans: [lights(), Plan { ..lights(), code: "lamps" }] }
+  closed = Study { ..study, lottery: study.lottery.closed(Moment.epoch()) }
+  var before = open_state()
+  put_study(edit before, study)
+  allowed = [0, 1].map(plan => {
+    draw = Draw { place: lottery.Place { plan, row: 7 }, outcome: :unanswered }
+    is_allowed(before, "ann", state => close(edit state, closed, draw))
+  })
+
+  expect allowed == [false, true]
+}
+
+test "closing draws for every household" {
+  rule = "closing draws for every household"
+  expect broken_rule(answered_state(steady), "ann", state => close(edit state, draw: none)) == rule
+
+  // A draw for someone who isn't enrolled doesn't make up the number.
+  place = lottery.drawn_place("03", "h2", [lights()])
+  expect broken_rule(answered_state(steady), "ann", state => {
+    close(edit state, draw: none)
+    state.draws.put(("s", "h2"), Private("s", Draw { place, outcome: :unanswered }))
+  }) == rule
+}
+
+test "households and answers are only added before closing" {
+  rule = "households and answers are only added before closing"
+  expect broken_rule(closed_state(), "wen", state => enroll(edit state, "h2")) == rule
 
   var unanswered = open_state()
   close(edit unanswered, draw: Draw { ..true_draw, outcome: :unanswered })
-  expect not is_allowed(unanswered, "wen", state => record(edit state, samples.sheet(steady)))
+  expect broken_rule(unanswered, "wen", state => record(edit state, samples.sheet(steady))) == rule
 }
 
-test "only the crew follows up, and only on an offer" {
-  paid = Private("s", FollowUp {
-    followed_through: true,
-    recorded_by: "wen",
-    recorded_at: Moment.epoch(),
-  })
+test "a draw is made at closing, and never changes" {
+  rule = "a draw is made at closing, and never changes"
+  other = Private("s", Draw { ..true_draw, outcome: :declined })
+  expect broken_rule(closed_state(), "ann", state => state.draws.remove(("s", "h1"))) == rule
+  expect broken_rule(closed_state(), "ann", state => state.draws.put(("s", "h1"), other)) == rule
+  expect broken_rule(closed_state(), "ann", state => state.draws.put(("s", "h2"), other)) == rule
+}
 
-  var declined = answered_state("DDD DDD DDD")
+const paid = FollowUp { followed_through: true, recorded_by: "wen", recorded_at: Moment.epoch() }
+
+fn follow_up(edit state: State) { state.follow_ups.put(("s", "h1"), Private("s", paid)) }
+
+test "only the crew follows up, and only on an offer" {
+  rule = "only the crew follows up, and only on an offer"
+  var declined = answered_state("DDD DDD DDD"), followed_up = closed_state()
   close(edit declined, draw: Draw { ..true_draw, outcome: :declined })
-  expect is_allowed(closed_state(), "wen", state => state.follow_ups.put(("s", "h1"), paid))
-  expect not is_allowed(closed_state(), "bo", state => state.follow_ups.put(("s", "h1"), paid))
-  expect not is_allowed(declined, "wen", state => state.follow_ups.put(("s", "h1"), paid))
+  follow_up(edit followed_up)
+  expect is_allowed(closed_state(), "wen", state => follow_up(edit state))
+  expect broken_rule(closed_state(), "bo", state => follow_up(edit state)) == rule
+  expect broken_rule(declined, "wen", state => follow_up(edit state)) == rule
+  expect broken_rule(answered_state(steady), "wen", state => follow_up(edit state)) == rule
+  expect broken_rule(followed_up, "wen", state => state.follow_ups.remove(("s", "h1"))) == rule
 }
 
 test "a study's rows are private to it" {
@@ -216,7 +294,6 @@ test "a study's rows are private to it" {
     state.draws.put(("s", "h1"), Private("t", true_draw))
   }) == rule
 
-  paid = FollowUp { followed_through: true, recorded_by: "wen", recorded_at: Moment.epoch() }
   expect broken_rule(
     closed_state(),
     "wen",
