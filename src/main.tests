@@ -7,7 +7,8 @@ import server/access_test { Customer }
 import server/request_search
 import server/scenarios { kill, start, Reply, TestClient, anonymous, as_user, wait }
 import server/two_worlds
-import ./plans { Plan }
+import ./answers { Choice }
+import ./plans { Plan, Price }
 import ./samples { choices, fridge, lights, radio }
 
 fn with_server(scenario: fn()) { scenarios.run(main, scenario) }
@@ -637,6 +638,157 @@ test "the report counts the latest answers that agree, once the study has closed
       == `{"weekly":130.00,"total":1300.00,"extra":300.00,"extra_percent":30.00}`
     expect report.json_at("plans.1.demand.up_front") == `[{"price":9000.00,"buyers":0}]`
   })
+}
+
+// A generated visit, in one of two studies whose households have the same codes. It always fits its
+// plan, so it's only refused for what was said before.
+type Few = Int where 0 <= it <= 1
+data Said { study: Few, household: Few, plan: Few, buys: [Bool; 2], either: [Choice; 2] }
+type Sayings = List<Said> where it.size <= 24
+
+fn model_plans() -> List<Plan> { [fridge(), radio()] }
+
+fn Said.choices(self) -> List<Choice> {
+  var all: List<Choice> = [
+    if @buys[0] { :up_front } else { :decline },
+    if @buys[1] { :weekly } else { :decline },
+  ]
+
+  all.extend(@either[..@plan + 1])
+  all
+}
+
+// answers.tests checks `flagged_rows` against a model of its own.
+fn Said.flagged_rows(self) -> List<Int> {
+  answers.flagged_rows(model_plans()[@plan].rows(), @choices()).map(at => at + 1)
+}
+
+fn visits_of(accepted: [Said], household: Int, plan: Int) -> List<Said> {
+  accepted.filter(said => said.household == household and said.plan == plan)
+}
+
+// Each household's last visit for each plan that it has answered, in the order of their codes.
+fn last_visits(accepted: [Said]) -> List<Said> {
+  [(0, 0), (0, 1), (1, 0), (1, 1)].filter_map(((household, plan)) => {
+    copy visits_of(accepted, household, plan).last()
+  })
+}
+
+// Checks the revisits that are left, and closes the study. Returns its seed.
+fn close_as_in_model(operator: TestClient, study: Str, accepted: [Said]) -> Text {
+  flagged = last_visits(accepted).filter(said => not said.flagged_rows().is_empty())
+  revisits = operator.get("{study}/revisits")
+  expect revisits.int_at("revisits.size") == flagged.size
+  for at, said in flagged {
+    expect revisits.json_at("revisits.{at}")
+      == json.object()
+        .put("household", "h{said.household}")
+        .put("plan", model_plans()[said.plan].code)
+        .put("visits", visits_of(accepted, said.household, said.plan).size)
+        .put("rows", said.flagged_rows())
+        .finish()
+  }
+
+  closing = operator.post("{study}/close", "")
+  if flagged.is_empty() and last_visits(accepted).size == 4 { return closing.text_at("seed") }
+  expect is_refused(closing, 409, if flagged.is_empty() { "visits_left" } else { "revisits_left" })
+  operator.post("{study}/close?leave_unfinished=true", "").text_at("seed")
+}
+
+fn check_saved_visits(operator: TestClient, study: Str, accepted: [Said], household: Int) {
+  expected = visits_of(accepted, household, 0) + visits_of(accepted, household, 1)
+  listed = operator.get("{study}/households/h{household}/visits")
+  expect listed.int_at("visits.size") == expected.size
+  for at, said in expected {
+    expect listed.text_at("visits.{at}.plan") == model_plans()[said.plan].code
+    expect listed.json_at("visits.{at}.choices") == json.encode(said.choices())
+    expect listed.json_at("visits.{at}.flagged_rows") == json.encode(said.flagged_rows())
+  }
+}
+
+// Returns whether the household has an offer.
+fn check_draw(draw: Reply, accepted: [Said], seed: Str, household: Int) -> Bool {
+  (plan, row) = recipe(seed, "h{household}", [3, 4])
+  expect draw.text_at("plan") == model_plans()[plan - 1].code and draw.int_at("row") == row
+  said = visits_of(accepted, household, plan - 1).last() else {
+    expect draw.text_at("outcome") == "unanswered" and not draw.contains("price")
+    return false
+  }
+
+  expect draw.json_at("contradicted") == "{said.flagged_rows().has(row)}"
+  choice = said.choices()[row - 1]
+  if choice is :decline {
+    expect draw.text_at("outcome") == "declined" and not draw.contains("price")
+    return false
+  }
+
+  terms = model_plans()[plan - 1].rows()[row - 1]
+  expect draw.text_at("offer.pay") == choice.name
+  expect json.try_decode<Price>(draw.json_at("offer.price"))
+    == if choice is :up_front { terms.up_front } else { terms.weekly }
+  true
+}
+
+fn check_counts(report: Reply, accepted: [Said]) {
+  for plan in 0..2 {
+    answered = last_visits(accepted).filter(said => said.plan == plan)
+    counted = answered.filter(said => said.flagged_rows().is_empty())
+    expect ["counted", "flagged", "unanswered"].map(name => report.int_at("plans.{plan}.{name}"))
+      == [counted.size, answered.size - counted.size, 2 - answered.size]
+    for row, curve in ["up_front", "weekly"] {
+      expect report.int_at("plans.{plan}.demand.{curve}.0.buyers")
+        == counted.count(said => said.buys[row])
+    }
+  }
+}
+
+fn check_against_model(sayings: [Said], paid: [Bool; 2]) {
+  ann = sign_up("ann")
+  studies = [create_study(ann, model_plans()), create_study(ann, model_plans())]
+  for study in studies {
+    for code in ["h0", "h1"] { _ = enroll(ann, study, code) }
+  }
+
+  var accepted: List<List<Said>> = [[], []]
+  for said in sayings {
+    body = json.object().put("plan", model_plans()[said.plan].code).put("choices", said.choices())
+    reply = ann.post("{studies[said.study]}/households/h{said.household}/visits", body.finish())
+    earlier = visits_of(accepted[said.study], said.household, said.plan)
+    if earlier.last() is some(last) and last.flagged_rows().is_empty() {
+      expect is_refused(reply, 409, "sealed")
+    } else if earlier.size == 20 {
+      expect is_refused(reply, 409, "too_many_visits")
+    } else {
+      expect reply.status() == 201 and reply.int_at("flagged.size") == said.flagged_rows().size
+      accepted[said.study].push(said)
+    }
+  }
+
+  kill()
+  start([])
+  for number, study in studies {
+    seed = close_as_in_model(ann, study, accepted[number])
+    var offers = List<Bool>()
+    for household in 0..2 {
+      check_saved_visits(ann, study, accepted[number], household)
+      draw = ann.get("{study}/households/h{household}/draw")
+      has_offer = check_draw(draw, accepted[number], seed, household)
+      expect follow_up(ann, study, "h{household}", paid[household]).status()
+        == if has_offer { 200 } else { 409 }
+      if has_offer { offers.push(paid[household]) }
+    }
+
+    report = ann.get("{study}/report")
+    check_counts(report, accepted[number])
+    expect report.int_at("follow_through.all.offers") == offers.size
+    expect report.int_at("follow_through.all.followed_through") == offers.count(it => it)
+  }
+}
+
+test "two studies agree with a plain list of what was said" (sayings: Sayings, paid: [Bool; 2])
+    with scenarios {
+  set_time_limit(2m)
+  with_server(() => check_against_model(sayings, paid))
 }
 
 // The next two tests find each route by themselves, starting from the requests that are sent here.
