@@ -16,6 +16,15 @@ pub fn price_of(row: Row, choice: Choice) -> Price? {
 
 // Whether there's one choice for each row, among those that it offers.
 pub fn fit(rows: [Row], choices: [Choice]) -> Bool {
+  claim result
+    == (choices.size == rows.size and every at, choice in choices {
+      match choice {
+        :up_front => rows[at].up_front is not none
+        :weekly => rows[at].weekly is not none
+        :decline => true
+      }
+    })
+
   choices.size == rows.size
     and every at in 0..rows.size { price_of(rows[at], choices[at]) is not none }
 }

@@ -791,6 +791,23 @@ test "two studies agree with a plain list of what was said" (sayings: Sayings, p
   with_server(() => check_against_model(sayings, paid))
 }
 
+// Generated visits seldom finish a study, or leave just one visit undone.
+test "so do a study that's finished and one that nearly is" with scenarios {
+  paid = each([true, false], [false, true])
+  var sayings = List<Said>()
+  for number in 0..7 {
+    sayings.push(Said {
+      study: number / 4,
+      household: number / 2 % 2,
+      plan: number % 2,
+      buys: [true, true],
+      either: [:weekly, :weekly],
+    })
+  }
+
+  with_server(() => check_against_model(sayings, paid))
+}
+
 // The next two tests find each route by themselves, starting from the requests that are sent here.
 fn set_up_customer(name: Str) -> Customer {
   (operator, spare, worker) = (sign_up(name), sign_up("{name}-spare"), sign_up("{name}-worker"))

@@ -145,6 +145,10 @@ fn follow_up(
   new: NewFollowUp,
 ) -> Response {
   database.write(request, caller, (state, tx) => {
+    claim if succeeds {
+      peek(state.follow_ups.row((study, household)))?.followed_through == new.followed_through
+    }
+
     viewer = access.writer_for(state, tx, study)
     viewer.study.require_closed()
     draw = viewer.draw(error.found(state.draws.get(viewer.key(household))))
