@@ -53,8 +53,7 @@ fn draw_all(edit table: Draws, viewer: Viewer, households: [(Text, Text)], sheet
   claim every key: (Text, Text) { is_kept_or_as_chosen(old table, table, viewer, sheets, key) }
   claim every key in households { table.row((viewer.study_id(), key.1)) is not none }
 
-  for done, (_, household) in households {
-    invariant every i in 0..done { table.row((viewer.study_id(), households[i].1)) is not none }
+  for (_, household) in households {
     invariant every key: (Text, Text) {
       is_kept_or_as_chosen(old table, table, viewer, sheets, key)
     }
