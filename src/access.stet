@@ -25,6 +25,11 @@ pub spec fn Viewer.is_current(self, state: State) -> Bool {
 }
 
 pub fn viewer_for(state: State, caller: SignedIn<Text>, study_id: Str) -> Viewer {
+  claim if succeeds {
+    state.crew.row((result.reader.owner, caller.id)) is not none
+      and (result.role is :operator) == (state.studies.row(result.reader.owner)?.owner == caller.id)
+  }
+
   admit(state, caller.id, study_id)
 }
 
