@@ -13,13 +13,14 @@
 
 ## Rules that must always hold
 1. A household is offered only something that it chose, at exactly the price on the drawn row.
-2. A household's answers never influence which row is drawn, and nobody learns the row before
-   closing.
+2. A household's answers never influence which row is drawn, and nobody learns the row or the seed
+   before closing.
 3. Contradictory answers are flagged, and are never turned into a price that the household didn't
    state.
-4. What a household said is never rewritten. Only contradictory answers are revisited, and the
-   earlier ones are kept.
-5. There's one draw. Prices never change, and after closing nor do the answers or the offers.
+4. What a household said is saved as it was sent, with who recorded it and when, and is never
+   rewritten. Only contradictory answers are revisited, and the earlier ones are kept.
+5. There's one draw, and it covers every household. Prices never change, and after closing nor do
+   the answers or the offers.
 6. Only a study's operator and field workers can see or change it, and its answers stay sealed until
    it closes.
 

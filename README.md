@@ -92,32 +92,66 @@ field with no value, such as a share of nobody, is left out.
   Offers that are still `pending` count in its denominator.
 
 ## What's proved, and what isn't
-Proved, for every route, and checked again on every write. The proofs trust sign-in and the store.
+The proofs trust sign-in, the store, SHA-256 and the system's random bytes. They cover requests that
+don't panic. A proof about a reply ends at the record that a route turns into JSON.
+
+Proved of the saved data, for every route, and checked again on every write:
 - A saved offer is what the household last chose on the drawn row, at that row's price, and is
   marked if that choice was contradicted. A household that chose to buy there gets the offer.
-- The drawn row comes from the seed, the household's code and the plans alone.
+- Closing draws for every household. The row comes from the seed, the household's code and the plans
+  alone.
 - A study's prices and seed never change. It closes once, and its households, answers and draws are
   then fixed.
-- Every saved visit flags just its contradictory rows. Only flagged answers can be revisited, and
-  the earlier visits are kept.
+- Every saved visit flags just its contradictory rows, and says who recorded it and when. Only
+  flagged answers can be revisited, and the earlier visits are kept.
 - Only the crew enrolls, records and follows up. Only the operator closes or invites.
+
+Proved of what routes save and show:
+- A study shows each of its rows with the saved prices.
+- A visit's choices are saved as they were sent, under the household and the plan that it names.
+  It's accepted just when it comes from the crew, for an enrolled household of an open study, fits
+  its plan, and is a first visit or a revisit that's allowed. The reply has just the flagged rows.
+- A draw's reply has the saved plan, row, offer, mark of a contradiction and follow-up. Its offer is
+  what the household chose on the row that the reply names, at that row's price. That last part
+  assumes that the data folder has only ever been written by code that keeps these rules.
+- A follow-up is saved as it was sent.
+- The report is made from each of the study's households once: from its latest visit for each plan,
+  its draw and its follow-up.
+
+Proved about who sees what. This says nothing of how long a reply takes, or of the store's keys,
+counts and indexes:
+- A route can only look inside a study's rows for someone on its crew. Answers that agree can only
+  be read for its operator, after closing.
+- A seed is made from 32 random bytes. Only the route that closes a study can mark its seed as
+  revealed, and its change to the store only does that when it goes on to close the study.
+- Until closing, no `GET` under a study depends on its seed, apart from `seed_sha256`, so none tells
+  a drawn row. Nor does one depend on a household's answers, apart from the number of visits and the
+  latest one's flagged rows. That covers refusals too, and each route above but `GET …/revisits`.
+- The functions through which routes read an open study's answers give no more than that to any
+  route, including the list of revisits and the refusal of a visit.
 
 Proved of the calculations:
 - A yes at one price with a no at the same or a lower one is always flagged. A household that weighs
   each price against a fixed worth never is, if on a tie it buys, and pays up front.
-- Answers on other rows don't change an offer, and the reply that's built from it has its price.
+- Answers on other rows don't change an offer.
 - Each point of a demand curve counts just the unflagged visits that chose that price, and no curve
-  rises with price. The median premium is one that some unflagged household chose to pay.
-
-Checked on every write, but not proved: closing draws for every household.
+  rises with price.
+- Each step of paying later has its true premium and counts, and `buyers` is as described above. The
+  median is the highest step that at least half of them chose, and is left out only if there's none.
+- The follow-through counts just the offers. Each share and percentage is rounded to the nearest.
 
 Only tested:
-- That a visit is saved as it was sent, and that its flags are shown.
-- That answers are flagged just when no ranking of the purchases could explain them.
-- That the draw is even, and follows the recipe above.
-- Who may read what, and that the seed and the answers stay hidden until closing.
-- Gathering the visits for the report, and its other figures.
-- Invitations, crashes, retries and races, and the largest study on the built server.
+- That each route passes the real caller and its own inputs to the proved functions, and sends what
+  they return.
+- That answers are flagged just when no ranking of the purchases could explain them, and which other
+  rows a flagged one `contradicts`.
+- That the draw is even and follows the recipe above, and that `seed_sha256` is the seed's hash.
+- That the replies to writes, `GET /studies` and the list of revisits give away no seed or drawn row,
+  that no seed is logged, and that the replies to writes give away no sealed answer.
+- That closing waits for the field work, and what the lists of revisits and of visits hold.
+- That a study is saved as it was sent, and that the other valid requests are accepted.
+- Invitations, the limits, pages, crashes, retries and races, and the largest study on the built
+  server.
 
 Anyone who can read the data folder can read the seed and the answers, so someone other than the
 operator should host it if households have to trust the seal. Nothing can tell whether a field
