@@ -8,7 +8,12 @@ import ./plans { Plan, Plans }
 pub type Lottery { seed: Text, pub readonly closed_at: Moment? = none }
 pub Lottery is store.Row, Equal
 
-pub fn Lottery.new(random_bytes: [u8]) -> Lottery { Lottery { seed: codec.hex(random_bytes) } }
+pub fn Lottery.new(random_bytes: [u8]) -> Lottery {
+  // Every byte counts. A seed that kept just a few could be found by guessing at its hash.
+  claim codec.from_hex(result.seed) is some(kept) and kept == random_bytes
+
+  Lottery { seed: codec.hex(random_bytes) }
+}
 
 // This is shown from the start, so that anyone who notes it can tell that the seed wasn't swapped.
 pub fn Lottery.commitment(self) -> Text { codec.hex(sha256.sha256(@seed)) }

@@ -81,6 +81,15 @@ fn create(caller: SignedIn<Text>, request: Request, new: NewStudy) -> Response {
   claim before Lottery.new(bytes) { bytes.size == 32 and Random.bytes returned bytes }
 
   database.write(request, caller, (state, tx) => {
+    // The study is saved as it was sent, with that seed. A viewer's study is read from the store.
+    claim if succeeds { study_view called }
+    claim before study_view(saved) {
+      saved.study.name == new.name
+        and saved.study.currency == new.currency
+        and saved.study.plans == new.plans
+        and Lottery.new returned saved.study.lottery
+    }
+
     if state.studies.count_by(it => it.operator, tx.user_id) >= max_studies_per_operator {
       fail error.conflict("you have too many studies", code: "too_many_studies")
     }
