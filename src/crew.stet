@@ -61,6 +61,14 @@ data Acceptance is Json { invitation: Text }
 
 fn join(caller: SignedIn<Text>, request: Request, study: Str, acceptance: Acceptance) -> Response {
   database.write(request, caller, (state, tx) => {
+    // All that's proved about who sees what rests on this: nobody gets in without the code of a
+    // live invitation to this study, and nobody else can use that code afterward.
+    claim if succeeds {
+      (old state).invitations.row((study, sha256.sha256(acceptance.invitation))) is some(expiry)
+        and tx.now < expiry
+        and state.invitations.row((study, sha256.sha256(acceptance.invitation))) is none
+    }
+
     key = (study, sha256.sha256(acceptance.invitation))
     if not (state.invitations.get(key) is some(expiry) and tx.now < expiry) {
       fail error.not_found()
@@ -94,6 +102,12 @@ pub fn crew_view(state: State, viewer: Viewer) -> CrewView {
 
 fn remove(caller: SignedIn<Text>, request: Request, study: Str, member: Str) -> Response {
   database.write(request, caller, (state, tx) => {
+    // They're off the crew, and no invitation is left for them to come back with.
+    claim if succeeds {
+      state.crew.row((study, member)) is none
+        and every hash: [u8; 32] { state.invitations.row((study, hash)) is none }
+    }
+
     viewer = access.writer_for(state, tx, study)
     viewer.require_operator()
     if not state.crew.has(viewer.key(member)) { fail error.not_found() }
