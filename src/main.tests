@@ -210,6 +210,47 @@ fn study_with_household(plans: [Plan] = [lights()]) -> (TestClient, Text) {
   (ann, study)
 }
 
+// Follows `next` through a list, and returns one field of each of its items.
+fn read_pages(client: TestClient, path: Str, list: Str, field: Str, limit: Int) -> List<Text> {
+  var found = List<Text>(), from = ""
+  loop {
+    page = client.get("{path}?limit={limit}&from={from}")
+    size = page.int_at("{list}.size")
+    for at in 0..size {
+      item = page.text_at("{list}.{at}.{field}")
+      expect not found.has(item)
+      found.push(item)
+    }
+
+    if not page.contains(`"next"`) { return found }
+    expect size == limit
+    from = page.text_at("next")
+  }
+}
+
+test "the pages of each list have all of its items, once each" with scenarios {
+  limit = each(1, 2, 3, 4)
+  with_server(() => {
+    ann = sign_up("ann")
+    studies = List.filled_by(3, _ => create_study(ann))
+    expect read_pages(ann, "/studies", "studies", "id", limit).map(id => "/studies/{id}") == studies
+
+    // The study that's read has another's rows on either side of its own.
+    codes: List<Text> = ["h1", "h10", "h2"]
+    for study in studies {
+      for code in codes {
+        _ = enroll(ann, study, code)
+        _ = visit(ann, study, code, "UUD WDW UUU")
+      }
+    }
+
+    expect read_pages(ann, "{studies[1]}/households", "households", "code", limit) == codes
+    expect read_pages(ann, "{studies[1]}/revisits", "revisits", "household", limit) == codes
+    for study in studies { _ = ann.post("{study}/close?leave_unfinished=true", "") }
+    expect read_pages(ann, "{studies[1]}/draws", "draws", "household", limit) == codes
+  })
+}
+
 test "contradictory answers are flagged until a revisit settles them" with scenarios {
   with_server(() => {
     (ann, study) = study_with_household([lights(), fridge()])
