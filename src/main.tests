@@ -525,6 +525,26 @@ test "after closing, the operator can read every visit, and a flagged draw says 
   })
 }
 
+test "each visit is listed with who recorded it and when, even once they've left" with scenarios {
+  with_server(() => {
+    (ann, study) = study_with_household()
+    (wen, yao) = (sign_up("wen"), sign_up("yao"))
+    places = [hire(ann, study, wen), hire(ann, study, yao)]
+    _ = visit(wen, study, "h1", "UUD WDW UUU")
+    expect ann.delete(places[0]).status() == 204
+    wait(48h)
+    _ = visit(yao, study, "h1", "UUD WWD WWU")
+    wait(24h)
+
+    _ = ann.post("{study}/close", "")
+    listed = ann.get("{study}/households/h1/visits")
+    for at, age in [72h, 24h] {
+      expect "{study}/crew/{listed.text_at("visits.{at}.recorded_by")}" == places[at]
+      expect listed.is_time_near("visits.{at}.recorded_at", -age)
+    }
+  })
+}
+
 // The test needs a secret's owner to see that its two worlds differ. Not even the worker can read
 // answers back, so they also jot them down as the name of a study of their own.
 fn visit_and_jot_down(worker: TestClient, study: Str, visits: [Text]) -> Reply {
