@@ -652,6 +652,47 @@ test "whatever fails, retries leave one visit and one draw, from the committed s
   })
 }
 
+// A retry that was saved again would take the place of the revisit that came after it.
+test "a visit that's retried within a day isn't saved again, even after a restart" with scenarios {
+  with_server(() => {
+    (ann, study) = study_with_household()
+    retrier = ann.with_header("idempotency-key", "first visit")
+    first = visit(retrier, study, "h1", "UUD WDW UUU")
+    revisit = visit(ann, study, "h1", "DUU DDD UUU")
+    kill()
+    start([])
+    wait(23h)
+    expect visit(retrier, study, "h1", "UUD WDW UUU").body == first.body
+    expect is_refused(visit(retrier, study, "h1", "UUD WWD WWU"), 409, "key_reused")
+    expect ann.get("{study}/households/h1").json_at("plans.0") == revisit.body
+
+    // NOTES.md asks whether a day is long enough.
+    wait(2h)
+    expect visit(retrier, study, "h1", "UUD WDW UUU").int_at("visits") == 3
+  })
+}
+
+// If a study that's still open gave away a draw, its households could answer to suit.
+test "whatever fails, requests that race a closing tell of it only if it's saved" with scenarios {
+  with_server(() => {
+    (ann, study) = study_with_household()
+    _ = visit(ann, study, "h1", "DDD DDD DDD")
+    replies = simulate(() => tasks.map_index(4, i => match i {
+      0 => ann.post("{study}/close", "")
+      1 => ann.get(study)
+      2 => ann.get("{study}/households/h1/draw")
+      else => follow_up(ann, study, "h1", true)
+    }))
+
+    scenarios.power_loss()
+    start([])
+    if ann.get(study).contains("closed_at") { return }
+    for reply in replies {
+      for word in [`"seed"`, `"outcome"`, "no_offer"] { expect not reply.body.contains(word) }
+    }
+  })
+}
+
 fn follow_up(worker: TestClient, study: Str, household: Str, followed_through: Bool) -> Reply {
   body = json.object().put("followed_through", followed_through).finish()
   worker.put("{study}/households/{household}/follow-up", body)
