@@ -1,15 +1,32 @@
 # Notes
 
 ## Open questions about the spec
+- **Who may create a study?** Here, anyone who signs up, and nothing can be deleted. So a stranger
+  can fill the server's memory, and then every study's visits and closing are refused. A quota
+  wouldn't stop someone who can make more accounts. The other way is for the host to approve
+  operators.
 - **Is a contradictory choice still offered if its row is drawn?** Here it is, exactly as it was
   stated, and the offer is marked as contradicted. Withholding it would let one answer cancel
   another, and the household can still turn the offer down.
 - **What does "sealed" cover?** Here, answers that agree with each other can't be changed, even to
-  mend a slip of the pen, and nobody can read them before closing.
+  mend a slip of the pen, and nobody can read them before closing. But the whole crew sees a visit's
+  flagged rows, and can often work out its other choices from them. The other way is to show those
+  rows only to the worker who records the visit, and tell the rest just that it needs a revisit.
 - **Who picks the seed?** Here the server does, as the study is created. An operator who picked it
   could try seeds until the draw suited them.
 - **What counts as following through on a weekly offer?** Here, making the first payment. Later
   payments aren't tracked.
+- **How long may a field worker be out of touch before retrying?** Here, a day. A later retry of a
+  flagged visit is saved as a revisit, and so replaces a newer visit that's still flagged. Likewise
+  a follow-up. Remembering requests for longer takes more memory.
+- **Whose premium is it?** Here, that of everyone who bought on the third ladder, measured from its
+  price up front. A household that would pay nothing up front but takes 110 a week for 10 weeks
+  counts as paying 100 extra over a price of 1,000, though it never accepted that price. The other
+  way is to count only those who would also have paid it.
+- **Should a removed field worker's name stay on their visits?** Here a visit has only their id, and
+  the crew's list, which gives its name, drops them when they're removed.
+- **What if an operator loses their password?** Here it can't be changed or reset, and nobody else
+  can close their studies or read their reports.
 
 ## Rules that must always hold
 1. A household is offered only something that it chose, at exactly the price on the drawn row.
@@ -31,7 +48,10 @@
   weekly, however much it costs.
 - The draw picks a plan and then a row, each evenly. A household that declined that row, or never
   answered that plan, gets no offer and no second draw.
-- A later follow-up replaces an earlier one.
+- A later follow-up replaces an earlier one, which isn't kept.
+- The list of revisits has all that's flagged, even after the last allowed visit, or after closing.
+- A household is known only by its code, so one that's enrolled under two codes gets two draws.
+- A `from` that isn't one of that list's `next` values gives its first page.
 - An invitation works once, for a week. Removing a field worker withdraws all of the study's
   invitations, and leaves what they recorded. The operator can't leave the crew.
 - Studies, households and accounts can't be edited or deleted.

@@ -11,7 +11,13 @@ The operator gets demand curves, the premium on paying later, and the share who 
     tmp/main
 
 It listens on 127.0.0.1:8080 and keeps its data in data/. `HOST`, `PORT` and `DATA` change those,
-and `HOSTS` lists the names that it answers to. Put it behind a proxy for TLS.
+and `HOSTS` lists the names that it answers to. Put it behind a proxy for TLS, and set
+`STET_BEHIND_PROXY=https`, or all of its callers count as one for the limits on signing up.
+
+- **Let only people you trust reach it.** Anyone can sign up, and one account can fill the memory.
+  Nobody can then record a visit or close a study until the server is given more. The largest study
+  takes about 50 MB, or 750 MB with every revisit used.
+- **Back up right after closing.** An older backup opens the study again, with a seed that's known.
 
 ## A whole study
 
@@ -77,9 +83,13 @@ Whoever creates a study is its operator. Its crew is the operator and the field 
 | `GET …/report` | operator, after closing | The results |
 | `GET /healthz` | anyone | Whether the server is up |
 
-Long lists take `limit` and `from`, which is the `next` of the page before. A write to a study can
-be retried with the same `idempotency-key` header. An error has an `error` code and a `message`. A
-field with no value, such as a share of nobody, is left out.
+Long lists take `limit` and `from`, which is the `next` of the page before. An error has an `error`
+code and a `message`. A field with no value, such as a share of nobody, is left out.
+
+For a day, a write to a study can be retried with the same `idempotency-key` header, and isn't done
+twice. The retry gets the first reply, or 409 `already_done` if that had an invitation or the caller
+has since been removed from any crew. After a day it counts as a new request. Make keys random,
+since whoever has the account and a visit's key can test guesses at its choices by retrying it.
 
 ## The report
 - **`demand`** has the buyers at each price of the first two ladders. Its shares are of the
@@ -107,7 +117,7 @@ Proved of the saved data, for every route, and checked again on every write:
 - Only the crew enrolls, records and follows up. Only the operator closes or invites.
 
 Proved of what routes save and show:
-- A study shows each of its rows with the saved prices.
+- A study is saved as it was sent, and shows each of its rows with the saved prices.
 - A visit's choices are saved as they were sent, under the household and the plan that it names.
   It's accepted just when it comes from the crew, for an enrolled household of an open study, fits
   its plan, and is a first visit or a revisit that's allowed. The reply has just the flagged rows.
@@ -121,14 +131,19 @@ Proved of what routes save and show:
 Proved about who sees what. This says nothing of how long a reply takes, or of the store's keys,
 counts and indexes:
 - A route can only look inside a study's rows for someone on its crew. Answers that agree can only
-  be read for its operator, after closing.
-- A seed is made from 32 random bytes. Only the route that closes a study can mark its seed as
+  be read for its operator, after closing, when the crew also sees the one on the drawn row.
+- `POST …/crew` lets in only someone who has a live invitation to that study, and uses it up.
+  Removing a field worker takes them off the crew, and leaves no invitation.
+- A study's seed is 32 random bytes. Only the route that closes a study can mark its seed as
   revealed, and its change to the store only does that when it goes on to close the study.
-- Until closing, no `GET` under a study depends on its seed, apart from `seed_sha256`, so none tells
-  a drawn row. Nor does one depend on a household's answers, apart from the number of visits and the
-  latest one's flagged rows. That covers refusals too, and each route above but `GET …/revisits`.
+- Until closing, no `GET` under a study depends on its seed, apart from `seed_sha256`. Nor does one
+  depend on a household's answers, apart from the number of visits and the latest one's flagged
+  rows. That covers refusals too, and each route above but `GET …/revisits`.
 - The functions through which routes read an open study's answers give no more than that to any
   route, including the list of revisits and the refusal of a visit.
+
+That doesn't keep a flagged visit secret. From which rows are flagged and which aren't, the crew can
+often work out the rest of its choices.
 
 Proved of the calculations:
 - A yes at one price with a no at the same or a lower one is always flagged. A household that weighs
@@ -145,13 +160,15 @@ Only tested:
   they return.
 - That answers are flagged just when no ranking of the purchases could explain them, and which other
   rows a flagged one `contradicts`.
-- That the draw is even and follows the recipe above, and that `seed_sha256` is the seed's hash.
-- That the replies to writes, `GET /studies` and the list of revisits give away no seed or drawn row,
-  that no seed is logged, and that the replies to writes give away no sealed answer.
+- That the draw is even and follows the recipe above, and that `seed_sha256` is the seed's hash,
+  and so doesn't give it away.
+- That the replies to writes, `GET /studies` and the list of revisits give away no seed or drawn
+  row, that no seed is logged, and that the replies to writes, retries aside, give away no sealed
+  answer.
 - That closing waits for the field work, and what the lists of revisits and of visits hold.
-- That a study is saved as it was sent, and that the other valid requests are accepted.
-- Invitations, the limits, pages, crashes, retries and races, and the largest study on the built
-  server.
+- That valid requests other than visits are accepted.
+- Making and withdrawing invitations, the limits, pages, crashes, retries and races, and a study
+  with the most households, plans and rows on the built server.
 
 Anyone who can read the data folder can read the seed and the answers, so someone other than the
 operator should host it if households have to trust the seal. Nothing can tell whether a field
