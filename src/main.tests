@@ -9,9 +9,13 @@ import server/scenarios { kill, start, Reply, TestClient, anonymous, as_user, wa
 import server/two_worlds
 import ./answers { Choice }
 import ./plans { Plan, Price }
-import ./samples { choices, fridge, lights, radio }
+import ./samples { choices, fridge, lights, radio, readme_lights }
 
-fn with_server(scenario: fn()) { scenarios.run(main, scenario) }
+const host_key = "sixteen-letters-or-more"
+
+fn with_server(scenario: fn()) {
+  scenarios.run(main, settings: ["OPERATOR_KEY={host_key}"], scenario)
+}
 
 fn sign_up(name: Str) -> TestClient {
   as_user(name).with_login(anonymous().post("/join", "name={name}&password={name}+password", :form))
@@ -30,14 +34,18 @@ fn study_json(name: Str, plans: [Plan] = [lights()]) -> Text {
   json.object().put("name", name).put("currency", "KES").put("plans", plans).finish()
 }
 
+fn with_key(client: TestClient, key: Str = host_key) -> TestClient {
+  client.with_header("operator-key", key)
+}
+
 // Returns the new study's path.
 fn create_study(operator: TestClient, plans: [Plan] = [lights()]) -> Text {
-  "/studies/{operator.post("/studies", study_json(operator.name, plans)).text_at("id")}"
+  "/studies/{with_key(operator).post("/studies", study_json(operator.name, plans)).text_at("id")}"
 }
 
 test "a study needs an account, a name, a currency and a plan" with scenarios {
   with_server(() => {
-    ann = sign_up("ann")
+    ann = with_key(sign_up("ann"))
     expect anonymous().post("/studies", study_json("Kijiji")).status() == 401
     expect ann.post("/studies", study_json(" ")).status() == 400
     expect ann.post("/studies", study_json("Kijiji").replace("KES", "shillings")).status() == 400
@@ -45,6 +53,23 @@ test "a study needs an account, a name, a currency and a plan" with scenarios {
 
     created = ann.post("/studies", study_json("Kijiji"))
     expect created.status() == 201 and created.text_at("name") == "Kijiji"
+  })
+}
+
+test "creating a study needs the host's key, and field work doesn't" with scenarios {
+  with_server(() => {
+    (ann, bob, eve) = (sign_up("ann"), sign_up("bob"), sign_up("eve"))
+    study = create_study(ann, [readme_lights()])
+    for stranger in [eve, with_key(eve, "sixteen-letters-or-mor")] {
+      expect is_refused(stranger.post("/studies", study_json("Kijiji")), 403, "not_approved")
+    }
+
+    expect eve.get("/studies").json_at("studies") == "[]"
+    expect with_key(anonymous()).post("/studies", study_json("Kijiji")).status() == 401
+
+    _ = hire(ann, study, bob)
+    expect enroll(bob, study, "h1").status() == 201
+    expect visit(bob, study, "h1", "UU WW WU").status() == 201
   })
 }
 
@@ -68,13 +93,13 @@ test "each study commits to a seed of its own" with scenarios {
 
 test "an operator has at most 100 studies" with scenarios {
   with_server(() => {
-    ann = sign_up("ann")
+    ann = with_key(sign_up("ann"))
     for _ in 0..100 {
       expect ann.post("/studies", study_json("Kijiji")).status() == 201
     }
 
     expect is_refused(ann.post("/studies", study_json("Kijiji")), 409, "too_many_studies")
-    expect sign_up("bo").post("/studies", study_json("Kijiji")).status() == 201
+    expect with_key(sign_up("bo")).post("/studies", study_json("Kijiji")).status() == 201
   })
 }
 
@@ -335,7 +360,7 @@ data Fieldwork { operator: TestClient, study: Text, replies: List<Reply>, own_te
 // Does the same work each time, and then calls every GET route, including any that's added later.
 fn do_fieldwork(team: Str) -> Fieldwork {
   (operator, worker) = (sign_up("{team}-operator"), sign_up("{team}-worker"))
-  created = operator.post("/studies", study_json("Kijiji", [lights(), fridge()]))
+  created = with_key(operator).post("/studies", study_json("Kijiji", [lights(), fridge()]))
   id = created.text_at("id")
   study = "/studies/{id}"
   _ = hire(operator, study, worker)
@@ -549,7 +574,7 @@ test "each visit is listed with who recorded it and when, even once they've left
 // answers back, so they also jot them down as the name of a study of their own.
 fn visit_and_jot_down(worker: TestClient, study: Str, visits: [Text]) -> Reply {
   for letters in visits { expect visit(worker, study, "h1", letters).status() == 201 }
-  worker.post("/studies", study_json(visits.join(", ")))
+  with_key(worker).post("/studies", study_json(visits.join(", ")))
 }
 
 // Pairs of runs of visits that the crew mustn't be able to tell apart.

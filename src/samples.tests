@@ -15,6 +15,16 @@ pub fn lights() -> Plan {
   }
 }
 
+// The plan in README.md's example, which has two rows on each ladder.
+pub fn readme_lights() -> Plan {
+  Plan {
+    ..lights(),
+    up_front: [500, 1000],
+    weekly: [60, 120],
+    either: Either { up_front: 1000, weekly: [110, 130] },
+  }
+}
+
 // This has one row on each ladder.
 pub fn fridge() -> Plan {
   Plan {
