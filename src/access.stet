@@ -1,6 +1,7 @@
 // Who may do what. Handlers look inside rows only through these functions, and don't test the
 // caller themselves.
 import error
+import sha256
 import server/http { SignedIn }
 import server/private_rows { Private, Reader }
 import server/saved_state { Tx }
@@ -8,6 +9,19 @@ import ./answers { Choice }
 import ./draws { Draw, FollowUp }
 import ./sheets { Refusal, Sheet, Visit }
 import ./state { CrewMember, Household, peek, State, Study }
+
+// The hash of the key that the host gives to those who may run studies, or none if it set no key.
+pub data HostKey { hash: [u8; 32]? }
+
+pub fn HostKey.require_match(self, sent: [u8]?) {
+  claim succeeds == (sent is some(key) and @hash == sha256.sha256(key))
+
+  if not (@hash is some(hash)
+      and sent is some(key)
+      and sha256.constant_time_eq(hash, sha256.sha256(key))) {
+    fail error.forbidden("creating a study needs the host's key", code: "not_approved")
+  }
+}
 
 pub type Role = operator | field_worker
 

@@ -46,6 +46,12 @@ claim never uses private_rows.Private.read except [
 // the route that closes a study may make one.
 claim never uses lottery.Lottery.closed except [closing.close, state.State.rules]
 
+// A study can't be made without a lottery, and no request gets one until it has shown the host's
+// key.
+claim before lottery.Lottery.new(_) inside studies.create {
+  access.HostKey.require_match returned _
+}
+
 fn add_routes(edit router: http.Router<Text>) {
   accounts.add_routes(edit router)
   studies.add_routes(edit router)
