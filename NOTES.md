@@ -1,10 +1,6 @@
 # Notes
 
 ## Open questions about the spec
-- **Who may create a study?** Here, anyone who signs up, and nothing can be deleted. So a stranger
-  can fill the server's memory, and then every study's visits and closing are refused. A quota
-  wouldn't stop someone who can make more accounts. The other way is for the host to approve
-  operators.
 - **Is a contradictory choice still offered if its row is drawn?** Here it is, exactly as it was
   stated, and the offer is marked as contradicted. Withholding it would let one answer cancel
   another, and the household can still turn the offer down.
@@ -40,8 +36,11 @@
    the answers or the offers.
 6. Only a study's operator and field workers can see or change it, and its answers stay sealed until
    it closes.
+7. Only someone who has the host's key can create a study. The key is never shown, logged or saved.
 
 ## Other rules
+- An empty `OPERATOR_KEY` counts as none. The key is checked before a new study's body is read, and
+  a retry needs it too.
 - A revisit asks the whole plan again, and only the latest visit counts.
 - Until closing, the crew can see the choices on flagged rows, and no others.
 - Answers about different plans never contradict each other. Nor does a taste for paying up front or

@@ -8,15 +8,22 @@ The operator gets demand curves, the premium on paying later, and the share who 
 ## Running it
 
     stet build
+    export OPERATOR_KEY=$(python3 -c "import secrets; print(secrets.token_hex(16))")
     tmp/main
 
 It listens on 127.0.0.1:8080 and keeps its data in data/. `HOST`, `PORT` and `DATA` change those,
 and `HOSTS` lists the names that it answers to. Put it behind a proxy for TLS, and set
 `STET_BEHIND_PROXY=https`, or all of its callers count as one for the limits on signing up.
 
-- **Let only people you trust reach it.** Anyone can sign up, and one account can fill the memory.
-  Nobody can then record a visit or close a study until the server is given more. The largest study
-  takes about 50 MB, or 750 MB with every revisit used.
+- **Give `OPERATOR_KEY` only to those who may run studies.** Creating a study needs it, and nothing
+  else does. With no key set, nobody can create one, and the existing ones carry on. A key of under
+  16 characters stops the server from starting. Make it random, since guesses aren't limited.
+- **A stranger can still sign up,** since field workers need to. Each address can make 600 accounts
+  an hour, with up to 20 sessions each. They take memory, disk and names, and are never deleted.
+  Logins take processor time, and even refused requests add to the log.
+- **Anyone on a crew can fill their study,** even one that was created without a key. The largest
+  takes about 50 MB, or 750 MB with every revisit used. If the memory fills, nobody can record a
+  visit or close a study until the server is given more.
 - **Back up right after closing.** An older backup opens the study again, with a seed that's known.
 
 ## A whole study
@@ -27,7 +34,8 @@ field() { python3 -c "import json, sys; print(json.load(sys.stdin)['$1'])"; }
 ann=$(curl -s $api/join --json '{"name": "ann", "password": "a long password"}' | field token)
 call() { curl -s -H "Authorization: Bearer $ann" "$@"; echo; }
 
-study=$api/studies/$(call $api/studies --json '{"name": "Kijiji", "currency": "KES", "plans": [{
+study=$api/studies/$(call $api/studies -H "operator-key: $OPERATOR_KEY" --json '{
+  "name": "Kijiji", "currency": "KES", "plans": [{
   "code": "lights", "description": "Two lights and a charger for a year", "weeks": 10,
   "up_front": [500, 1000], "weekly": [60, 120],
   "either": {"up_front": 1000, "weekly": [110, 130]}}]}' | field id)
@@ -66,7 +74,8 @@ Whoever creates a study is its operator. Its crew is the operator and the field 
 |-|-|-|
 | `POST /join`, `/login` | anyone | Takes `name` and `password`, and gives a bearer `token` |
 | `POST /logout` | signed in | Ends the session |
-| `POST /studies`, `GET /studies` | signed in | Creates a study, or lists yours |
+| `POST /studies` | signed in, with the host's key in `operator-key` | Creates a study. Without that key it gets 403 `not_approved` |
+| `GET /studies` | signed in | Lists your studies |
 | `GET …` | crew | The plans' rows, `seed_sha256`, and after closing the `seed` |
 | `POST …/invitations`, `DELETE …/invitations` | operator | Makes an `invitation`, or withdraws them all |
 | `POST …/crew` | signed in | Joins as a field worker, with an `invitation` |
@@ -117,6 +126,8 @@ Proved of the saved data, for every route, and checked again on every write:
 - Only the crew enrolls, records and follows up. Only the operator closes or invites.
 
 Proved of what routes save and show:
+- A new study's seed is only made in a request that has passed the check of the host's key. That
+  check passes just when a key is set, and the one that it's given has the same hash.
 - A study is saved as it was sent, and shows each of its rows with the saved prices.
 - A visit's choices are saved as they were sent, under the household and the plan that it names.
   It's accepted just when it comes from the crew, for an enrolled household of an open study, fits
@@ -158,6 +169,8 @@ Proved of the calculations:
 Only tested:
 - That each route passes the real caller and its own inputs to the proved functions, and sends what
   they return.
+- Reading `OPERATOR_KEY` and the `operator-key` header, and that the key is never shown, logged or
+  saved.
 - That answers are flagged just when no ranking of the purchases could explain them, and which other
   rows a flagged one `contradicts`.
 - That the draw is even and follows the recipe above, and that `seed_sha256` is the seed's hash,

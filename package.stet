@@ -11,3 +11,5 @@ limits src/main.stet
   nobody may use saved_state.Tx.dry_run, saved_state.Tx.rollback
   // This reads any private row.
   only src/state may use private_rows.Private.read_for_index
+  // This gives the text of the host's key.
+  only src/access may use settings.Secret.expose

@@ -1,6 +1,7 @@
 // Who may do what. Handlers look inside rows only through these functions, and don't test the
 // caller themselves.
 import error
+import settings
 import sha256
 import server/http { SignedIn }
 import server/private_rows { Private, Reader }
@@ -12,6 +13,15 @@ import ./state { CrewMember, Household, peek, State, Study }
 
 // The hash of the key that the host gives to those who may run studies, or none if it set no key.
 pub data HostKey { hash: [u8; 32]? }
+
+pub fn HostKey.from_settings() -> HostKey {
+  key = settings.secret("OPERATOR_KEY") else return HostKey { hash: none }
+  if key.expose().char_count() < 16 {
+    fail settings.invalid("OPERATOR_KEY", "must have at least 16 characters")
+  }
+
+  HostKey { hash: sha256.sha256(key.expose()) }
+}
 
 pub fn HostKey.require_match(self, sent: [u8]?) {
   claim succeeds == (sent is some(key) and @hash == sha256.sha256(key))

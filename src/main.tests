@@ -73,6 +73,73 @@ test "creating a study needs the host's key, and field work doesn't" with scenar
   })
 }
 
+test "any other key is refused, whatever the body, and nothing is saved" with scenarios {
+  with_server(() => {
+    ann = sign_up("ann").with_header("idempotency-key", "study")
+    _ = create_study(ann)
+    saved = scenarios.stored_rows()
+    others: List<Text> = [
+      "",
+      host_key[1..],
+      "{host_key}s",
+      host_key.upper_ascii(),
+      codec.hex(sha256.sha256(host_key)),
+    ]
+
+    for client in [ann] + others.map(key => with_key(ann, key)) {
+      // The first of these repeats the request that worked.
+      for body in [study_json("ann"), study_json("Kijiji"), study_json(" "), "not JSON"] {
+        expect is_refused(client.post("/studies", body), 403, "not_approved")
+      }
+    }
+
+    expect scenarios.stored_rows() == saved
+  })
+}
+
+test "without its key the server makes no new study, and the old ones carry on" with scenarios {
+  setting = each("OPERATOR_KEY=", "OPERATOR_KEY=just-sixteen-now")
+  with_server(() => {
+    (ann, study) = study_with_household()
+    start([setting])
+    for client in [ann, with_key(ann), with_key(ann, "")] {
+      expect is_refused(client.post("/studies", study_json("Kijiji")), 403, "not_approved")
+    }
+
+    expect visit(ann, study, "h1", "UUD WWD WWU").status() == 201
+    expect ann.post("{study}/close", "").status() == 200
+    expect ann.get("{study}/report").int_at("households") == 1
+  })
+}
+
+test "a key of under 16 characters stops the server from starting" with scenarios {
+  key = each("short", "fifteen-letters", "éééééééééééééé")
+  scenarios.run(main, autostart: false, () => {
+    ended = scenarios.run_command("OPERATOR_KEY={key}")
+    expect ended.exit_code == 2
+    expect ended.stderr.contains("OPERATOR_KEY: must have at least 16 characters")
+    expect not ended.stderr.contains(key)
+  })
+}
+
+test "the host's key is never shown, logged or saved" with scenarios {
+  scenarios.run(main, autostart: false, () => {
+    since = scenarios.checkpoint()
+    start(["OPERATOR_KEY={host_key}"])
+    ann = sign_up("ann").with_header("idempotency-key", "study")
+    for client in [with_key(ann), with_key(ann, "{host_key}s"), with_key(anonymous())] {
+      for body in [study_json("Kijiji"), study_json(" ")] {
+        expect not client.post("/studies", body).contains(host_key)
+      }
+    }
+
+    start([])
+    expect since.places_reached(host_key) == [] and not since.output().contains(host_key)
+    expect scenarios.count_writes_containing(host_key) == 0
+    expect scenarios.count_writes_containing("Kijiji") > 0
+  })
+}
+
 test "a study shows its numbered rows to its operator alone" with scenarios {
   with_server(() => {
     ann = sign_up("ann")

@@ -1,10 +1,11 @@
 // The routes that set up a study and show it.
 import error
 import json { Json }
+import settings
 import server/http { Created, Request, Response, SignedIn }
 import server/private_rows { Private }
 import server/verbs { Verbs }
-import ./access { Role, Viewer }
+import ./access { HostKey, Role, Viewer }
 import ./crew
 import ./lottery { Lottery }
 import ./paging { Paging }
@@ -76,10 +77,13 @@ pub fn study_view(viewer: Viewer) -> StudyView {
 
 data NewStudy is Json { name: Name, currency: Currency, plans: Plans }
 
-fn create(caller: SignedIn<Text>, request: Request, new: NewStudy) -> Response {
+fn create(caller: SignedIn<Text>, request: Request, body: http.Later<NewStudy>) -> Response {
   // Nobody picks the seed, or could work it out.
   claim before Lottery.new(bytes) { bytes.size == 32 and Random.bytes returned bytes }
 
+  // This comes before the body is read, and before a retry is given the first reply.
+  settings.Given<HostKey>.get().require_match(request.header_bytes("operator-key"))
+  new = body.read()
   database.write(request, caller, (state, tx) => {
     // The study is saved as it was sent, with that seed. A viewer's study is read from the store.
     claim if succeeds { study_view called }

@@ -11,6 +11,7 @@ data Login is Json { name: Text, password: Text }
 data Joined is Json { token: Text }
 data Study is Json { id: Text }
 
+const host_key = "sixteen-letters-or-more"
 const household_count = 5_000
 const plan_count = 10
 const ladder_size = 20
@@ -56,7 +57,12 @@ fn check(holds: Bool, what: Str) {
 // Starts the server, and waits until it says that it's ready.
 fn start() -> exec.Child {
   program = settings.program("PROGRAM") else panic("PROGRAM isn't set")
-  options = exec.Start { output: :pipe, overrides: exec.any_environment() }
+  options = exec.Start {
+    output: :pipe,
+    settings: [exec.EnvVar { name: "OPERATOR_KEY", value: host_key }],
+    overrides: exec.any_environment(),
+  }
+
   :started(server) = exec.start(program, options) else panic("the server didn't start")
   if Exec.stream(server, :output)?.next() is none { panic("the server didn't start") }
   server
@@ -68,7 +74,13 @@ fn main() {
   login = Login { name: "ann", password: "a long password" }
   token = api.post_json<Joined>("/join", json.encode(login)).token
   api.auth = web.bearer_from_secret(copy token, url)
-  id = api.post_json<Study>("/studies", largest_study()).id
+  creating = web.Request {
+    method: "POST",
+    headers: [("operator-key", host_key)],
+    body: :json(largest_study()),
+  }
+
+  id = json.decode<Study>(api.request("/studies", creating).body).id
 
   _ = tasks.map_index(household_count, 64, number => {
     household = json.object().put("code", "h{number}").put("name", "Household {number}").finish()
