@@ -745,7 +745,7 @@ test "whatever fails, retries leave one visit and one draw, from the committed s
 }
 
 // A retry that was saved again would take the place of the revisit that came after it.
-test "a visit that's retried within a day isn't saved again, even after a restart" with scenarios {
+test "a visit that's retried isn't saved again, even after a restart or a day" with scenarios {
   with_server(() => {
     (ann, study) = study_with_household()
     retrier = ann.with_header("idempotency-key", "first visit")
@@ -758,9 +758,10 @@ test "a visit that's retried within a day isn't saved again, even after a restar
     expect is_refused(visit(retrier, study, "h1", "UUD WWD WWU"), 409, "key_reused")
     expect ann.get("{study}/households/h1").json_at("plans.0") == revisit.body
 
-    // NOTES.md asks whether a day is long enough.
+    // By now its idempotency key has been forgotten.
     wait(2h)
-    expect visit(retrier, study, "h1", "UUD WDW UUU").int_at("visits") == 3
+    expect is_refused(visit(retrier, study, "h1", "UUD WDW UUU"), 409, "wrong_number")
+    expect ann.get("{study}/households/h1").json_at("plans.0") == revisit.body
   })
 }
 
