@@ -9,7 +9,7 @@ import ./answers { Answer, Choice }
 import ./paging { Paging }
 import ./plans { Code, Plan, Price }
 import ./sheets { Sheet }
-import ./state { database, peek, State }
+import ./state { database, peek, SheetKey, State }
 
 pub fn add_routes(edit router: http.Router<Text>) {
   router.write("POST /studies/:study/households/:household/visits", record)
@@ -125,6 +125,17 @@ pub fn save_visit(
       and result.shows(asked, sheet)
   }
 
+  // The same request is never accepted again, whoever sends it and however late. `State.rules`
+  // keeps every visit, so a later state has at least as many.
+  spec sheet_key = (study, household, new.plan)
+  claim if succeeds {
+    every later: State, member: Text {
+      if visits_saved(later, sheet_key) >= visits_saved(state, sheet_key) {
+        not may_record(later, member, study, household, new)
+      }
+    }
+  }
+
   viewer = access.writer_for(state, tx, study)
   viewer.study.require_open()
   if not state.households.has(viewer.key(household)) { fail error.not_found() }
@@ -145,6 +156,10 @@ pub fn save_visit(
 
   state.sheets.put(key, saved)
   progress_view(state, viewer, household, plan)
+}
+
+spec fn visits_saved(state: State, key: SheetKey) -> Int {
+  if peek(state.sheets.row(key)) is some(sheet) { sheet.earlier.size + 1 } else { 0 }
 }
 
 // Every visit that has to be accepted. Contradicting itself is no reason to refuse one.
