@@ -12,9 +12,6 @@
   could try seeds until the draw suited them.
 - **What counts as following through on a weekly offer?** Here, making the first payment. Later
   payments aren't tracked.
-- **How long may a field worker be out of touch before retrying?** Here, a day. A later retry of a
-  flagged visit is saved as a revisit, and so replaces a newer visit that's still flagged. Likewise
-  a follow-up. Remembering requests for longer takes more memory.
 - **Whose premium is it?** Here, that of everyone who bought on the third ladder, measured from its
   price up front. A household that would pay nothing up front but takes 110 a week for 10 weeks
   counts as paying 100 extra over a price of 1,000, though it never accepted that price. The other
@@ -37,11 +34,14 @@
 6. Only a study's operator and field workers can see or change it, and its answers stay sealed until
    it closes.
 7. Only someone who has the host's key can create a study. The key is never shown, logged or saved.
+8. A visit that's sent twice is saved once, however late the second comes.
 
 ## Other rules
 - An empty `OPERATOR_KEY` counts as none. The key is checked before a new study's body is read, and
   a retry needs it too.
 - A revisit asks the whole plan again, and only the latest visit counts.
+- A visit gets `wrong_number` only if it has no other fault, so a repeat of one that was sealed gets
+  `sealed`. A `number` that isn't a 64-bit integer gets 400.
 - Until closing, the crew can see the choices on flagged rows, and no others.
 - Answers about different plans never contradict each other. Nor does a taste for paying up front or
   weekly, however much it costs.

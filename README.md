@@ -46,7 +46,7 @@ call $study/households --json '{"code": "h1", "name": "Amina"}'
 call $study/households/h1/visits --json '{"plan": "lights",
   "choices": ["up_front", "up_front", "decline", "weekly", "weekly", "up_front"]}'
 call $study/revisits
-call $study/households/h1/visits --json '{"plan": "lights",
+call $study/households/h1/visits --json '{"plan": "lights", "number": 2,
   "choices": ["up_front", "up_front", "weekly", "weekly", "weekly", "up_front"]}'
 
 seed=$(call -X POST $study/close | field seed)
@@ -65,6 +65,10 @@ A plan has three ladders, whose rows are numbered in this order: pay **up front*
 rising weekly prices, and may be declined too. A visit gives one choice for each row. Two answers
 contradict each other if the household passed over a purchase on one row, and chose it on another
 whose terms for it were no better. They can be on different ladders.
+
+A visit's `number` says which visit it is for that household and plan, and is 1 if it's left out.
+Unless it's one more than the `visits` saved so far, it gets 409 `wrong_number` and isn't saved. So
+send a visit again with the number that it first had, and it can't replace a newer one.
 
 ## Routes
 Whoever creates a study is its operator. Its crew is the operator and the field workers. `…` is
@@ -97,8 +101,9 @@ code and a `message`. A field with no value, such as a share of nobody, is left 
 
 For a day, a write to a study can be retried with the same `idempotency-key` header, and isn't done
 twice. The retry gets the first reply, or 409 `already_done` if that had an invitation or the caller
-has since been removed from any crew. After a day it counts as a new request. Make keys random,
-since whoever has the account and a visit's key can test guesses at its choices by retrying it.
+has since been removed from any crew. After a day it counts as a new request, though a visit's
+`number` still keeps it from being saved twice. Make keys random, since whoever has the account and
+a visit's key can test guesses at its choices by retrying it.
 
 ## The report
 - **`demand`** has the buyers at each price of the first two ladders. Its shares are of the
@@ -131,7 +136,9 @@ Proved of what routes save and show:
 - A study is saved as it was sent, and shows each of its rows with the saved prices.
 - A visit's choices are saved as they were sent, under the household and the plan that it names.
   It's accepted just when it comes from the crew, for an enrolled household of an open study, fits
-  its plan, and is a first visit or a revisit that's allowed. The reply has just the flagged rows.
+  its plan, has the next number, and is a first visit or a revisit that's allowed. The reply has
+  just the flagged rows.
+- Once a visit has been accepted, the same one is never accepted again, whoever sends it and when.
 - A draw's reply has the saved plan, row, offer, mark of a contradiction and follow-up. Its offer is
   what the household chose on the row that the reply names, at that row's price. That last part
   assumes that the data folder has only ever been written by code that keeps these rules.

@@ -123,16 +123,29 @@ pub fn Viewer.progress(self, stored: Private<Sheet>) -> Progress {
   }
 }
 
-// Adds a visit to a sheet, or begins one, without showing what it already holds.
-pub fn Viewer.with_visit(self, stored: Private<Sheet>?, take visit: Visit) -> Private<Sheet> {
+// Adds a visit to a sheet, or begins one, without showing what it already holds. `number` says
+// which visit its sender took it to be, counting from 1.
+pub fn Viewer.with_visit(
+  self,
+  stored: Private<Sheet>?,
+  number: Int,
+  take visit: Visit,
+) -> Private<Sheet> {
   // A refusal tells no more than `progress` does.
   claim match peek(stored) {
     some(was) if was.latest.flagged.size == 0 => fails Refusal.sealed
     some(was) if was.earlier.size + 1 >= sheets.max_visits => fails Refusal.too_many_visits
+    some(was) if number != was.earlier.size + 2 => fails Refusal.wrong_number
+    none if number != 1 => fails Refusal.wrong_number
     else => succeeds
   }
 
+  claim if succeeds {
+    peek(result) is some(saved) and saved.earlier.size + 1 == number
+  }
+
   sheet = if stored is some(row) { @open(row).revisited(visit) } else { Sheet { latest: visit } }
+  if number != sheet.visit_count() { fail Refusal.wrong_number }
   Private(@study_id(), sheet)
 }
 

@@ -289,9 +289,11 @@ fn visit(
   household: Str,
   letters: Str,
   plan: Str = "lights",
+  number: Int? = none,
 ) -> Reply {
-  body = json.object().put("plan", plan).put("choices", choices(letters)).finish()
-  worker.post("{study}/households/{household}/visits", body)
+  var body = json.object().put("plan", plan).put("choices", choices(letters))
+  if number is some(given) { body = body.put("number", given) }
+  worker.post("{study}/households/{household}/visits", body.finish())
 }
 
 // Returns the operator, and the path of a study in which "h1" is enrolled.
@@ -352,7 +354,7 @@ test "contradictory answers are flagged until a revisit settles them" with scena
     expect ann.get("{study}/revisits").json_at("revisits")
       == `[{"household":"h1","plan":"lights","visits":1,"rows":[5,6]}]`
 
-    expect visit(ann, study, "h1", "UUD WWD WWU").status() == 201
+    expect visit(ann, study, "h1", "UUD WWD WWU", number: 2).status() == 201
     expect ann.get("{study}/revisits").json_at("revisits") == "[]"
     expect ann.get("{study}/households/h1").json_at("plans")
       == `[{"plan":"lights","status":"sealed","visits":2,"flagged":[]},`
@@ -380,14 +382,73 @@ test "of two visits at the same time, the first to be saved seals the answers" w
   })
 }
 
+test "a visit is saved only with the next number, however late it's sent again" with scenarios {
+  with_server(() => {
+    (ann, study) = study_with_household([readme_lights()])
+    (one, two) = (ann.with_header("idempotency-key", "1"), ann.with_header("idempotency-key", "2"))
+    first = visit(one, study, "h1", "UU DW WU")
+    expect first.text_at("status") == "flagged" and first.int_at("visits") == 1
+    second = visit(two, study, "h1", "DU WD WD", number: 2)
+    expect second.text_at("status") == "flagged" and second.int_at("visits") == 2
+
+    wait(48h)
+    expect is_refused(visit(one, study, "h1", "UU DW WU"), 409, "wrong_number")
+    expect is_refused(visit(two, study, "h1", "DU WD WD", number: 2), 409, "wrong_number")
+    expect ann.get("{study}/revisits").json_at("revisits")
+      == `[{"household":"h1","plan":"lights","visits":2,"rows":[1,2,6]}]`
+
+    for number in [4, 0, -1, Int.min_value(), Int.max_value()] {
+      expect is_refused(visit(ann, study, "h1", "UU WW WU", number: number), 409, "wrong_number")
+    }
+
+    third = visit(ann.with_header("idempotency-key", "3"), study, "h1", "UU WW WU", number: 3)
+    expect third.text_at("status") == "sealed" and third.int_at("visits") == 3
+    again = visit(ann.with_header("idempotency-key", "4"), study, "h1", "UU WW WU", number: 3)
+    expect is_refused(again, 409, "sealed")
+
+    _ = enroll(ann, study, "h2")
+    expect is_refused(visit(ann, study, "h2", "UU WW WU", number: 2), 409, "wrong_number")
+    expect ann.get("{study}/households/h2").text_at("plans.0.status") == "unanswered"
+  })
+}
+
+test "a visit's other refusals come before that of its number" with scenarios {
+  with_server(() => {
+    (ann, study) = study_with_household()
+    expect visit(sign_up("eve"), study, "h1", "UUD WWD WWU", number: 5).status() == 404
+    expect visit(ann, study, "h2", "UUD WWD WWU", number: 5).status() == 404
+    expect is_refused(visit(ann, study, "h1", "U W U", "fridge", 5), 400, "unknown_plan")
+    expect is_refused(visit(ann, study, "h1", "UUD", number: 5), 400, "bad_choices")
+    _ = ann.post("{study}/close?leave_unfinished=true", "")
+    expect is_refused(visit(ann, study, "h1", "UUD WWD WWU", number: 5), 409, "closed")
+  })
+}
+
+test "of flagged visits with one number at the same time, just one is saved" with scenarios {
+  with_server(() => {
+    (ann, study) = study_with_household()
+    answers = ["UUD WDW UUU", "UUD WDW UUU", "DUU DDD UUU"]
+    replies = simulate(only: [], () => tasks.map_index(3, i => visit(ann, study, "h1", answers[i])))
+    expect replies.count(reply => is_refused(reply, 409, "wrong_number")) == 2
+    saved = replies.first_where(reply => reply.status() == 201)
+    expect saved?.body == ann.get("{study}/households/h1").json_at("plans.0")
+  })
+}
+
 test "a household is asked about a plan at most 20 times" with scenarios {
   with_server(() => {
     (ann, study) = study_with_household()
-    for _ in 0..20 {
-      expect visit(ann, study, "h1", "UUD WDW UUU").status() == 201
+    for number in 1..=20 {
+      expect visit(ann, study, "h1", "UUD WDW UUU", number: number).status() == 201
     }
 
-    expect is_refused(visit(ann, study, "h1", "UUD WWD WWU"), 409, "too_many_visits")
+    for number in [1, 21] {
+      expect is_refused(
+        visit(ann, study, "h1", "UUD WWD WWU", number: number),
+        409,
+        "too_many_visits",
+      )
+    }
   })
 }
 
@@ -439,10 +500,11 @@ fn do_fieldwork(team: Str) -> Fieldwork {
     replies.push(operator.post("{study}/close", ""))
 
     // A household is unanswered, flagged, sealed, or refused another visit.
-    for letters in ["UUD WDW UUU", "UUD WWD WWU", "DDD DDD DDD"][..number % 4] {
-      replies.push(visit(worker, study, code, letters))
+    for at, letters in ["UUD WDW UUU", "UUD WWD WWU", "DDD DDD DDD"][..number % 4] {
+      replies.push(visit(worker, study, code, letters, number: at + 1))
     }
 
+    replies.push(visit(worker, study, code, "UUD WWD WWU", number: 9))
     replies.push(worker.post("{study}/close", ""))
     replies.push(follow_up(worker, study, code, true))
   }
@@ -524,8 +586,8 @@ test "each household is offered what it last chose on the row that the seed draw
     codes = List.filled_by(60, number => "answered-{number}")
     for code in codes {
       _ = enroll(ann, study, code)
-      for letters in ["DDU DDW UUW", "UUD WWD WWU"] {
-        expect visit(ann, study, code, letters).status() == 201
+      for at, letters in ["DDU DDW UUW", "UUD WWD WWU"] {
+        expect visit(ann, study, code, letters, number: at + 1).status() == 201
       }
     }
 
@@ -606,7 +668,7 @@ test "in a study with several plans, a draw names the recipe's plan and has that
 test "after closing, the operator can read every visit, and a flagged draw says so" with scenarios {
   with_server(() => {
     (ann, study) = study_with_household([fridge()])
-    for letters in ["U D D", "U W D"] { _ = visit(ann, study, "h1", letters, "fridge") }
+    for at, letters in ["U D D", "U W D"] { _ = visit(ann, study, "h1", letters, "fridge", at + 1) }
     expect is_refused(ann.get("{study}/households/h1/visits"), 409, "still_open")
 
     _ = ann.post("{study}/close?leave_unfinished=true", "")
@@ -625,7 +687,7 @@ test "each visit is listed with who recorded it and when, even once they've left
     _ = visit(wen, study, "h1", "UUD WDW UUU")
     expect ann.delete(places[0]).status() == 204
     wait(48h)
-    _ = visit(yao, study, "h1", "UUD WWD WWU")
+    _ = visit(yao, study, "h1", "UUD WWD WWU", number: 2)
     wait(24h)
 
     _ = ann.post("{study}/close", "")
@@ -640,7 +702,10 @@ test "each visit is listed with who recorded it and when, even once they've left
 // The test needs a secret's owner to see that its two worlds differ. Not even the worker can read
 // answers back, so they also jot them down as the name of a study of their own.
 fn visit_and_jot_down(worker: TestClient, study: Str, visits: [Text]) -> Reply {
-  for letters in visits { expect visit(worker, study, "h1", letters).status() == 201 }
+  for at, letters in visits {
+    expect visit(worker, study, "h1", letters, number: at + 1).status() == 201
+  }
+
   with_key(worker).post("/studies", study_json(visits.join(", ")))
 }
 
@@ -679,6 +744,9 @@ test "until closing, not even the operator can tell what a household chose" with
       expect enroll(ann, study, "h2").status() == 201
       expect ann.post("{study}/close", "").status() == 409
       expect is_refused(visit(ann, study, "h1", "UUD"), 400, "bad_choices")
+
+      // A refusal doesn't confirm a guess at what was said.
+      expect visit(ann, study, "h1", first[0]).status() == 409
     },
     except: ["POST /studies/:study/close"],
   )
@@ -750,7 +818,7 @@ test "a visit that's retried isn't saved again, even after a restart or a day" w
     (ann, study) = study_with_household()
     retrier = ann.with_header("idempotency-key", "first visit")
     first = visit(retrier, study, "h1", "UUD WDW UUU")
-    revisit = visit(ann, study, "h1", "DUU DDD UUU")
+    revisit = visit(ann, study, "h1", "DUU DDD UUU", number: 2)
     kill()
     start([])
     wait(23h)
@@ -818,7 +886,10 @@ test "the report counts the latest answers that agree, once the study has closed
   with_server(() => {
     (ann, study) = study_with_household([lights(), fridge()])
     for code in ["h2", "h3", "h4"] { _ = enroll(ann, study, code) }
-    for letters in ["DDU DDW UUW", "UUD WWD WWU"] { _ = visit(ann, study, "h1", letters) }
+    for at, letters in ["DDU DDW UUW", "UUD WWD WWU"] {
+      _ = visit(ann, study, "h1", letters, number: at + 1)
+    }
+
     _ = visit(ann, study, "h2", "UDD WWW WWW")
     _ = visit(ann, study, "h3", "UUD WDW UUU")
     expect is_refused(ann.get("{study}/report"), 409, "still_open")
@@ -836,9 +907,19 @@ test "the report counts the latest answers that agree, once the study has closed
 }
 
 // A generated visit, in one of two studies whose households have the same codes. It always fits its
-// plan, so it's only refused for what was said before.
+// plan, so it's only refused for what was said before. If it has a `stray_number`, it's sent with
+// that as well, just before it's sent with the right one.
 type Few = Int where 0 <= it <= 1
-data Said { study: Few, household: Few, plan: Few, buys: [Bool; 2], either: [Choice; 2] }
+
+data Said {
+  study: Few,
+  household: Few,
+  plan: Few,
+  buys: [Bool; 2],
+  either: [Choice; 2],
+  stray_number: Int? = none,
+}
+
 type Sayings = List<Said> where it.size <= 24
 
 fn model_plans() -> List<Plan> { [fridge(), radio()] }
@@ -937,6 +1018,33 @@ fn check_counts(report: Reply, accepted: [Said]) {
   }
 }
 
+// Returns whether the visit was saved.
+fn send_as_in_model(
+  worker: TestClient,
+  study: Str,
+  accepted: [Said],
+  said: Said,
+  number: Int,
+) -> Bool {
+  body = json.object()
+    .put("plan", model_plans()[said.plan].code)
+    .put("number", number)
+    .put("choices", said.choices())
+  reply = worker.post("{study}/households/h{said.household}/visits", body.finish())
+  earlier = visits_of(accepted, said.household, said.plan)
+  if earlier.last() is some(last) and last.flagged_rows().is_empty() {
+    expect is_refused(reply, 409, "sealed")
+  } else if earlier.size == 20 {
+    expect is_refused(reply, 409, "too_many_visits")
+  } else if number != earlier.size + 1 {
+    expect is_refused(reply, 409, "wrong_number")
+  } else {
+    expect reply.status() == 201 and reply.int_at("flagged.size") == said.flagged_rows().size
+  }
+
+  reply.status() == 201
+}
+
 fn check_against_model(sayings: [Said], paid: [Bool; 2]) {
   ann = sign_up("ann")
   studies = [create_study(ann, model_plans()), create_study(ann, model_plans())]
@@ -946,16 +1054,11 @@ fn check_against_model(sayings: [Said], paid: [Bool; 2]) {
 
   var accepted: List<List<Said>> = [[], []]
   for said in sayings {
-    body = json.object().put("plan", model_plans()[said.plan].code).put("choices", said.choices())
-    reply = ann.post("{studies[said.study]}/households/h{said.household}/visits", body.finish())
-    earlier = visits_of(accepted[said.study], said.household, said.plan)
-    if earlier.last() is some(last) and last.flagged_rows().is_empty() {
-      expect is_refused(reply, 409, "sealed")
-    } else if earlier.size == 20 {
-      expect is_refused(reply, 409, "too_many_visits")
-    } else {
-      expect reply.status() == 201 and reply.int_at("flagged.size") == said.flagged_rows().size
-      accepted[said.study].push(said)
+    next = visits_of(accepted[said.study], said.household, said.plan).size + 1
+    for number in [said.stray_number, next].filter_map(it => it) {
+      if send_as_in_model(ann, studies[said.study], accepted[said.study], said, number) {
+        accepted[said.study].push(said)
+      }
     }
   }
 
@@ -1011,7 +1114,7 @@ fn set_up_customer(name: Str) -> Customer {
   _ = hire(operator, study, worker)
   _ = enroll(worker, study, "{name}-1")
   _ = visit(worker, study, "{name}-1", "UUD WDW UUU")
-  _ = visit(worker, study, "{name}-1", "DUU DDD UUU")
+  _ = visit(worker, study, "{name}-1", "DUU DDD UUU", number: 2)
 
   closed = create_study(operator)
   _ = hire(operator, closed, worker)

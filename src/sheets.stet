@@ -41,7 +41,7 @@ pub fn visit_of(plan: Plan, choices: [Choice], worker_id: Str, now: Moment) -> V
   }
 }
 
-pub type Refusal = sealed | too_many_visits
+pub type Refusal = sealed | too_many_visits | wrong_number
 
 // A revisit asks the whole plan again, since a household that misunderstood it may have done so on
 // rows that happen to agree.

@@ -80,7 +80,7 @@ spec fn ProgressView.shows(self, plan: Plan, saved: Sheet?) -> Bool {
     }
 }
 
-pub data NewVisit is Json { plan: Code, choices: List<Choice> }
+pub data NewVisit is Json { plan: Code, number: Int = 1, choices: List<Choice> }
 
 fn record(
   caller: SignedIn<Text>,
@@ -117,6 +117,17 @@ pub fn save_visit(
       and identical(state, State { ..old state, sheets: state.sheets })
   }
 
+  // It's signed, and the earlier visits are kept.
+  claim if succeeds {
+    peek(state.sheets.row((study, household, new.plan))) is some(sheet)
+      and sheet.latest.recorded_by == tx.user_id
+      and sheet.latest.recorded_at == tx.now
+      and match peek((old state).sheets.row((study, household, new.plan))) {
+        some(was) => sheet.earlier == was.earlier + [was.latest]
+        none => sheet.earlier.is_empty()
+      }
+  }
+
   // Each contradiction is flagged, and the field worker is told at once.
   claim if succeeds {
     peek(state.studies.row(study))?.plan(new.plan) is some(asked)
@@ -147,10 +158,11 @@ pub fn save_visit(
   )
 
   key = (study, household, new.plan)
-  saved = viewer.with_visit(state.sheets.get(key), visit) catch refusal {
+  saved = viewer.with_visit(state.sheets.get(key), new.number, visit) catch refusal {
     fail match refusal {
       :sealed => error.conflict("those answers agree, so they're sealed", code: "sealed")
       :too_many_visits => error.conflict("there have been too many visits", code: "too_many_visits")
+      :wrong_number => error.conflict("that isn't the next visit's number", code: "wrong_number")
     }
   }
 
@@ -176,6 +188,7 @@ spec fn may_record(
     and study.lottery.closed_at is none
     and study.plan(new.plan) is some(plan)
     and answers.fit(plan.rows(), new.choices)
+    and new.number == visits_saved(state, (study_id, household, new.plan)) + 1
     and if peek(state.sheets.row((study_id, household, new.plan))) is some(sheet) {
       sheet.latest.flagged.size > 0 and sheet.earlier.size + 1 < 20
     }
