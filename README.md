@@ -24,6 +24,8 @@ and `HOSTS` lists the names that it answers to. Put it behind a proxy for TLS, a
 - **Anyone on a crew can fill their study,** even one that was created without a key. The largest
   takes about 50 MB, or 750 MB with every revisit used. If the memory fills, nobody can record a
   visit or close a study until the server is given more.
+- **Warn operators that a lost password can't be reset.** Nobody else can close their studies or
+  read their reports.
 - **Back up right after closing.** An older backup opens the study again, with a seed that's known.
 
 ## A whole study
