@@ -111,9 +111,12 @@ a visit's key can test guesses at its choices by retrying it.
 - **`demand`** has the buyers at each price of the first two ladders. Its shares are of the
   `counted` households. Those that are still `flagged` on a plan are left out of its demand and
   premium, and only their number is given.
-- **`paying_later`** reads the third ladder. Each step has the `extra` that the weekly payments add
-  up to, and who chose what. `median` is the highest step that at least half of that ladder's
-  `buyers` chose to pay weekly. If `median_is_top_step`, they might have paid more still.
+- **`paying_later`** reads the third ladder. Its `buyers` declined no row, on any ladder, that
+  offers the plan up front at the third ladder's price or less. `weekly_only` counts the others that
+  chose weekly somewhere on the third ladder. Each step has the `extra` that the weekly payments add
+  up to, who chose what, and `buyers_chose_weekly`. `median` is the highest step that at least half
+  of the `buyers` chose to pay weekly, and is left out if there's no such step, or no buyer. If
+  `median_is_top_step`, they might have paid more still.
 - **`follow_through`** is the share of offers that were taken up, in all and by way of paying.
   Offers that are still `pending` count in its denominator.
 
@@ -171,8 +174,9 @@ Proved of the calculations:
 - Answers on other rows don't change an offer.
 - Each point of a demand curve counts just the unflagged visits that chose that price, and no curve
   rises with price.
-- Each step of paying later has its true premium and counts, and `buyers` is as described above. The
-  median is the highest step that at least half of them chose, and is left out only if there's none.
+- Each step of paying later has its true premium and counts, and `buyers`, `weekly_only` and the
+  median are as described above.
+- A household that declined the price up front, or a lower one, never moves the median.
 - The follow-through counts just the offers. Each share and percentage is rounded to the nearest.
 
 Only tested:

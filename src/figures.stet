@@ -95,14 +95,22 @@ pub type Percent = Decimal(2)
 // of a price of 0.
 pub data Premium { weekly: Price, total: Money, extra: Money, extra_percent: Percent? }
 
-pub data PremiumStep { premium: Premium, chose_weekly: Int, chose_up_front: Int, declined: Int }
+pub data PremiumStep {
+  premium: Premium,
+  chose_weekly: Int,
+  chose_up_front: Int,
+  declined: Int,
+  buyers_chose_weekly: Int,
+}
 
-// `buyers` bought on at least one of the steps. `median` is the highest premium that at least half
-// of them chose to pay, and is none if fewer than half paid even the lowest.
+// `buyers` never turned down the price up front, and `weekly_only` did but chose weekly on a step.
+// `median` is the highest premium that at least half of the buyers chose to pay, and is none if
+// there's no such step, or no buyer.
 pub data PayingLater {
   up_front: Price,
   steps: List<PremiumStep>,
   buyers: Int,
+  weekly_only: Int,
   median: Premium?,
   median_is_top_step: Bool,  // If so, the ladder stopped too soon to find their limit.
 }
@@ -139,7 +147,8 @@ pub fn paying_later(plan: Plan, visits: [Visit]) -> PayingLater {
   claim result.up_front == plan.either.up_front
   claim result.steps.size == plan.either.weekly.size
   claim every i in 0..plan.either.weekly.size { is_true_step(result.steps[i], plan, visits, i) }
-  claim result.buyers == bought_from(visits, plan.up_front.size + plan.weekly.size)
+  claim result.buyers == buyers_among(plan, visits).size
+  claim result.weekly_only == visits.count(visit => is_weekly_only(plan, visit))
 
   // The median is the highest step that half of the buyers chose, and never a figure between two.
   claim match result.median {
@@ -156,25 +165,42 @@ pub fn paying_later(plan: Plan, visits: [Visit]) -> PayingLater {
   claim result.median_is_top_step == has_half(result.steps[result.steps.size - 1], result.buyers)
 
   first_row = plan.up_front.size + plan.weekly.size
+  rows = plan.rows()
+  buyers = visits.filter(
+    visit => visit.flagged.is_empty() and not turns_down(rows, visit.choices, plan.either.up_front)
+  )
+  weekly_only = visits.count(
+    visit => visit.flagged.is_empty()
+      and turns_down(rows, visit.choices, plan.either.up_front)
+      and visit.choices[first_row..].has(:weekly)
+  )
+
+  prove buyers == buyers_among(plan, visits)
   steps = List.filled_by(plan.either.weekly.size, step => PremiumStep {
     premium: premium(plan, plan.either.weekly[step]),
     chose_weekly: count_choosing(visits, first_row + step, :weekly),
     chose_up_front: count_choosing(visits, first_row + step, :up_front),
     declined: count_choosing(visits, first_row + step, :decline),
+    buyers_chose_weekly: count_choosing(buyers, first_row + step, :weekly),
   })
 
-  buyers = visits.count(
-    visit => visit.flagged.is_empty()
-      and visit.choices[first_row..].any(choice => choice is not :decline)
+  median_step = steps.find_last_where(
+    step => step.buyers_chose_weekly > 0 and 2 * step.buyers_chose_weekly >= buyers.size
   )
-  median_step =
-    steps.find_last_where(step => step.chose_weekly > 0 and 2 * step.chose_weekly >= buyers)
   PayingLater {
     up_front: plan.either.up_front,
-    buyers,
+    buyers: buyers.size,
+    weekly_only,
     median: median_step.map(at => steps[at].premium),
     median_is_top_step: median_step == steps.size - 1,
     steps,
+  }
+}
+
+// Whether the household declined a row that offers the plan up front for `price` or less.
+fn turns_down(rows: [Row], choices: [Choice], price: Price) -> Bool {
+  any at, row in rows {
+    choices[at] is :decline and row.up_front is some(asked) and asked <= price
   }
 }
 
@@ -186,18 +212,31 @@ spec fn is_true_step(step: PremiumStep, plan: Plan, visits: [Visit], i: Int) -> 
     and step.chose_weekly == stated(visits, at, :weekly)
     and step.chose_up_front == stated(visits, at, :up_front)
     and step.declined == stated(visits, at, :decline)
+    and step.buyers_chose_weekly == stated(buyers_among(plan, visits), at, :weekly)
 }
 
-// How many unflagged households bought on row `first` or a later one.
-spec fn bought_from(visits: [Visit], first: Size) -> Int {
-  visits.count(
-    visit => visit.flagged.size == 0
-      and any at in first..visit.choices.size { visit.choices[at] is :up_front | :weekly }
-  )
+spec fn buyers_among(plan: Plan, visits: [Visit]) -> [Visit] {
+  visits.filter(visit => is_buyer(plan, visit))
+}
+
+spec fn is_buyer(plan: Plan, visit: Visit) -> Bool {
+  visit.flagged.size == 0 and every at, row in plan.rows() {
+    if row.up_front is some(price) and price <= plan.either.up_front {
+      visit.choices.get(at) is not some(:decline)
+    }
+  }
+}
+
+spec fn is_weekly_only(plan: Plan, visit: Visit) -> Bool {
+  visit.flagged.size == 0
+    and not is_buyer(plan, visit)
+    and any at in plan.up_front.size + plan.weekly.size..visit.choices.size {
+      visit.choices[at] is :weekly
+    }
 }
 
 spec fn has_half(step: PremiumStep, buyers: Int) -> Bool {
-  step.chose_weekly > 0 and step.chose_weekly >= buyers - step.chose_weekly
+  buyers > 0 and step.buyers_chose_weekly >= buyers - step.buyers_chose_weekly
 }
 
 // `share` is of all of the offers, so it can only be too low while some are `pending`.
@@ -248,6 +287,40 @@ spec fn is_paid_by(outcome: Outcome, ways: [Choice]) -> Bool {
     :up_front(_) => ways.has(:up_front)
     :weekly(_) => ways.has(:weekly)
     :unanswered | :declined => false
+  }
+}
+
+// The harm, from the operator's side: a household that said no to the price up front, or to a lower
+// one, isn't paying extra to pay later. So the median is the same without it, whatever else it
+// said.
+pub proof fn refuser_never_moves_the_median(
+  plan: Plan,
+  visits: [Visit],
+  refuser: Size,
+  at: Size,
+  others: [Visit],
+) {
+  require refuser < visits.size, others == visits[..refuser] + visits[refuser + 1..]
+  require visits[refuser].choices.get(at) is some(:decline)
+  require plan.rows().get(at)?.up_front is some(declined) and declined <= plan.either.up_front
+
+  claim if paying_later(plan, visits) returns with_it {
+    if paying_later(plan, others) returns without_it {
+      with_it.median == without_it.median
+        and with_it.median_is_top_step == without_it.median_is_top_step
+    }
+  }
+
+  prove not is_buyer(plan, visits[refuser])
+  prove visits == visits[..refuser] + [visits[refuser]] + visits[refuser + 1..]
+  prove buyers_among(plan, visits) == buyers_among(plan, others)
+  prove if paying_later(plan, visits) returns with_it {
+    if paying_later(plan, others) returns without_it {
+      every i in 0..plan.either.weekly.size {
+        with_it.steps[i].premium == without_it.steps[i].premium
+          and with_it.steps[i].buyers_chose_weekly == without_it.steps[i].buyers_chose_weekly
+      }
+    }
   }
 }
 

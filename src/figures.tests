@@ -31,7 +31,10 @@ test "each step of paying later has its premium, and who chose what" {
     == Premium { weekly: 130, total: 1300, extra: 300, extra_percent: 30 }
   expect later.steps.map(step => (step.chose_weekly, step.chose_up_front, step.declined))
     == [(2, 1, 0), (2, 1, 0), (0, 2, 1)]
-  expect later.buyers == 3
+
+  // The second household turned down 1,000 up front, and the fourth is flagged.
+  expect later.buyers == 2 and later.weekly_only == 1
+  expect later.steps.map(step => step.buyers_chose_weekly) == [1, 1, 0]
 }
 
 fn median_extra(households: [Str]) -> Money? {
@@ -39,7 +42,7 @@ fn median_extra(households: [Str]) -> Money? {
 }
 
 test "the median premium is the highest that half of the buyers chose to pay" {
-  (never_later, up_to_100, always_later) = ("UUU DDD UUU", "UUD WWD WWU", "UDD WWW WWW")
+  (never_later, up_to_100, always_later) = ("UUU DDD UUU", "UUD WWD WWU", "UUD WWW WWW")
   expect median_extra([never_later, up_to_100, always_later]) == 100
   expect median_extra([never_later, always_later]) == 300  // Exactly half is enough.
   expect median_extra([up_to_100, "DDD DDD DDD", "DDD DDD DDD"]) == 100
@@ -48,6 +51,24 @@ test "the median premium is the highest that half of the buyers chose to pay" {
 
   expect paying_later(lights(), visits([always_later])).median_is_top_step
   expect not paying_later(lights(), visits([up_to_100])).median_is_top_step
+}
+
+test "a household that turned down the price up front doesn't move the median" {
+  refuser = each("UDD WWW WWW", "UDD WDD WDD", "DDD WDD DDD", "DDD DDD DDD")
+  expect median_extra(["UUD WWD WWU", refuser, refuser]) == 100
+  expect median_extra([refuser]) is none
+}
+
+test "declining a row of the third ladder turns its price down too, and a cent more doesn't" {
+  plan = Plan { ..samples.readme_lights(), up_front: [500, 1000.01] }
+  answered = ["UD WW WW", "UD WD WD", "UD WD DD"].map(letters => {
+    sheets.visit_of(plan, samples.choices(letters), "wen", Moment.epoch())
+      else panic("the letters fit")
+  })
+
+  expect count_sealed(answered) == 3
+  later = paying_later(plan, answered)
+  expect later.buyers == 1 and later.weekly_only == 1
 }
 
 fn against(up_front: Price) -> Plan {

@@ -901,8 +901,52 @@ test "the report counts the latest answers that agree, once the study has closed
       == [2, 1, 1]
     expect report.json_at("plans.0.demand.weekly.2") == `{"price":180.00,"buyers":1,"share":0.5000}`
     expect report.json_at("plans.0.paying_later.median")
-      == `{"weekly":130.00,"total":1300.00,"extra":300.00,"extra_percent":30.00}`
+      == `{"weekly":110.00,"total":1100.00,"extra":100.00,"extra_percent":10.00}`
     expect report.json_at("plans.1.demand.up_front") == `[{"price":9000.00,"buyers":0}]`
+  })
+}
+
+// Returns the report of a study in which each household gives one of these answers.
+fn report_on(operator: TestClient, plan: Plan, households: [Str]) -> Reply {
+  study = create_study(operator, [plan])
+  for at, letters in households {
+    _ = enroll(operator, study, "h{at}")
+    expect visit(operator, study, "h{at}", letters).text_at("status") == "sealed"
+  }
+
+  _ = operator.post("{study}/close", "")
+  operator.get("{study}/report")
+}
+
+fn later_counts(report: Reply, names: [Str]) -> List<Int> {
+  names.map(name => report.int_at("plans.0.paying_later.{name}"))
+}
+
+test "the median premium is that of the households who'd pay the price up front" with scenarios {
+  with_server(() => {
+    households = ["UU WW WW", "UU WW WW", "UU WW UU", "UD WW WD", "DD WD WD"]
+    report = report_on(sign_up("ann"), readme_lights(), households)
+    expect later_counts(report, ["buyers", "weekly_only"]) == [3, 2]
+    expect later_counts(report, ["steps.0.chose_weekly", "steps.1.chose_weekly"]) == [4, 2]
+    expect later_counts(report, ["steps.0.buyers_chose_weekly", "steps.1.buyers_chose_weekly"])
+      == [2, 2]
+    expect report.json_at("plans.0.paying_later.median")
+      == `{"weekly":130.00,"total":1300.00,"extra":300.00,"extra_percent":30.00}`
+    expect report.json_at("plans.0.paying_later.median_is_top_step") == "true"
+  })
+}
+
+test "a household is a buyer unless it declined the price up front, or a lower one" with scenarios {
+  with_server(() => {
+    ann = sign_up("ann")
+    same = report_on(ann, readme_lights(), ["UD WW WW"])
+    expect later_counts(same, ["buyers", "weekly_only"]) == [0, 1]
+    expect not same.contains(`"median"`)
+    expect same.json_at("plans.0.paying_later.median_is_top_step") == "false"
+
+    higher = report_on(ann, Plan { ..readme_lights(), up_front: [500, 1500] }, ["UD WW WW"])
+    expect later_counts(higher, ["buyers", "weekly_only"]) == [1, 0]
+    expect higher.json_at("plans.0.paying_later.median.weekly") == "130.00"
   })
 }
 
@@ -1014,6 +1058,17 @@ fn check_counts(report: Reply, accepted: [Said]) {
     for row, curve in ["up_front", "weekly"] {
       expect report.int_at("plans.{plan}.demand.{curve}.0.buyers")
         == counted.count(said => said.buys[row])
+    }
+
+    // Both plans' first ladders ask more than their third, so only the third can rule a buyer out.
+    buyers = counted.filter(said => not said.choices()[2..].has(:decline))
+    expect report.int_at("plans.{plan}.paying_later.buyers") == buyers.size
+    expect report.int_at("plans.{plan}.paying_later.weekly_only") == counted.count(
+      said => said.choices()[2..].has(:decline) and said.choices()[2..].has(:weekly)
+    )
+    for step in 0..=plan {
+      expect report.int_at("plans.{plan}.paying_later.steps.{step}.buyers_chose_weekly")
+        == buyers.count(said => said.either[step] is :weekly)
     }
   }
 }

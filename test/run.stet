@@ -109,14 +109,21 @@ fn main() {
       "50 households are flagged",
     )
     for step in 0..ladder_size {
-      var buyers = 0
+      var buyers = 0, paying_later = 0
       for number in 0..household_count {
-        if number % 100 != 0 and step < number % 21 { buyers += 1 }
+        if number % 100 == 0 or step >= number % 21 { continue }
+        buyers += 1
+        if number % 21 >= 10 { paying_later += 1 }
       }
 
       check(
         plan.at("demand").at("weekly").item(step).at("buyers").int() == buyers,
         "the demand is as answered",
+      )
+      check(
+        plan.at("paying_later").at("steps").item(step).at("buyers_chose_weekly").int()
+          == paying_later,
+        "the premium counts those who'd pay the price up front",
       )
     }
   }
