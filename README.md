@@ -94,7 +94,7 @@ Whoever creates a study is its operator. Its crew is the operator and the field 
 | `POST …/close` | operator | Draws. If visits or revisits are left, it needs `?leave_unfinished=true` |
 | `GET …/draws`, `GET …/households/H/draw` | crew, after closing | The drawn row, and the offer if there is one |
 | `PUT …/households/H/follow-up` | crew, after closing | Records `followed_through` |
-| `GET …/households/H/visits` | operator, after closing | Every visit's choices |
+| `GET …/households/H/visits` | operator, after closing | Every visit's choices, with `recorded_by` and `recorded_by_name` |
 | `GET …/report` | operator, after closing | The results |
 | `GET /healthz` | anyone | Whether the server is up |
 
@@ -191,7 +191,8 @@ Only tested:
 - That the replies to writes, `GET /studies` and the list of revisits give away no seed or drawn
   row, that no seed is logged, and that the replies to writes, retries aside, give away no sealed
   answer.
-- That closing waits for the field work, and what the lists of revisits and of visits hold.
+- That closing waits for the field work, and what the lists of revisits and of visits hold, including
+  the workers' names.
 - That valid requests other than visits are accepted.
 - Making and withdrawing invitations, the limits, pages, crashes, retries and races, and a study
   with the most households, plans and rows on the built server.

@@ -694,7 +694,27 @@ test "each visit is listed with who recorded it and when, even once they've left
     listed = ann.get("{study}/households/h1/visits")
     for at, age in [72h, 24h] {
       expect "{study}/crew/{listed.text_at("visits.{at}.recorded_by")}" == places[at]
+      expect listed.text_at("visits.{at}.recorded_by_name") == ["wen", "yao"][at]
       expect listed.is_time_near("visits.{at}.recorded_at", -age)
+    }
+  })
+}
+
+test "a removed worker's visit and the operator's revisit each keep their name" with scenarios {
+  with_server(() => {
+    (ann, study) = study_with_household([readme_lights()])
+    bob = sign_up("bob")
+    place = hire(ann, study, bob)
+    crew = ann.get("{study}/crew")
+    _ = visit(bob, study, "h1", "UU DW WU")
+    expect ann.delete(place).status() == 204
+    _ = visit(ann, study, "h1", "UU WW WU", number: 2)
+    _ = ann.post("{study}/close", "")
+
+    listed = ann.get("{study}/households/h1/visits")
+    for at, (name, member) in [("bob", "crew.1"), ("ann", "crew.0")] {
+      expect listed.text_at("visits.{at}.recorded_by_name") == name
+      expect listed.text_at("visits.{at}.recorded_by") == crew.text_at("{member}.id")
     }
   })
 }

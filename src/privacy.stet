@@ -2,6 +2,7 @@
 // that are sealed. Nothing calls this code.
 import error
 import server/http { Response, SignedIn }
+import server/members { Members }
 import server/private_rows { Private }
 import ./access { Viewer }
 import ./crew
@@ -28,30 +29,39 @@ pub type Get =
 
 type Outcome = replied(Response) | refused(error.Error)
 
-fn reply_to(state: State, viewer: Viewer, get: Get) -> Response {
+fn reply_to(state: State, accounts: Members, viewer: Viewer, get: Get) -> Response {
   match get {
     // The seed's hash is meant to be shown.
     :study => http.json_of(200, StudyView { ..studies.study_view(viewer), seed_sha256: "" })
     :crew => http.json_of(200, crew.crew_view(state, viewer))
     :households(paging) => http.json_of(200, households.households_view(state, viewer, paging))
     :household(code) => http.json_of(200, visits.household_view(state, viewer, code))
-    :visits(code) => http.json_of(200, visits.visits_view(state, viewer, code))
+    :visits(code) => http.json_of(200, visits.visits_view(state, accounts, viewer, code))
     :draws(paging) => http.json_of(200, offers.draws_view(state, viewer, paging))
     :draw(code) => http.json_of(200, offers.draw_view(state, viewer, code))
     :report => http.json_of(200, report.report(state, viewer))
   }
 }
 
-fn outcome_of(state: State, caller: SignedIn<Text>, study_id: Str, get: Get) -> Outcome {
-  :replied(reply_to(state, access.viewer_for(state, caller, study_id), get) catch refusal {
-    return :refused(refusal)
-  })
+fn outcome_of(
+  state: State,
+  accounts: Members,
+  caller: SignedIn<Text>,
+  study_id: Str,
+  get: Get,
+) -> Outcome {
+  :replied(
+    reply_to(state, accounts, access.viewer_for(state, caller, study_id), get) catch refusal {
+      return :refused(refusal)
+    }
+  )
 }
 
 // Swapping an open study's seed for any other changes no reply or refusal, and so nor does the row
 // that it will draw.
 pub fn seed_changes_no_reply(
   edit state: State,
+  accounts: Members,
   caller: SignedIn<Text>,
   study_id: Str,
   get: Get,
@@ -63,9 +73,9 @@ pub fn seed_changes_no_reply(
   study = peek(stored) else return proof_only(true)
   if study.lottery.closed_at is not none or other.closed_at is not none { return proof_only(true) }
 
-  before = outcome_of(state, caller, study_id, get)
+  before = outcome_of(state, accounts, caller, study_id, get)
   state.studies.put(study_id, Private(stored.owner, Study { ..study, lottery: other }))
-  after = outcome_of(state, caller, study_id, get)
+  after = outcome_of(state, accounts, caller, study_id, get)
   proof_only(identical(before, after))
 }
 
@@ -73,6 +83,7 @@ pub fn seed_changes_no_reply(
 // refusal.
 pub fn sealed_answers_change_no_reply(
   edit state: State,
+  accounts: Members,
   caller: SignedIn<Text>,
   get: Get,
   key: SheetKey,
@@ -93,9 +104,9 @@ pub fn sealed_answers_change_no_reply(
     }
   }
 
-  before = outcome_of(state, caller, key.0, get)
+  before = outcome_of(state, accounts, caller, key.0, get)
   state.sheets.put(key, Private(stored.owner, copy other))
-  after = outcome_of(state, caller, key.0, get)
+  after = outcome_of(state, accounts, caller, key.0, get)
 
   // The proof takes a few routes at a time. Only the household's reply looks inside the sheet.
   prove if get is :visits(_) { identical(before, after) }

@@ -2,6 +2,7 @@
 import error
 import json { Json }
 import server/http { Created, Request, Response, SignedIn }
+import server/members { Members }
 import server/saved_state { Tx }
 import server/verbs { Verbs }
 import ./access { Progress, Viewer }
@@ -242,20 +243,21 @@ pub data VisitView {
   choices: List<Choice>,
   flagged_rows: List<Int>,
   recorded_by: Text,
+  recorded_by_name: Text,
   recorded_at: Moment,
 }
 
 pub data VisitsView is Json { visits: List<VisitView> }
 
 // With these and the seed, the operator can check a household's offer.
-fn list_visits(caller: SignedIn<Text>, request: Request, study: Str, household: Str) -> VisitsView {
-  database.read(
-    request,
-    state => visits_view(state, access.viewer_for(state, caller, study), household),
-  )
+fn list_visits(caller: SignedIn<Text>, study: Str, household: Str) -> VisitsView {
+  // The accounts are read second, so that they have everyone who's in the state.
+  state = database.state()
+  visits_view(state, database.members(), access.viewer_for(state, caller, study), household)
 }
 
-pub fn visits_view(state: State, viewer: Viewer, household: Str) -> VisitsView {
+// Names come from the accounts, since a worker who's removed is no longer on the crew.
+pub fn visits_view(state: State, accounts: Members, viewer: Viewer, household: Str) -> VisitsView {
   viewer.require_operator()
   viewer.study.require_closed()
   if not state.households.has(viewer.key(household)) { fail error.not_found() }
@@ -265,11 +267,13 @@ pub fn visits_view(state: State, viewer: Viewer, household: Str) -> VisitsView {
     sheet =
       viewer.unsealed(state.sheets.get((viewer.study_id(), household, plan.code)) else continue)
     for visit in sheet.earlier + [sheet.latest] {
+      worker = accounts.get(visit.recorded_by) else panic("an account is never deleted")
       visits.push(VisitView {
         plan: plan.code,
         choices: visit.choices,
         flagged_rows: visit.flagged.map(at => at + 1),
         recorded_by: visit.recorded_by,
+        recorded_by_name: worker.name,
         recorded_at: visit.recorded_at,
       })
     }
