@@ -311,8 +311,6 @@ pub proof fn refuser_never_moves_the_median(
     }
   }
 
-  prove not is_buyer(plan, visits[refuser])
-  prove visits == visits[..refuser] + [visits[refuser]] + visits[refuser + 1..]
   prove buyers_among(plan, visits) == buyers_among(plan, others)
   prove if paying_later(plan, visits) returns with_it {
     if paying_later(plan, others) returns without_it {
