@@ -87,7 +87,7 @@ Whoever creates a study is its operator. Its crew is the operator and the field 
 | `POST …/crew` | signed in | Joins as a field worker, with an `invitation` |
 | `GET …/crew` | crew | Lists the crew |
 | `DELETE …/crew/MEMBER_ID` | operator | Removes a field worker |
-| `POST …/households`, `GET …/households` | crew | Enrolls a household, or lists them |
+| `POST …/households`, `GET …/households` | crew | Enrolls a household, or lists them. Its optional `group`, such as a hamlet, never changes |
 | `GET …/households/H` | crew | Whether each plan is `unanswered`, `flagged` or `sealed` |
 | `POST …/households/H/visits` | crew | Records a visit or a revisit |
 | `GET …/revisits` | crew | Lists what's flagged |

@@ -17,8 +17,8 @@ pub fn add_routes(edit router: http.Router<Text>) {
   router.read("GET /studies/:study/households", list)
 }
 
-pub data HouseholdView is Json { code: Text, name: Text }
-data NewHousehold is Json { code: Code, name: Name }
+pub data HouseholdView is Json { code: Text, name: Text, group: Text? }
+data NewHousehold is Json { code: Code, name: Name, group: Code? }
 
 fn enroll(caller: SignedIn<Text>, request: Request, study: Str, new: NewHousehold) -> Response {
   database.write(request, caller, (state, tx) => {
@@ -32,8 +32,9 @@ fn enroll(caller: SignedIn<Text>, request: Request, study: Str, new: NewHousehol
       fail error.conflict("the study has too many households", code: "study_full")
     }
 
-    state.households.insert(viewer.key(new.code), Private(study, Household { name: new.name }))
-    Created(HouseholdView { code: new.code, name: new.name }).respond()
+    household = Household { name: new.name, group: new.group }
+    state.households.insert(viewer.key(new.code), Private(study, household))
+    Created(HouseholdView { code: new.code, name: new.name, group: new.group }).respond()
   })
 }
 
@@ -50,7 +51,8 @@ pub fn households_view(state: State, viewer: Viewer, paging: Paging) -> Househol
   page = state.households.all()
     .under(viewer.study_id())
     .page(paging.from, paging.limit, ((_, code), stored) => {
-      HouseholdView { code, name: viewer.household(stored).name }
+      household = viewer.household(stored)
+      HouseholdView { code, name: household.name, group: household.group }
     })
 
   HouseholdsView { households: page.items, next: page.next }

@@ -254,8 +254,9 @@ test "only the operator changes the crew, and stays on it" with scenarios {
   })
 }
 
-fn enroll(worker: TestClient, study: Str, code: Str) -> Reply {
-  household = json.object().put("code", code).put("name", "known to {worker.name}")
+fn enroll(worker: TestClient, study: Str, code: Str, group: Str? = none) -> Reply {
+  var household = json.object().put("code", code).put("name", "known to {worker.name}")
+  if group is some(given) { household = household.put("group", given) }
   worker.post("{study}/households", household.finish())
 }
 
@@ -268,6 +269,40 @@ test "a household is enrolled once, even by two workers at the same time" with s
       simulate(only: [], () => tasks.map_index(2, i => enroll(workers[i], study, "h1").status()))
     expect statuses.sorted() == [201, 409]
     for code in ["H1", "h1 ", "", "a/b"] { expect enroll(workers[0], study, code).status() == 400 }
+  })
+}
+
+test "a household's group is shown with its name, and never changes" with scenarios {
+  with_server(() => {
+    ann = sign_up("ann")
+    study = create_study(ann)
+    in_hill = `{"code":"h3","name":"known to ann","group":"hill"}`
+    in_none = `{"code":"h6","name":"known to ann"}`
+    expect enroll(ann, study, "h3", "hill").body == in_hill
+    expect enroll(ann, study, "h6").body == in_none
+    for code in ["h3", "h6"] {
+      expect is_refused(enroll(ann, study, code, "river"), 409, "already_enrolled")
+    }
+
+    kill()
+    start([])
+    expect ann.get("{study}/households").json_at("households") == "[{in_hill},{in_none}]"
+    expect ann.get("{study}/households/h3").text_at("group") == "hill"
+    expect not ann.get("{study}/households/h6").contains("group")
+  })
+}
+
+test "a group is written like a code" with scenarios {
+  with_server(() => {
+    ann = sign_up("ann")
+    study = create_study(ann)
+    saved = scenarios.stored_rows()
+    for group in ["Hill Top", "Hill", "", "a".repeat(41)] {
+      expect enroll(ann, study, "h1", group).status() == 400
+    }
+
+    expect scenarios.stored_rows() == saved
+    expect enroll(ann, study, "h1", "a".repeat(40)).status() == 201
   })
 }
 
@@ -1187,13 +1222,13 @@ fn set_up_customer(name: Str) -> Customer {
   study = create_study(operator)
   spare_place = hire(operator, study, spare)
   _ = hire(operator, study, worker)
-  _ = enroll(worker, study, "{name}-1")
+  _ = enroll(worker, study, "{name}-1", "{name}-river")
   _ = visit(worker, study, "{name}-1", "UUD WDW UUU")
   _ = visit(worker, study, "{name}-1", "DUU DDD UUU", number: 2)
 
   closed = create_study(operator)
   _ = hire(operator, closed, worker)
-  _ = enroll(worker, closed, "{name}-2")
+  _ = enroll(worker, closed, "{name}-2", "{name}-hill")
   _ = visit(worker, closed, "{name}-2", "UUU WWW WWW")
   _ = operator.post("{closed}/close?leave_unfinished=false", "")
   _ = follow_up(worker, closed, "{name}-2", true)

@@ -5,7 +5,7 @@ import server/saved_state { Tx }
 import server/store
 import ./draws { Draw, FollowUp }
 import ./lottery { Lottery }
-import ./plans { Plan, Plans }
+import ./plans { Code, Plan, Plans }
 import ./sheets { Sheet }
 
 pub type Name = Text
@@ -50,7 +50,8 @@ pub CrewIndexes is store.Indexes<(Text, Text), Private<CrewMember>> {
   fn add_keys(edit self, key: (Text, Text), _row: Private<CrewMember>) { @member.add(key.1) }
 }
 
-pub data Household { name: Name }
+// A group is any set of households that the operator wants to tell apart, such as a hamlet.
+pub data Household { name: Name, group: Code? = none }
 
 // A study's id, a household's code and a plan's code.
 pub type SheetKey = (Text, Text, Text)

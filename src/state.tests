@@ -109,11 +109,14 @@ test "only its operator chooses a study's crew" {
 test "only the crew enrolls a household, and it then stays" {
   rule = "only the crew enrolls a household, and it then stays"
   renamed = Private("s", Household { name: "Baraka" })
+  regrouped = Private("s", Household { name: "Amina", group: "hill" })
   expect is_allowed(open_state(), "wen", state => enroll(edit state, "h2"))
   expect broken_rule(open_state(), "bo", state => enroll(edit state, "h2")) == rule
   expect broken_rule(open_state(), "ann", state => state.households.remove(("s", "h1"))) == rule
-  expect broken_rule(open_state(), "ann", state => state.households.put(("s", "h1"), renamed))
-    == rule
+  for changed in [renamed, regrouped] {
+    expect broken_rule(open_state(), "ann", state => state.households.put(("s", "h1"), changed))
+      == rule
+  }
 }
 
 test "only the crew records answers, for enrolled households" {

@@ -195,7 +195,7 @@ spec fn may_record(
     }
 }
 
-pub data HouseholdView is Json { code: Text, name: Text, plans: List<ProgressView> }
+pub data HouseholdView is Json { code: Text, name: Text, group: Text?, plans: List<ProgressView> }
 
 fn show(caller: SignedIn<Text>, request: Request, study: Str, household: Str) -> HouseholdView {
   database.read(
@@ -205,9 +205,11 @@ fn show(caller: SignedIn<Text>, request: Request, study: Str, household: Str) ->
 }
 
 pub fn household_view(state: State, viewer: Viewer, household: Str) -> HouseholdView {
+  enrolled = viewer.household(error.found(state.households.get(viewer.key(household))))
   HouseholdView {
     code: household,
-    name: viewer.household(error.found(state.households.get(viewer.key(household)))).name,
+    name: enrolled.name,
+    group: enrolled.group,
     plans: viewer.study.plans.map(plan => progress_view(state, viewer, household, plan)),
   }
 }
