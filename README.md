@@ -95,7 +95,7 @@ Whoever creates a study is its operator. Its crew is the operator and the field 
 | `GET …/draws`, `GET …/households/H/draw` | crew, after closing | The drawn row, and the offer if there is one |
 | `PUT …/households/H/follow-up` | crew, after closing | Records `followed_through` |
 | `GET …/households/H/visits` | operator, after closing | Every visit's choices, with `recorded_by` and `recorded_by_name` |
-| `GET …/report` | operator, after closing | The results |
+| `GET …/report` | operator, after closing | The results. With `?group=`, just that group's, or 404 if it has no household |
 | `GET /healthz` | anyone | Whether the server is up |
 
 Long lists take `limit` and `from`, which is the `next` of the page before. An error has an `error`

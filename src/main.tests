@@ -1005,6 +1005,70 @@ test "a household is a buyer unless it declined the price up front, or a lower o
   })
 }
 
+// Returns the path of an open study that has the groups `river` and `hill`. In `hill`, h4 is
+// flagged on rows 3 to 5, and h5 on rows 1, 2 and 6. h6 has no group, and never answers.
+fn river_and_hill(operator: TestClient) -> Text {
+  study = create_study(operator, [readme_lights()])
+  for (code, group, letters) in [
+    ("h1", "river", "UU WW WW"),
+    ("h2", "river", "UU WW UU"),
+    ("h3", "hill", "UD WD DD"),
+    ("h4", "hill", "UU DW WU"),
+    ("h5", "hill", "DU WW WU"),
+  ] {
+    _ = enroll(operator, study, code, group)
+    expect visit(operator, study, code, letters).status() == 201
+  }
+
+  _ = enroll(operator, study, "h6")
+  study
+}
+
+fn close_unfinished(operator: TestClient, study: Str) {
+  expect operator.post("{study}/close?leave_unfinished=true", "").status() == 200
+}
+
+test "a group's report counts only its households and their offers" with scenarios {
+  with_server(() => {
+    ann = sign_up("ann")
+    study = river_and_hill(ann)
+    close_unfinished(ann, study)
+    hill = ann.get("{study}/report?group=hill")
+    expect hill.int_at("households") == 3 and ann.get("{study}/report").int_at("households") == 6
+    expect ["counted", "flagged", "unanswered"].map(name => hill.int_at("plans.0.{name}"))
+      == [1, 2, 0]
+    expect hill.json_at("plans.0.demand.up_front.1")
+      == `{"price":1000.00,"buyers":0,"share":0.0000}`
+
+    // Whichever rows were drawn, both households in `river` have an offer.
+    for code in ["h1", "h2"] { expect follow_up(ann, study, code, false).status() == 200 }
+    offers = ["h3", "h4", "h5"].count(code => follow_up(ann, study, code, true).status() == 200)
+    for (group, expected) in [("hill", [offers, offers, 0]), ("river", [2, 0, 2])] {
+      report = ann.get("{study}/report?group={group}")
+      expect ["offers", "followed_through", "did_not"].map(
+        name => report.int_at("follow_through.all.{name}")
+      ) == expected
+    }
+  })
+}
+
+test "a group with no household in the study gets 404, after the other refusals" with scenarios {
+  with_server(() => {
+    (ann, wen) = (sign_up("ann"), sign_up("wen"))
+    study = river_and_hill(ann)
+    _ = hire(ann, study, wen)
+    _ = enroll(ann, create_study(ann), "h1", "lake")
+    paths = ["lake", "Hill", "Hill%20Top", ""].map(group => "{study}/report?group={group}")
+    for path in paths { expect is_refused(ann.get(path), 409, "still_open") }
+
+    close_unfinished(ann, study)
+    for path in paths {
+      expect is_refused(wen.get(path), 403, "not_operator")
+      expect ann.get(path).status() == 404
+    }
+  })
+}
+
 // A generated visit, in one of two studies whose households have the same codes. It always fits its
 // plan, so it's only refused for what was said before. If it has a `stray_number`, it's sent with
 // that as well, just before it's sent with the right one.
@@ -1232,7 +1296,7 @@ fn set_up_customer(name: Str) -> Customer {
   _ = visit(worker, closed, "{name}-2", "UUU WWW WWW")
   _ = operator.post("{closed}/close?leave_unfinished=false", "")
   _ = follow_up(worker, closed, "{name}-2", true)
-  _ = operator.get("{closed}/report")
+  for query in ["", "?group={name}-hill"] { _ = operator.get("{closed}/report{query}") }
   for page in ["draw", "visits"] { _ = operator.get("{closed}/households/{name}-2/{page}") }
 
   second_session = log_in(name)

@@ -10,7 +10,7 @@ import ./households
 import ./lottery { Lottery }
 import ./offers
 import ./paging { Paging }
-import ./report
+import ./report { Scope }
 import ./sheets { Sheet }
 import ./state { peek, SheetKey, State, Study }
 import ./studies { StudyView }
@@ -25,7 +25,7 @@ pub type Get =
   | visits(Text)
   | draws(Paging)
   | draw(Text)
-  | report
+  | report(Scope)
 
 type Outcome = replied(Response) | refused(error.Error)
 
@@ -39,7 +39,7 @@ fn reply_to(state: State, accounts: Members, viewer: Viewer, get: Get) -> Respon
     :visits(code) => http.json_of(200, visits.visits_view(state, accounts, viewer, code))
     :draws(paging) => http.json_of(200, offers.draws_view(state, viewer, paging))
     :draw(code) => http.json_of(200, offers.draw_view(state, viewer, code))
-    :report => http.json_of(200, report.report(state, viewer))
+    :report(scope) => http.json_of(200, report.report(state, viewer, scope))
   }
 }
 

@@ -1,4 +1,5 @@
 // The route that gives an operator the results of a closed study.
+import error
 import json { Json }
 import server/http { Request, SignedIn }
 import server/verbs { Verbs }
@@ -7,7 +8,7 @@ import ./draws { Outcome }
 import ./figures { Demand, FollowThrough, PayingLater }
 import ./plans { Plan }
 import ./sheets { Visit }
-import ./state { database, peek, State }
+import ./state { database, peek, State, Study }
 
 pub fn add_routes(edit router: http.Router<Text>) {
   router.read("GET /studies/:study/report", show)
@@ -32,31 +33,66 @@ pub data Report is Json {
   follow_through: FollowThrough,
 }
 
-fn show(caller: SignedIn<Text>, request: Request, study: Str) -> Report {
-  database.read(request, state => report(state, access.viewer_for(state, caller, study)))
+// An empty `group` is one that nobody is in, and doesn't stand for the whole study.
+pub data Scope { group: Text? }
+pub Scope is http.Query { null_is_none = false }
+
+fn show(caller: SignedIn<Text>, request: Request, study: Str, scope: Scope) -> Report {
+  database.read(request, state => report(state, access.viewer_for(state, caller, study), scope))
 }
 
-pub fn report(state: State, viewer: Viewer) -> Report {
-  claim succeeds == (viewer.role is :operator and viewer.study.lottery.closed_at is not none)
+pub fn report(state: State, viewer: Viewer, scope: Scope) -> Report {
+  claim succeeds
+    == (viewer.role is :operator
+      and viewer.study.lottery.closed_at is not none
+      and is_known(state, viewer.study_id(), scope))
+
+  // It's made from all of the study's or the group's households, each once, and from nobody else's.
+  claim if succeeds {
+    result.is_made_from(state, viewer.study, saved_households(state, viewer.study_id(), scope))
+  }
 
   viewer.require_operator()
   viewer.study.require_closed()
-  gather(state, viewer)
+  gather(state, viewer, households_in(state, viewer, scope))
 }
 
-fn gather(state: State, viewer: Viewer) -> Report {
-  proved require viewer.role is :operator and viewer.study.lottery.is_closed()
-
-  // It's made from all of this study's households, each once, and from nobody else's.
-  spec keys = state.households.keys_in(:under(viewer.study_id()))
-  claim result.study == viewer.study.name and result.currency == viewer.study.currency
-  claim result.households == keys.size and result.plans.size == viewer.study.plans.size
-  claim result.follow_through == figures.follow_through(saved_outcomes(state, keys))
-  claim every i, plan in viewer.study.plans {
-    result.plans[i].is_made_from(plan, saved_visits(state, keys, plan.code), keys.size)
+// Returns the keys of the households to count. A group that has none gets 404.
+pub fn households_in(state: State, viewer: Viewer, scope: Scope) -> List<(Text, Text)> {
+  claim succeeds == is_known(state, viewer.study_id(), scope)
+  claim if succeeds { result == saved_households(state, viewer.study_id(), scope) }
+  claim if succeeds {
+    every key in result { key.0 == viewer.study_id() }
   }
 
-  households = state.households.keys_in(:under(viewer.study_id()))
+  everyone = state.households.keys_in(:under(viewer.study_id()))
+  group = scope.group else return everyone
+  members = everyone.filter(key => {
+    viewer.household(state.households.get(key) else panic("a listed key has a row")).group == group
+  })
+
+  if members.is_empty() { fail error.not_found() }
+  members
+}
+
+pub spec fn saved_households(state: State, study_id: Str, scope: Scope) -> [(Text, Text)] {
+  everyone = state.households.keys_in(:under(study_id))
+  match scope.group {
+    some(group) => everyone.filter(key => peek(state.households.row(key))?.group == group)
+    none => everyone
+  }
+}
+
+pub spec fn is_known(state: State, study_id: Str, scope: Scope) -> Bool {
+  scope.group is none or saved_households(state, study_id, scope).size > 0
+}
+
+fn gather(state: State, viewer: Viewer, households: [(Text, Text)]) -> Report {
+  proved require viewer.role is :operator and viewer.study.lottery.is_closed()
+  proved require every key in households { key.0 == viewer.study_id() }
+
+  claim result.is_made_from(state, viewer.study, households)
+
   plans = viewer.study.plans.map(plan => {
     plan_report(plan, latest_visits(state, viewer, households, plan.code), households.size)
   })
@@ -68,6 +104,17 @@ fn gather(state: State, viewer: Viewer) -> Report {
     plans,
     follow_through: figures.follow_through(outcomes(state, viewer, households)),
   }
+}
+
+spec fn Report.is_made_from(self, state: State, study: Study, keys: [(Text, Text)]) -> Bool {
+  @study == study.name
+    and @currency == study.currency
+    and @households == keys.size
+    and @plans.size == study.plans.size
+    and @follow_through == figures.follow_through(saved_outcomes(state, keys))
+    and every i, plan in study.plans {
+      @plans[i].is_made_from(plan, saved_visits(state, keys, plan.code), keys.size)
+    }
 }
 
 fn plan_report(plan: Plan, visits: [Visit], households: Int) -> PlanReport {
