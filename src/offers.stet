@@ -7,7 +7,7 @@ import server/verbs { Verbs }
 import ./access { Viewer }
 import ./draws { Draw, FollowUp }
 import ./paging { Paging }
-import ./plans { Money, Plans, Price }
+import ./plans { Money, Payment, Plans, Price }
 import ./state { database, peek, State }
 
 pub fn add_routes(edit router: http.Router<Text>) {
@@ -17,7 +17,6 @@ pub fn add_routes(edit router: http.Router<Text>) {
 }
 
 pub type OutcomeName = unanswered | declined | offered
-pub type Payment = up_front | weekly
 
 // `price` is for each of the `payments`.
 pub data OfferView { pay: Payment, price: Price, payments: Int, total: Money }

@@ -12,6 +12,7 @@ pub type Description = Text
 pub type Money = Decimal(2)
 pub type Price = Money where 0 <= it <= 1_000_000_000
 pub type Weeks = Int where 1 <= it <= 520
+pub type Payment = up_front | weekly
 
 pub type Ladder = List<Price>
   where 1 <= it.size <= 20 and every i in 1..it.size { it[i - 1] < it[i] },

@@ -1,0 +1,105 @@
+// What a plan would earn at each price that households were asked. Unlike the report, this leaves
+// nobody out: a household whose answer is flagged or missing widens the range.
+import ./answers { Choice }
+import ./figures { Tally }
+import ./plans { Money, Payment, Plan, Price }
+import ./sheets { Visit }
+
+pub type Percentage = Int where 0 <= it <= 100
+
+// The operator's own figures. `cost` is of serving one household for the whole plan, `repaid` is
+// how much of the weekly payments they expect to collect, and `take_up` is how many of those who
+// say yes they expect to follow through.
+pub data Assumptions {
+  cost: Price = 0,
+  fixed_cost: Price = 0,
+  repaid: Percentage = 100,
+  take_up: Percentage? = none,
+}
+
+// The least and the most that follow through, as fractions, so that neither is rounded.
+data TakeUp { low: Int, high: Int, out_of: Int } where 0 <= low <= high <= out_of and out_of > 0
+
+fn take_up(offers: Tally, assumed: Percentage?) -> TakeUp {
+  if assumed is some(percent) { return TakeUp { low: percent, high: percent, out_of: 100 } }
+  if offers.offers == 0 { return TakeUp { low: 0, high: 1, out_of: 1 } }
+  TakeUp {
+    low: offers.followed_through,
+    high: offers.followed_through + offers.pending,
+    out_of: offers.offers,
+  }
+}
+
+pub data Customers { low: Int, high: Int }
+pub data Profit { low: Money, high: Money }
+
+// Each household is a `yes`, a `no` or `unsure`.
+pub data Tariff {
+  price: Price,
+  yes: Int,
+  no: Int,
+  unsure: Int,
+  customers: Customers,
+  margin: Money,
+  profit: Profit,
+}
+
+// What selling a plan in one way alone would earn.
+pub data Earnings { follow_through: Tally, prices: List<Tariff> }
+
+// `visits` has the latest for the plan of each of the `households` that has answered it, and
+// `offers` tallies their offers of the plan that are paid this way.
+pub fn earnings(
+  plan: Plan,
+  way: Payment,
+  visits: [Visit],
+  households: Int,
+  offers: Tally,
+  assumed: Assumptions,
+) -> Earnings {
+  require visits.size <= households
+
+  (ladder, first_row, purchase) = match way {
+    :up_front => (plan.up_front, 0, Choice.up_front)
+    :weekly => (plan.weekly, plan.up_front.size, Choice.weekly)
+  }
+
+  prices = List.filled_by(ladder.size, step => {
+    yes = count_unflagged(visits, first_row + step, purchase)
+    no = count_unflagged(visits, first_row + step, :decline)
+    unsure = households - yes - no
+    customers = customer_range(yes, unsure, take_up(offers, assumed.take_up))
+    margin = income(plan, way, ladder[step], assumed.repaid) - assumed.cost
+    profit = profit_range(customers, margin, assumed.fixed_cost)
+    Tariff { price: ladder[step], yes, no, unsure, customers, margin, profit }
+  })
+
+  Earnings { follow_through: offers, prices }
+}
+
+// A flag on another row doesn't matter.
+fn count_unflagged(visits: [Visit], at: Size, choice: Choice) -> Int {
+  visits.count(visit => not visit.flagged.has(at) and visit.choices[at] == choice)
+}
+
+fn customer_range(yes: Int, unsure: Int, share: TakeUp) -> Customers {
+  Customers {
+    low: (yes * share.low).floor_div(share.out_of),
+    high: ((yes + unsure) * share.high).ceil_div(share.out_of),
+  }
+}
+
+// What one customer brings in over the whole plan.
+fn income(plan: Plan, way: Payment, price: Price, repaid: Percentage) -> Money {
+  match way {
+    :up_front => price
+    :weekly => (price * plan.weeks * repaid).div(100, :floor)
+  }
+}
+
+// If the margin is negative, the most customers make the least profit.
+fn profit_range(customers: Customers, margin: Money, fixed_cost: Price) -> Profit {
+  with_fewest = margin * customers.low - fixed_cost
+  with_most = margin * customers.high - fixed_cost
+  Profit { low: min(with_fewest, with_most), high: max(with_fewest, with_most) }
+}

@@ -1,0 +1,94 @@
+import ./samples { readme_lights }
+
+fn visits_for(plan: Plan, households: [Str]) -> List<Visit> {
+  households.map(letters => {
+    sheets.visit_of(plan, samples.choices(letters), "wen", Moment.epoch())
+      else panic("the letters fit")
+  })
+}
+
+fn tally(followed_through: Int, did_not: Int, pending: Int) -> Tally {
+  offers = followed_through + did_not + pending
+  Tally { offers, followed_through, did_not, pending, share: none }
+}
+
+// The fourth household is flagged on rows 3 to 5, the fifth on rows 1, 2 and 6, and a sixth never
+// answered.
+fn village(way: Payment, assumed: Assumptions) -> Earnings {
+  answered = ["UU WW WW", "UU WW UU", "UD WD DD", "UU DW WU", "DU WW WU"]
+  earnings(readme_lights(), way, visits_for(readme_lights(), answered), 6, tally(0, 0, 0), assumed)
+}
+
+// At 500 and 1,000 up front, and then at 60 and 120 weekly.
+fn village_prices(assumed: Assumptions) -> List<Tariff> {
+  village(:up_front, assumed).prices + village(:weekly, assumed).prices
+}
+
+fn customers_at(prices: [Tariff]) -> List<(Int, Int)> {
+  prices.map(tariff => (tariff.customers.low, tariff.customers.high))
+}
+
+fn profits_at(prices: [Tariff]) -> List<(Money, Money)> {
+  prices.map(tariff => (tariff.profit.low, tariff.profit.high))
+}
+
+test "a household is unsure on a row that's flagged or unanswered, and counts on the others" {
+  prices = village_prices(Assumptions { take_up: 100 })
+  expect prices.map(tariff => tariff.price) == [500, 1000, 60, 120]
+  expect prices.map(tariff => (tariff.yes, tariff.no, tariff.unsure))
+    == [(4, 0, 2), (3, 1, 2), (4, 0, 2), (3, 1, 2)]
+  expect customers_at(prices) == [(4, 6), (3, 5), (4, 6), (3, 5)]
+  expect profits_at(prices) == [(2000, 3000), (3000, 5000), (2400, 3600), (3600, 6000)]
+}
+
+test "costs come off to the cent" {
+  assumed = Assumptions { take_up: 100, cost: 300, fixed_cost: 800 }
+  expect village_prices(assumed)[0].margin == 200
+  expect profits_at(village_prices(assumed))[0] == (0, 400)
+  expect profits_at(village_prices(Assumptions { ..assumed, fixed_cost: 800.01 }))[0]
+    == (-0.01, 399.99)
+}
+
+test "at a loss on each customer, the most customers make the least profit" {
+  prices = village_prices(Assumptions { take_up: 100, cost: 700, repaid: 75, fixed_cost: 601 })
+  expect prices.map(tariff => tariff.margin) == [-200, 300, -250, 200]
+  expect profits_at(prices) == [(-1801, -1401), (299, 899), (-2101, -1601), (-1, 399)]
+}
+
+test "customers are rounded down at the low end, and up at the high end" {
+  expect customers_at(village(:up_front, Assumptions { take_up: 60 }).prices) == [(2, 4), (1, 3)]
+  nobody = village_prices(Assumptions { take_up: 0 })
+  expect customers_at(nobody).all(it => it == (0, 0)) and profits_at(nobody).all(it => it == (0, 0))
+}
+
+fn all_say_yes(households: Int, offers: Tally, assumed: Assumptions = Assumptions {}) -> Earnings {
+  visits = visits_for(readme_lights(), List.filled_by(households, _ => "UU WW WW"))
+  earnings(readme_lights(), :up_front, visits, households, offers, assumed)
+}
+
+test "take-up runs from the offers that were followed through to those that still may be" {
+  expect customers_at(all_say_yes(10, tally(1, 1, 1)).prices)[0] == (3, 7)
+  expect customers_at(all_say_yes(10, tally(2, 1, 0)).prices)[0] == (6, 7)
+  expect customers_at(all_say_yes(10, tally(0, 3, 0)).prices)[0] == (0, 0)
+  expect customers_at(all_say_yes(10, tally(0, 0, 0)).prices)[0] == (0, 10)
+  expect customers_at(all_say_yes(10, tally(0, 3, 0), Assumptions { take_up: 50 }).prices)[0]
+    == (5, 5)
+
+  // Shares of 0.3333 and 0.6667 would give 0 to 3.
+  expect customers_at(all_say_yes(3, tally(1, 1, 1)).prices)[0] == (1, 2)
+}
+
+test "weekly income is rounded down once, before the cost comes off" {
+  plan = Plan { ..readme_lights(), weeks: 3, weekly: [0.99] }
+  (cost, margin): (Price, Money) = each((0, 1.48), (2, -0.52))
+  weekly = earnings(plan, :weekly, [], 0, tally(0, 0, 0), Assumptions { repaid: 50, cost })
+  expect weekly.prices[0].margin == margin
+}
+
+test "the profit is exact for the largest study and prices" {
+  plan = Plan { ..readme_lights(), weeks: 520, weekly: [1_000_000_000] }
+  visits = List.filled(5_000, visits_for(plan, ["UU W WW"])[0])
+  assumed = Assumptions { take_up: 100, repaid: 99, fixed_cost: 0.01 }
+  expect profits_at(earnings(plan, :weekly, visits, 5_000, tally(0, 0, 0), assumed).prices)
+    == [(2_573_999_999_999_999.99, 2_573_999_999_999_999.99)]
+}
