@@ -44,8 +44,17 @@ pub data Tariff {
   profit: Profit,
 }
 
-// What selling a plan in one way alone would earn.
-pub data Earnings { follow_through: Tally, prices: List<Tariff> }
+// Whether someone buys and nothing is lost, even at the low end.
+fn Tariff.is_safe(self) -> Bool { @customers.low >= 1 and @profit.low >= 0 }
+
+// What selling a plan in one way alone would earn. The two suggestions are safe prices, and are
+// none if no price is safe.
+pub data Earnings {
+  follow_through: Tally,
+  prices: List<Tariff>,
+  cheapest: Price?,
+  most_profit: Price?,
+}
 
 // `visits` has the latest for the plan of each of the `households` that has answered it, and
 // `offers` tallies their offers of the plan that are paid this way.
@@ -74,7 +83,23 @@ pub fn earnings(
     Tariff { price: ladder[step], yes, no, unsure, customers, margin, profit }
   })
 
-  Earnings { follow_through: offers, prices }
+  Earnings {
+    follow_through: offers,
+    cheapest: cheapest(prices),
+    most_profit: most_profit(prices),
+    prices,
+  }
+}
+
+fn cheapest(prices: [Tariff]) -> Price? {
+  prices.filter(tariff => tariff.is_safe()).min_by(tariff => tariff.price)?.price
+}
+
+// A tie goes to the lower price.
+fn most_profit(prices: [Tariff]) -> Price? {
+  prices
+    .filter(tariff => tariff.is_safe())
+    .min_by(tariff => (-tariff.profit.low, tariff.price))?.price
 }
 
 // A flag on another row doesn't matter.

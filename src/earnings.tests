@@ -92,3 +92,39 @@ test "the profit is exact for the largest study and prices" {
   expect profits_at(earnings(plan, :weekly, visits, 5_000, tally(0, 0, 0), assumed).prices)
     == [(2_573_999_999_999_999.99, 2_573_999_999_999_999.99)]
 }
+
+fn suggested(earned: Earnings) -> (Price?, Price?) { (earned.cheapest, earned.most_profit) }
+
+test "the suggestions are the lowest safe price, and the one with the best low profit" {
+  expect suggested(village(:up_front, Assumptions { take_up: 100 })) == (500, 1000)
+  expect suggested(village(:weekly, Assumptions { take_up: 100 })) == (60, 120)
+}
+
+test "a price is safe if it breaks even, and isn't if it could lose a cent" {
+  assumed = Assumptions { take_up: 100, cost: 300, fixed_cost: 800 }
+  expect village(:up_front, assumed).cheapest == 500
+  expect village(:up_front, Assumptions { ..assumed, fixed_cost: 800.01 }).cheapest == 1000
+
+  costly = Assumptions { take_up: 100, cost: 700, repaid: 75, fixed_cost: 601 }
+  expect suggested(village(:up_front, costly)) == (1000, 1000)
+  expect suggested(village(:weekly, costly)) == (none, none)
+}
+
+test "a tie goes to the lower price, even if the higher one could earn more" {
+  tied = village(:up_front, Assumptions { take_up: 60 })
+  expect profits_at(tied.prices) == [(1000, 2000), (1000, 3000)] and tied.most_profit == 500
+}
+
+test "a price isn't safe unless it's sure of a customer" {
+  way = each(Payment.all)
+  expect suggested(village(way, Assumptions { take_up: 0 })) == (none, none)
+  expect suggested(village(way, Assumptions {})) == (none, none)
+  expect suggested(earnings(readme_lights(), way, [], 0, tally(0, 0, 0), Assumptions {}))
+    == (none, none)
+}
+
+test "a contradicted yes supports no suggestion, even if the no is on another ladder" {
+  visits = visits_for(readme_lights(), List.filled_by(9, _ => "UU DD DD"))
+  earned = earnings(readme_lights(), :up_front, visits, 9, tally(9, 0, 0), Assumptions {})
+  expect earned.prices.map(tariff => tariff.yes) == [9, 0] and suggested(earned) == (500, 500)
+}
