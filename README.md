@@ -96,6 +96,7 @@ Whoever creates a study is its operator. Its crew is the operator and the field 
 | `PUT …/households/H/follow-up` | crew, after closing | Records `followed_through` |
 | `GET …/households/H/visits` | operator, after closing | Every visit's choices, with `recorded_by` and `recorded_by_name` |
 | `GET …/report` | operator, after closing | The results. With `?group=`, just that group's, or 404 if it has no household |
+| `GET …/tariffs/PLAN` | operator, after closing | What each price would earn. It takes `?group=` too |
 | `GET /healthz` | anyone | Whether the server is up |
 
 Long lists take `limit` and `from`, which is the `next` of the page before. An error has an `error`

@@ -1,5 +1,6 @@
 // What a plan would earn at each price that households were asked. Unlike the report, this leaves
 // nobody out: a household whose answer is flagged or missing widens the range.
+import server/http
 import ./answers { Choice }
 import ./figures { Tally }
 import ./plans { Money, Payment, Plan, Price }
@@ -16,6 +17,8 @@ pub data Assumptions {
   repaid: Percentage = 100,
   take_up: Percentage? = none,
 }
+
+pub Assumptions is http.Query { null_is_none = false }
 
 // The least and the most that follow through, as fractions, so that neither is rounded.
 data TakeUp { low: Int, high: Int, out_of: Int } where 0 <= low <= high <= out_of and out_of > 0

@@ -22,6 +22,7 @@ import ./privacy
 import ./report
 import ./state { database }
 import ./studies
+import ./tariffs
 import ./visits
 
 // A study's rows can only be read for someone who works on it. This trusts sign-in, and doesn't
@@ -61,6 +62,7 @@ fn add_routes(edit router: http.Router<Text>) {
   closing.add_routes(edit router)
   offers.add_routes(edit router)
   report.add_routes(edit router)
+  tariffs.add_routes(edit router)
   router.health("/healthz", () => true)
 }
 

@@ -823,6 +823,7 @@ test "privacy.stet has every GET route under a study, apart from the revisits" w
       "…/households/:household/visits",
       "…/report",
       "…/revisits",
+      "…/tariffs/:plan",
     ]
   })
 }
@@ -1069,6 +1070,120 @@ test "a group with no household in the study gets 404, after the other refusals"
   })
 }
 
+// Each of these fields of one price, such as "up_front.prices.0".
+fn fields_at(tariffs: Reply, price: Str, fields: [Str]) -> List<Text> {
+  fields.map(field => tariffs.json_at("{price}.{field}"))
+}
+
+test "tariffs show what each price would earn, on the figures in the query" with scenarios {
+  with_server(() => {
+    ann = sign_up("ann")
+    study = river_and_hill(ann)
+    close_unfinished(ann, study)
+    all = ann.get("{study}/tariffs/lights?take_up=100")
+    expect all.text_at("plan") == "lights" and all.int_at("households") == 6
+    expect all.json_at("weekly.prices.1")
+      == `{"price":120.00,"yes":3,"no":1,"unsure":2,"customers":{"low":3,"high":5},`
+        + `"margin":1200.00,"profit":{"low":3600.00,"high":6000.00}}`
+    expect fields_at(all, "up_front", ["cheapest", "most_profit"]) == ["500.00", "1000.00"]
+    expect fields_at(all, "weekly", ["cheapest", "most_profit"]) == ["60.00", "120.00"]
+
+    short = ann.get("{study}/tariffs/lights?take_up=100&cost=300&fixed_cost=800.01")
+    expect short.json_at("up_front.prices.0.profit") == `{"low":-0.01,"high":399.99}`
+
+    costly = ann.get("{study}/tariffs/lights?take_up=100&cost=700&repaid=75&fixed_cost=601")
+    expect fields_at(costly, "weekly.prices", ["0.margin", "1.margin"]) == ["-250.00", "200.00"]
+    expect fields_at(costly, "up_front", ["cheapest", "most_profit"]) == ["1000.00", "1000.00"]
+    for name in ["cheapest", "most_profit"] { expect not costly.json_at("weekly").contains(name) }
+
+    hill = ann.get("{study}/tariffs/lights?take_up=100&group=hill")
+    expect hill.int_at("households") == 3
+    expect fields_at(hill, "up_front.prices.0", ["yes", "no", "unsure"]) == ["2", "0", "1"]
+    expect fields_at(hill, "up_front.prices.1", ["yes", "no", "unsure"]) == ["1", "1", "1"]
+  })
+}
+
+test "tariffs refuse as the report does, then an unknown plan or group, then a bad figure"
+    with scenarios {
+  bad_figures = [
+    "cost=-1",
+    "cost=1.005",
+    "cost=1000000000.01",
+    "cost=",
+    "fixed_cost=-0.01",
+    "fixed_cost=lots",
+    "repaid=101",
+    "repaid=-1",
+    "take_up=7.5",
+    "take_up=101",
+    "take_up=",
+  ].map(figure => "lights?{figure}")
+  unknown: List<Text> = [
+    "fans", "Fans", "fans?cost=-1", "lights?group=lake", "lights?group=&cost=-1",
+  ]
+  fine: List<Text> = ["lights", "lights?cost=1000000000&fixed_cost=1000000000&repaid=0&take_up=0"]
+
+  with_server(() => {
+    (ann, wen, eve) = (sign_up("ann"), sign_up("wen"), sign_up("eve"))
+    study = river_and_hill(ann)
+    _ = hire(ann, study, wen)
+    for is_closed in [false, true] {
+      if is_closed { close_unfinished(ann, study) }
+      for (endings, status) in [(fine, 200), (unknown, 404), (bad_figures, 400)] {
+        for path in endings.map(ending => "{study}/tariffs/{ending}") {
+          expect anonymous().get(path).status() == 401 and eve.get(path).status() == 404
+          expect is_refused(wen.get(path), 403, "not_operator")
+          if is_closed {
+            expect ann.get(path).status() == status
+          } else {
+            expect is_refused(ann.get(path), 409, "still_open")
+          }
+        }
+      }
+    }
+  })
+}
+
+// Closes studies in which ten households say yes to everything, until one's draw makes three offers
+// up front. Returns its path, and those three households.
+fn three_offers_up_front(operator: TestClient) -> (Text, List<Text>) {
+  codes = List.filled_by(10, number => "h{number}")
+  loop {
+    study = create_study(operator, [readme_lights()])
+    for code in codes {
+      _ = enroll(operator, study, code)
+      _ = visit(operator, study, code, "UU WW WW")
+    }
+
+    seed = operator.post("{study}/close", "").text_at("seed")
+    up_front = codes.filter(code => recipe(seed, code, [6]).1 <= 2)
+    if up_front.size == 3 { return (study, up_front) }
+  }
+}
+
+test "each way of paying has its own take-up, which narrows as offers are followed up"
+    with scenarios {
+  with_server(() => {
+    ann = sign_up("ann")
+    (study, offered) = three_offers_up_front(ann)
+    _ = follow_up(ann, study, offered[0], true)
+    _ = follow_up(ann, study, offered[1], false)
+    both = ["prices.0.customers", "prices.1.customers"]
+    tariffs = ann.get("{study}/tariffs/lights")
+    expect tariffs.json_at("up_front.follow_through")
+      == `{"offers":3,"followed_through":1,"did_not":1,"pending":1,"share":0.3333}`
+    expect fields_at(tariffs, "up_front", both).all(range => range == `{"low":3,"high":7}`)
+    expect tariffs.json_at("up_front.most_profit") == "1000.00"
+    expect tariffs.int_at("weekly.follow_through.pending") == 7
+    expect fields_at(tariffs, "weekly", both).all(range => range == `{"low":0,"high":10}`)
+    for name in ["cheapest", "most_profit"] { expect not tariffs.json_at("weekly").contains(name) }
+
+    _ = follow_up(ann, study, offered[2], true)
+    expect fields_at(ann.get("{study}/tariffs/lights"), "up_front", both)
+      .all(range => range == `{"low":6,"high":7}`)
+  })
+}
+
 // A generated visit, in one of two studies whose households have the same codes. It always fits its
 // plan, so it's only refused for what was said before. If it has a `stray_number`, it's sent with
 // that as well, just before it's sent with the right one.
@@ -1296,7 +1411,10 @@ fn set_up_customer(name: Str) -> Customer {
   _ = visit(worker, closed, "{name}-2", "UUU WWW WWW")
   _ = operator.post("{closed}/close?leave_unfinished=false", "")
   _ = follow_up(worker, closed, "{name}-2", true)
-  for query in ["", "?group={name}-hill"] { _ = operator.get("{closed}/report{query}") }
+  for query in ["", "?group={name}-hill"] {
+    for page in ["report", "tariffs/lights"] { _ = operator.get("{closed}/{page}{query}") }
+  }
+
   for page in ["draw", "visits"] { _ = operator.get("{closed}/households/{name}-2/{page}") }
 
   second_session = log_in(name)
@@ -1306,6 +1424,7 @@ fn set_up_customer(name: Str) -> Customer {
       (worker, "DELETE /studies/:study/crew/:member"),
       (worker, "POST /studies/:study/close"),
       (worker, "GET /studies/:study/report"),
+      (worker, "GET /studies/:study/tariffs/:plan"),
       (worker, "GET /studies/:study/households/:household/visits"),
       (worker, "POST DELETE /studies/:study/invitations"),
     ],

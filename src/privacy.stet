@@ -1,11 +1,12 @@
 // Proves that what the crew reads of an open study doesn't depend on its seed, or on the answers
 // that are sealed. Nothing calls this code.
 import error
-import server/http { Response, SignedIn }
+import server/http { Later, Response, SignedIn }
 import server/members { Members }
 import server/private_rows { Private }
 import ./access { Viewer }
 import ./crew
+import ./earnings { Assumptions }
 import ./households
 import ./lottery { Lottery }
 import ./offers
@@ -14,6 +15,7 @@ import ./report { Scope }
 import ./sheets { Sheet }
 import ./state { peek, SheetKey, State, Study }
 import ./studies { StudyView }
+import ./tariffs
 import ./visits
 
 // The GET routes under a study. Add a case for each new one.
@@ -26,6 +28,7 @@ pub type Get =
   | draws(Paging)
   | draw(Text)
   | report(Scope)
+  | tariffs(Text, Scope, Later<Assumptions>)
 
 type Outcome = replied(Response) | refused(error.Error)
 
@@ -40,6 +43,8 @@ fn reply_to(state: State, accounts: Members, viewer: Viewer, get: Get) -> Respon
     :draws(paging) => http.json_of(200, offers.draws_view(state, viewer, paging))
     :draw(code) => http.json_of(200, offers.draw_view(state, viewer, code))
     :report(scope) => http.json_of(200, report.report(state, viewer, scope))
+    :tariffs(plan, scope, query) =>
+      http.json_of(200, tariffs.tariffs_view(state, viewer, plan, scope, query))
   }
 }
 

@@ -142,7 +142,7 @@ spec fn PlanReport.is_made_from(self, plan: Plan, visits: [Visit], households: I
     and @paying_later == figures.paying_later(plan, visits)
 }
 
-fn latest_visits(
+pub fn latest_visits(
   state: State,
   viewer: Viewer,
   households: [(Text, Text)],
@@ -168,7 +168,11 @@ spec fn saved_visits(state: State, households: [(Text, Text)], plan: Str) -> [Vi
   households.filter_map(key => peek(state.sheets.row((key.0, key.1, plan)))?.latest)
 }
 
-fn outcomes(state: State, viewer: Viewer, households: [(Text, Text)]) -> List<(Outcome, Bool?)> {
+pub fn outcomes(
+  state: State,
+  viewer: Viewer,
+  households: [(Text, Text)],
+) -> List<(Outcome, Bool?)> {
   proved require every key in households { key.0 == viewer.study_id() }
 
   claim result == saved_outcomes(state, households)
