@@ -1307,6 +1307,43 @@ fn check_counts(report: Reply, accepted: [Said]) {
   }
 }
 
+// Checks each plan's tariffs on these households, from what they said and what their draws show.
+fn check_tariffs(operator: TestClient, study: Str, query: Str, accepted: [Said], counted: [Int]) {
+  draws = counted.map(household => operator.get("{study}/households/h{household}/draw"))
+  for number, plan in model_plans() {
+    tariffs = operator.get("{study}/tariffs/{plan.code}{query}")
+    expect tariffs.int_at("households") == counted.size
+    for row, way in ["up_front", "weekly"] {
+      sure = last_visits(accepted).filter(said => {
+        said.plan == number and counted.has(said.household) and not said.flagged_rows().has(row + 1)
+      })
+
+      (yes, unsure) = (sure.count(said => said.buys[row]), counted.size - sure.size)
+      expect ["yes", "no", "unsure"].map(name => tariffs.int_at("{way}.prices.0.{name}"))
+        == [yes, sure.size - yes, unsure]
+
+      offers = draws.filter(
+        draw => draw.text_at("plan") == plan.code and draw.contains("\"pay\":\"{way}\"")
+      )
+      paid = offers.count(draw => draw.contains(`"followed_through":true`))
+      pending = offers.count(draw => not draw.contains("followed_through"))
+      expect ["offers", "followed_through", "pending"].map(
+        name => tariffs.int_at("{way}.follow_through.{name}")
+      ) == [offers.size, paid, pending]
+
+      (low, high) = if offers.is_empty() {
+        (0, yes + unsure)
+      } else {
+        (yes * paid / offers.size, ((yes + unsure) * (paid + pending)).ceil_div(offers.size))
+      }
+
+      expect ["low", "high"].map(end => tariffs.int_at("{way}.prices.0.customers.{end}"))
+        == [low, high]
+      expect tariffs.json_at(way).contains("cheapest") == (low >= 1)
+    }
+  }
+}
+
 // Returns whether the visit was saved.
 fn send_as_in_model(
   worker: TestClient,
@@ -1337,8 +1374,11 @@ fn send_as_in_model(
 fn check_against_model(sayings: [Said], paid: [Bool; 2]) {
   ann = sign_up("ann")
   studies = [create_study(ann, model_plans()), create_study(ann, model_plans())]
-  for study in studies {
-    for code in ["h0", "h1"] { _ = enroll(ann, study, code) }
+
+  // The group has a different household in each study.
+  for number, study in studies {
+    _ = enroll(ann, study, "h{number}", "hill")
+    _ = enroll(ann, study, "h{1 - number}")
   }
 
   var accepted: List<List<Said>> = [[], []]
@@ -1363,8 +1403,10 @@ fn check_against_model(sayings: [Said], paid: [Bool; 2]) {
       expect follow_up(ann, study, "h{household}", paid[household]).status()
         == if has_offer { 200 } else { 409 }
       if has_offer { offers.push(paid[household]) }
+      check_tariffs(ann, study, "", accepted[number], [0, 1])
     }
 
+    check_tariffs(ann, study, "?group=hill", accepted[number], [number])
     report = ann.get("{study}/report")
     check_counts(report, accepted[number])
     expect report.int_at("follow_through.all.offers") == offers.size
