@@ -1,5 +1,5 @@
 // Takes the largest study that the limits allow through the built server, from enrolling to the
-// report, with a kill on the way.
+// report and the tariffs, with a kill on the way.
 import exec
 import json { Json }
 import settings
@@ -68,22 +68,81 @@ fn start() -> exec.Child {
   server
 }
 
+// Returns the new study's id.
+fn create_study(api: web.Client, study: Str) -> Text {
+  creating = web.Request {
+    method: "POST",
+    headers: [("operator-key", host_key)],
+    body: :json(study),
+  }
+
+  json.decode<Study>(api.request("/studies", creating).body).id
+}
+
+// The group `even` has every second household.
+fn check_tariffs(api: web.Client, id: Str) {
+  report = json.parse(api.get("/studies/{id}/report?group=even").body)
+  check(report.at("households").int() == 2_500, "the report has the group's households")
+
+  for (reply, spacing) in [
+    (api.get("/studies/{id}/tariffs/plan-9"), 1),
+    (api.get("/studies/{id}/tariffs/plan-9?group=even"), 2),
+  ] {
+    tariffs = json.parse(reply.body)
+    for step in 0..ladder_size {
+      var buyers = 0
+      for number in 0..household_count / spacing {
+        household = number * spacing
+        if household % 100 != 0 and step < household % 21 { buyers += 1 }
+      }
+
+      for way in ["up_front", "weekly"] {
+        tariff = tariffs.at(way).at("prices").item(step)
+        check(
+          tariff.at("yes").int() == buyers and tariff.at("unsure").int() == 50,
+          "the tariffs are as answered",
+        )
+      }
+    }
+  }
+}
+
+// In a study of its own, every household says yes to the highest price, for the most weeks.
+fn check_largest_profit(api: web.Client) {
+  id = create_study(
+    api,
+    `{"name":"Kijiji","currency":"KES","plans":[{"code":"grid","description":"All of it",`
+      + `"weeks":520,"up_front":[1],"weekly":[1000000000],"either":{"up_front":1,"weekly":[1]}}]}`,
+  )
+  _ = tasks.map_index(household_count, 64, number => {
+    household = json.object().put("code", "h{number}").put("name", "Household {number}").finish()
+    _ = api.post("/studies/{id}/households", :json(household))
+    choices = `{"plan":"grid","choices":["up_front","weekly","up_front"]}`
+    _ = api.post("/studies/{id}/households/h{number}/visits", :json(choices))
+  })
+
+  _ = api.post("/studies/{id}/close", :empty)
+  tariffs = api.get("/studies/{id}/tariffs/grid?take_up=100&repaid=99&fixed_cost=0.01").body
+  check(
+    tariffs.contains(`"profit":{"low":2573999999999999.99,"high":2573999999999999.99}`),
+    "the largest profit is exact",
+  )
+}
+
 fn main() {
   url = settings.url("URL") else panic("URL isn't set")
   var api = web.Client { site: web.site(url) }, server = start()
   login = Login { name: "ann", password: "a long password" }
   token = api.post_json<Joined>("/join", json.encode(login)).token
   api.auth = web.bearer_from_secret(copy token, url)
-  creating = web.Request {
-    method: "POST",
-    headers: [("operator-key", host_key)],
-    body: :json(largest_study()),
-  }
-
-  id = json.decode<Study>(api.request("/studies", creating).body).id
+  id = create_study(api, largest_study())
 
   _ = tasks.map_index(household_count, 64, number => {
-    household = json.object().put("code", "h{number}").put("name", "Household {number}").finish()
+    household = json.object()
+      .put("code", "h{number}")
+      .put("name", "Household {number}")
+      .put("group", if number % 2 == 0 { "even" } else { "odd" })
+      .finish()
     _ = api.post("/studies/{id}/households", :json(household))
     for plan in 0..plan_count {
       _ = api.post("/studies/{id}/households/h{number}/visits", :json(visit(number, plan)))
@@ -127,6 +186,9 @@ fn main() {
       )
     }
   }
+
+  check_tariffs(api, id)
+  check_largest_profit(api)
 
   // On Windows, :term is a kill.
   stopped = exec.stop(server, :term, 10s)
