@@ -71,6 +71,18 @@ pub fn earnings(
 ) -> Earnings {
   require visits.size <= households
 
+  claim result.follow_through == offers
+  claim result.prices.size == (if way is :up_front { plan.up_front } else { plan.weekly }).size
+  claim every step, tariff in result.prices {
+    tariff.counts_row(plan, way, step, visits, households)
+      and tariff.customers.are_from(tariff.yes, tariff.unsure, offers, assumed.take_up)
+      and tariff.has_true_margin(plan, way, assumed)
+      and tariff.profit.is_from(tariff.customers, tariff.margin, assumed.fixed_cost)
+  }
+
+  claim is_cheapest(result.cheapest, result.prices)
+  claim is_most_profit(result.most_profit, result.prices)
+
   (ladder, first_row, purchase) = match way {
     :up_front => (plan.up_front, 0, Choice.up_front)
     :weekly => (plan.weekly, plan.up_front.size, Choice.weekly)
@@ -80,7 +92,7 @@ pub fn earnings(
     yes = count_unflagged(visits, first_row + step, purchase)
     no = count_unflagged(visits, first_row + step, :decline)
     unsure = households - yes - no
-    customers = customer_range(yes, unsure, take_up(offers, assumed.take_up))
+    customers = customer_range(yes, unsure, offers, assumed.take_up)
     margin = income(plan, way, ladder[step], assumed.repaid) - assumed.cost
     profit = profit_range(customers, margin, assumed.fixed_cost)
     Tariff { price: ladder[step], yes, no, unsure, customers, margin, profit }
@@ -95,11 +107,15 @@ pub fn earnings(
 }
 
 fn cheapest(prices: [Tariff]) -> Price? {
+  claim is_cheapest(result, prices)
+
   prices.filter(tariff => tariff.is_safe()).min_by(tariff => tariff.price)?.price
 }
 
 // A tie goes to the lower price.
 fn most_profit(prices: [Tariff]) -> Price? {
+  claim is_most_profit(result, prices)
+
   prices
     .filter(tariff => tariff.is_safe())
     .min_by(tariff => (-tariff.profit.low, tariff.price))?.price
@@ -110,7 +126,10 @@ fn count_unflagged(visits: [Visit], at: Size, choice: Choice) -> Int {
   visits.count(visit => not visit.flagged.has(at) and visit.choices[at] == choice)
 }
 
-fn customer_range(yes: Int, unsure: Int, share: TakeUp) -> Customers {
+fn customer_range(yes: Int, unsure: Int, offers: Tally, assumed: Percentage?) -> Customers {
+  claim result.are_from(yes, unsure, offers, assumed)
+
+  share = take_up(offers, assumed)
   Customers {
     low: (yes * share.low).floor_div(share.out_of),
     high: ((yes + unsure) * share.high).ceil_div(share.out_of),
@@ -127,7 +146,111 @@ fn income(plan: Plan, way: Payment, price: Price, repaid: Percentage) -> Money {
 
 // If the margin is negative, the most customers make the least profit.
 fn profit_range(customers: Customers, margin: Money, fixed_cost: Price) -> Profit {
+  require customers.low <= customers.high
+
+  claim result.is_from(customers, margin, fixed_cost)
+
   with_fewest = margin * customers.low - fixed_cost
   with_most = margin * customers.high - fixed_cost
   Profit { low: min(with_fewest, with_most), high: max(with_fewest, with_most) }
+}
+
+// The position among a plan's rows of a step on this way's own ladder.
+spec fn row_at(plan: Plan, way: Payment, step: Int) -> Int {
+  if way is :up_front { step } else { plan.up_front.size + step }
+}
+
+spec fn buying(way: Payment) -> Choice {
+  if way is :up_front { :up_front } else { :weekly }
+}
+
+// Whether the tariff has its row's price, and counts each household once, by its answer there.
+spec fn Tariff.counts_row(
+  self,
+  plan: Plan,
+  way: Payment,
+  step: Int,
+  visits: [Visit],
+  households: Int,
+) -> Bool {
+  at = row_at(plan, way, step)
+  plan.rows().get(at) is some(row)
+    and answers.price_of(row, buying(way)) == @price
+    and @yes == visits.count(visit => stands_by(visit, at, buying(way)))
+    and @no == visits.count(visit => stands_by(visit, at, :decline))
+    and @yes + @no + @unsure == households
+}
+
+spec fn stands_by(visit: Visit, at: Int, choice: Choice) -> Bool {
+  visit.choices.get(at) == choice and every flag in visit.flagged { flag != at }
+}
+
+spec fn Customers.are_from(
+  self,
+  yes: Int,
+  unsure: Int,
+  offers: Tally,
+  assumed: Percentage?,
+) -> Bool {
+  opaque
+
+  match assumed {
+    some(percent) =>
+      is_floor(@low, yes * percent, 100) and is_ceiling(@high, (yes + unsure) * percent, 100)
+    none if offers.offers == 0 => @low == 0 and @high == yes + unsure
+    none => is_floor(@low, yes * offers.followed_through, offers.offers)
+      and is_ceiling(
+        @high,
+        (yes + unsure) * (offers.followed_through + offers.pending),
+        offers.offers,
+      )
+  }
+}
+
+spec fn is_floor(rounded: Int, dividend: Int, divisor: Int) -> Bool {
+  rounded * divisor <= dividend < (rounded + 1) * divisor
+}
+
+spec fn is_ceiling(rounded: Int, dividend: Int, divisor: Int) -> Bool {
+  (rounded - 1) * divisor < dividend <= rounded * divisor
+}
+
+spec fn Tariff.has_true_margin(self, plan: Plan, way: Payment, assumed: Assumptions) -> Bool {
+  cents_in = @margin.units + assumed.cost.units
+  match way {
+    :up_front => cents_in == @price.units
+    :weekly => is_floor(cents_in, @price.units * plan.weeks * assumed.repaid, 100)
+  }
+}
+
+spec fn Profit.is_from(self, customers: Customers, margin: Money, fixed_cost: Price) -> Bool {
+  opaque
+
+  (worst, best) = if margin < 0 {
+    (customers.high, customers.low)
+  } else {
+    (customers.low, customers.high)
+  }
+
+  @low.units == worst * margin.units - fixed_cost.units
+    and @high.units == best * margin.units - fixed_cost.units
+}
+
+spec fn may_suggest(tariff: Tariff) -> Bool { tariff.customers.low > 0 and tariff.profit.low >= 0 }
+
+spec fn is_cheapest(suggested: Price?, prices: [Tariff]) -> Bool {
+  price = suggested else return every tariff in prices { not may_suggest(tariff) }
+  (any tariff in prices { tariff.price == price and may_suggest(tariff) })
+    and every other in prices { other.price >= price or not may_suggest(other) }
+}
+
+spec fn is_most_profit(suggested: Price?, prices: [Tariff]) -> Bool {
+  price = suggested else return every tariff in prices { not may_suggest(tariff) }
+  any best in prices {
+    best.price == price and may_suggest(best) and every other in prices {
+      not may_suggest(other)
+        or other.profit.low < best.profit.low
+        or (other.profit.low == best.profit.low and other.price >= price)
+    }
+  }
 }

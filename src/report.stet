@@ -164,7 +164,7 @@ pub fn latest_visits(
 }
 
 // The last visit of each household that has answered the plan.
-spec fn saved_visits(state: State, households: [(Text, Text)], plan: Str) -> [Visit] {
+pub spec fn saved_visits(state: State, households: [(Text, Text)], plan: Str) -> [Visit] {
   households.filter_map(key => peek(state.sheets.row((key.0, key.1, plan)))?.latest)
 }
 
@@ -184,7 +184,7 @@ pub fn outcomes(
 }
 
 // Each household's outcome, and the last word on whether it followed through.
-spec fn saved_outcomes(state: State, households: [(Text, Text)]) -> [(Outcome, Bool?)] {
+pub spec fn saved_outcomes(state: State, households: [(Text, Text)]) -> [(Outcome, Bool?)] {
   households.map(
     key => (
       peek(state.draws.row(key))?.outcome else Outcome.unanswered,

@@ -8,7 +8,7 @@ import ./earnings { Assumptions, Earnings }
 import ./figures
 import ./plans { Plan }
 import ./report { Scope }
-import ./state { database, State }
+import ./state { database, peek, State, Study }
 
 pub fn add_routes(edit router: http.Router<Text>) {
   router.read("GET /studies/:study/tariffs/:plan", show)
@@ -37,6 +37,18 @@ pub fn tariffs_view(
   scope: Scope,
   query: Later<Assumptions>,
 ) -> TariffsView {
+  claim if succeeds {
+    viewer.role is :operator and viewer.study.lottery.closed_at is not none
+  }
+
+  // It's made from all of the study's or the group's households, each once, and from nobody else's.
+  spec keys = report.saved_households(state, viewer.study_id(), scope)
+  claim if succeeds {
+    viewer.study.plan(plan_code) is some(asked)
+      and query.read() returns assumed
+      and result.is_made_from(state, viewer.study, asked, keys, assumed)
+  }
+
   viewer.require_operator()
   viewer.study.require_closed()
   plan = error.found(viewer.study.plan(plan_code))
@@ -54,17 +66,58 @@ fn gather(
   proved require viewer.role is :operator and viewer.study.lottery.is_closed()
   proved require every key in households { key.0 == viewer.study_id() }
 
-  visits = report.latest_visits(state, viewer, households, plan.code)
-  drew_plan = households.filter(key => {
-    draw = viewer.draw(state.draws.get(key) else panic("closing draws for every household"))
-    viewer.study.plans[draw.place.plan].code == plan.code
-  })
+  claim result.is_made_from(state, viewer.study, plan, households, assumed)
 
-  offers = figures.follow_through(report.outcomes(state, viewer, drew_plan))
+  visits = report.latest_visits(state, viewer, households, plan.code)
+  drawn = drawn_for(state, viewer, households, plan.code)
+  offers = figures.follow_through(report.outcomes(state, viewer, drawn))
   TariffsView {
     plan: plan.code,
     households: households.size,
     up_front: earnings.earnings(plan, :up_front, visits, households.size, offers.up_front, assumed),
     weekly: earnings.earnings(plan, :weekly, visits, households.size, offers.weekly, assumed),
   }
+}
+
+spec fn TariffsView.is_made_from(
+  self,
+  state: State,
+  study: Study,
+  plan: Plan,
+  keys: [(Text, Text)],
+  assumed: Assumptions,
+) -> Bool {
+  visits = report.saved_visits(state, keys, plan.code)
+  drawn = saved_drawn_for(state, study, keys, plan.code)
+  offers = figures.follow_through(report.saved_outcomes(state, drawn))
+  @plan == plan.code
+    and @households == keys.size
+    and @up_front == earnings.earnings(plan, :up_front, visits, keys.size, offers.up_front, assumed)
+    and @weekly == earnings.earnings(plan, :weekly, visits, keys.size, offers.weekly, assumed)
+}
+
+// The households whose drawn row is one of this plan's.
+fn drawn_for(
+  state: State,
+  viewer: Viewer,
+  households: [(Text, Text)],
+  plan: Str,
+) -> List<(Text, Text)> {
+  claim result == saved_drawn_for(state, viewer.study, households, plan)
+
+  households.filter(key => {
+    draw = viewer.draw(state.draws.get(key) else panic("closing draws for every household"))
+    viewer.study.plans[draw.place.plan].code == plan
+  })
+}
+
+spec fn saved_drawn_for(
+  state: State,
+  study: Study,
+  households: [(Text, Text)],
+  plan: Str,
+) -> [(Text, Text)] {
+  households.filter(key => {
+    peek(state.draws.row(key)) is some(draw) and study.plans.get(draw.place.plan)?.code == plan
+  })
 }
