@@ -33,7 +33,7 @@ fn take_up(offers: Tally, assumed: Percentage?) -> TakeUp {
   }
 }
 
-pub data Customers { low: Int, high: Int }
+pub data Customers { low: Int, high: Int } where low <= high
 pub data Profit { low: Money, high: Money }
 
 // Each household is a `yes`, a `no` or `unsure`.
@@ -146,8 +146,6 @@ fn income(plan: Plan, way: Payment, price: Price, repaid: Percentage) -> Money {
 
 // If the margin is negative, the most customers make the least profit.
 fn profit_range(customers: Customers, margin: Money, fixed_cost: Price) -> Profit {
-  require customers.low <= customers.high
-
   claim result.is_from(customers, margin, fixed_cost)
 
   with_fewest = margin * customers.low - fixed_cost
@@ -253,4 +251,148 @@ spec fn is_most_profit(suggested: Price?, prices: [Tariff]) -> Bool {
         or (other.profit.low == best.profit.low and other.price >= price)
     }
   }
+}
+
+// The next two say what would hurt the operator. They go by the answers, and not by the counts, the
+// flags or the rounding above.
+
+// Suppose that `buyers` households turn out to want the plan at a price, and `part` in `whole` of
+// them follow through. So long as that agrees with what's known, the profit is within its range.
+pub proof fn profit_stays_in_range(
+  plan: Plan,
+  way: Payment,
+  visits: [Visit],
+  households: Int,
+  offers: Tally,
+  assumed: Assumptions,
+  step: Size,
+  buyers: Int,
+  part: Int,
+  whole: Int,
+) {
+  require visits.size <= households, every visit in visits { visit.is_true_to(plan) }
+  require step < (if way is :up_front { plan.up_front } else { plan.weekly }).size
+  require buyers >= uncontradicted(plan, visits, row_at(plan, way, step), buying(way))
+  require buyers <= households - uncontradicted(plan, visits, row_at(plan, way, step), :decline)
+  require is_possible_take_up(part, whole, offers, assumed.take_up)
+
+  claim if earnings(plan, way, visits, households, offers, assumed) returns earned {
+    tariff = earned.prices[step]
+    tariff.profit.low.units * whole
+      <= buyers * part * tariff.margin.units - assumed.fixed_cost.units * whole
+      <= tariff.profit.high.units * whole
+  }
+
+  at = row_at(plan, way, step)
+  flags_mark_contradictions(plan, visits, at, buying(way))
+  flags_mark_contradictions(plan, visits, at, :decline)
+  if earnings(plan, way, visits, households, offers, assumed) returns earned {
+    tariff = earned.prices[step]
+    customers_stay_in_range(tariff, offers, assumed.take_up, buyers, part, whole)
+    profit_follows_customers(tariff, assumed.fixed_cost, buyers * part, whole)
+  }
+}
+
+// A suggested price was asked on a row of its own. Someone said yes to it there without
+// contradicting that, and those who did would cover the costs by themselves.
+pub proof fn suggestion_rests_on_uncontradicted_answers(
+  plan: Plan,
+  way: Payment,
+  visits: [Visit],
+  households: Int,
+  offers: Tally,
+  assumed: Assumptions,
+  price: Price,
+) {
+  require visits.size <= households, every visit in visits { visit.is_true_to(plan) }
+  require 0 <= offers.followed_through <= offers.offers
+
+  claim if earnings(plan, way, visits, households, offers, assumed) returns earned {
+    if earned.cheapest == price or earned.most_profit == price {
+      any step, tariff in earned.prices {
+        sure = uncontradicted(plan, visits, row_at(plan, way, step), buying(way))
+        plan.rows().get(row_at(plan, way, step)) is some(row)
+          and answers.price_of(row, buying(way)) == price
+          and tariff.price == price
+          and sure >= 1
+          and sure * tariff.margin.units >= assumed.fixed_cost.units
+      }
+    }
+  }
+
+  if earnings(plan, way, visits, households, offers, assumed) returns earned {
+    prove every step, tariff in earned.prices {
+      if may_suggest(tariff) {
+        tariff.yes == uncontradicted(plan, visits, row_at(plan, way, step), buying(way))
+          and tariff.yes >= 1
+          and tariff.yes * tariff.margin.units >= assumed.fixed_cost.units
+      }
+    } by {
+      flags_mark_contradictions(plan, visits, row_at(plan, way, step), buying(way))
+      yeses_cover_a_safe_price(tariff, offers, assumed)
+    }
+  }
+}
+
+// How many households made this choice on row `at`, and none that contradicts it on another row.
+spec fn uncontradicted(plan: Plan, visits: [Visit], at: Int, choice: Choice) -> Int {
+  visits.count(visit => is_uncontradicted(plan, visit, at, choice))
+}
+
+spec fn is_uncontradicted(plan: Plan, visit: Visit, at: Int, choice: Choice) -> Bool {
+  rows = plan.rows()
+  visit.choices.size == rows.size
+    and 0 <= at < rows.size
+    and visit.choices[at] == choice
+    and not answers.is_contradicted(rows, visit.choices, at)
+}
+
+// Any of the pending offers may be followed through. With no offers, any share is possible.
+spec fn is_possible_take_up(part: Int, whole: Int, offers: Tally, assumed: Percentage?) -> Bool {
+  0 <= part <= whole and whole > 0 and match assumed {
+    some(percent) => part == percent and whole == 100
+    none => offers.offers == 0
+      or (whole == offers.offers and 0 <= part - offers.followed_through <= offers.pending)
+  }
+}
+
+proof fn flags_mark_contradictions(plan: Plan, visits: [Visit], at: Int, choice: Choice) {
+  require every visit in visits { visit.is_true_to(plan) }
+
+  claim visits.count(visit => stands_by(visit, at, choice))
+    == uncontradicted(plan, visits, at, choice)
+}
+
+proof fn customers_stay_in_range(
+  tariff: Tariff,
+  offers: Tally,
+  assumed: Percentage?,
+  buyers: Int,
+  part: Int,
+  whole: Int,
+) {
+  require tariff.customers.are_from(tariff.yes, tariff.unsure, offers, assumed)
+  require 0 <= tariff.yes <= buyers <= tariff.yes + tariff.unsure
+  require is_possible_take_up(part, whole, offers, assumed)
+
+  claim tariff.customers.low * whole <= buyers * part <= tariff.customers.high * whole
+}
+
+// There are `customers / whole` customers.
+proof fn profit_follows_customers(tariff: Tariff, fixed_cost: Price, customers: Int, whole: Int) {
+  require tariff.profit.is_from(tariff.customers, tariff.margin, fixed_cost)
+  require tariff.customers.low * whole <= customers <= tariff.customers.high * whole
+
+  claim tariff.profit.low.units * whole
+    <= customers * tariff.margin.units - fixed_cost.units * whole
+    <= tariff.profit.high.units * whole
+}
+
+proof fn yeses_cover_a_safe_price(tariff: Tariff, offers: Tally, assumed: Assumptions) {
+  require tariff.customers.are_from(tariff.yes, tariff.unsure, offers, assumed.take_up)
+  require tariff.profit.is_from(tariff.customers, tariff.margin, assumed.fixed_cost)
+  require 0 <= offers.followed_through <= offers.offers, tariff.yes >= 0
+  require may_suggest(tariff)
+
+  claim tariff.yes >= 1 and tariff.yes * tariff.margin.units >= assumed.fixed_cost.units
 }
