@@ -47,6 +47,7 @@
 - The list of revisits has all that's flagged, even after the last allowed visit, or after closing.
 - A household is known only by its code, so one that's enrolled under two codes gets two draws.
 - A `group` in a query that's empty, or isn't written like a code, has no household, so it gets 404.
+  One that's sent twice, or isn't valid text, gets 400 before the route's other refusals.
 - A tariff's refusals come in this order: those of the report, 404 for the plan or the group, and
   then 400 for a bad figure. An empty figure is a bad one.
 - Both ends of a tariff's profit use the rounded `margin`.

@@ -3,7 +3,8 @@
 An HTTP service that learns what villagers would pay for solar power plans. Field workers record
 each household's choices along ladders of prices, and revisit those that contradict each other. At
 closing, a seeded draw makes one choice per household real, so it pays to answer every row honestly.
-The operator gets demand curves, the premium on paying later, and the share who followed through.
+The operator gets demand curves, the premium on paying later, the share who followed through, and a
+range for what each tariff would earn.
 
 ## Running it
 
@@ -26,6 +27,8 @@ and `HOSTS` lists the names that it answers to. Put it behind a proxy for TLS, a
   visit or close a study until the server is given more.
 - **Warn operators that a lost password can't be reset.** Nobody else can close their studies or
   read their reports.
+- **Back up before upgrading to groups.** Old data opens with no groups, but once one is saved, a
+  build from before groups refuses the data.
 - **Back up right after closing.** An older backup opens the study again, with a seed that's known.
 
 ## A whole study
@@ -42,7 +45,7 @@ study=$api/studies/$(call $api/studies -H "operator-key: $OPERATOR_KEY" --json '
   "up_front": [500, 1000], "weekly": [60, 120],
   "either": {"up_front": 1000, "weekly": [110, 130]}}]}' | field id)
 call $study    # The six numbered rows to ask about, and the seed's hash.
-call $study/households --json '{"code": "h1", "name": "Amina"}'
+call $study/households --json '{"code": "h1", "name": "Amina", "group": "river"}'
 
 # No at 60 a week, but yes at 120 and 110: rows 3 to 5 are flagged. A revisit settles it.
 call $study/households/h1/visits --json '{"plan": "lights",
@@ -55,6 +58,10 @@ seed=$(call -X POST $study/close | field seed)
 call $study/households/h1/draw
 call -X PUT $study/households/h1/follow-up --json '{"followed_through": true}'
 call $study/report
+
+# Work out a tariff. At 120 a week, a customer brings in 120 × 10 × 90% = 1,080, so the margin is
+# 680, and with one customer the profit is 480. At 60 it's -60, so both weekly suggestions are 120.
+call "$study/tariffs/lights?group=river&cost=400&fixed_cost=200&repaid=90&take_up=100"
 
 # Check the draw. This study has 1 plan, and that has 6 rows.
 printf %s "$seed" | sha256sum    # The seed_sha256 that the study showed from the start.
@@ -121,6 +128,38 @@ a visit's key can test guesses at its choices by retrying it.
 - **`follow_through`** is the share of offers that were taken up, in all and by way of paying.
   Offers that are still `pending` count in its denominator.
 
+## Tariffs
+`GET …/tariffs/PLAN` shows what the plan would earn from the study's `households`, or from one
+`group`'s, if it were sold only `up_front` or only `weekly`. The query can give your own figures:
+
+| Figure | What | If left out |
+|-|-|-|
+| `cost` | Of serving one household for the whole plan, written like a price | 0 |
+| `fixed_cost` | What you pay however many buy, written like a price | 0 |
+| `repaid` | The whole percentage of weekly payments that you expect to collect | 100 |
+| `take_up` | The whole percentage of those who say yes that you expect to follow through | A range, from the offers |
+
+`follow_through` tallies this plan's offers that are paid that way, from any ladder. Take-up runs
+from the share that were followed through to that plus those still pending, or with no offers, from
+none to all. `prices` has each price on that way's own ladder:
+- **`yes`** and **`no`** count the latest answers on that row, even from a household that's flagged
+  on another. The rest are **`unsure`**: the row is flagged, or they never answered the plan.
+- **`customers`** runs from `yes` times the low take-up, rounded down, to `yes` plus `unsure` times
+  the high take-up, rounded up.
+- **`margin`** is what one customer brings in, less `cost`. Weekly, they bring in the price times the
+  weeks times `repaid`, rounded down to two places.
+- **`profit`** is the least and the most that customers times `margin`, less `fixed_cost`, can be.
+  It's exact, and can have 18 digits, so read it as a decimal and not as a float.
+
+A price is safe if it has a customer and makes no loss, even at the low end. `cheapest` is the lowest
+safe price, and `most_profit` is the one with the highest `profit.low`, or on a tie the lower. Both
+are left out if no price is safe.
+
+**The range doesn't cover sampling error, or slips that contradict nothing.** It only covers how the
+unsure households and the pending offers could turn out. So a take-up that rests on three offers
+looks as firm as one that rests on three hundred, and a mistaken yes that agrees with the
+household's other answers counts as a yes.
+
 ## What's proved, and what isn't
 The proofs trust sign-in, the store, SHA-256 and the system's random bytes. They cover requests that
 don't panic. A proof about a reply ends at the record that a route turns into JSON.
@@ -130,8 +169,8 @@ Proved of the saved data, for every route, and checked again on every write:
   marked if that choice was contradicted. A household that chose to buy there gets the offer.
 - Closing draws for every household. The row comes from the seed, the household's code and the plans
   alone.
-- A study's prices and seed never change. It closes once, and its households, answers and draws are
-  then fixed.
+- A study's prices and seed never change, and nor does a household's group. A study closes once, and
+  its households, answers and draws are then fixed.
 - Every saved visit flags just its contradictory rows, and says who recorded it and when. Only
   flagged answers can be revisited, and the earlier visits are kept.
 - Only the crew enrolls, records and follows up. Only the operator closes or invites.
@@ -149,8 +188,9 @@ Proved of what routes save and show:
   what the household chose on the row that the reply names, at that row's price. That last part
   assumes that the data folder has only ever been written by code that keeps these rules.
 - A follow-up is saved as it was sent.
-- The report is made from each of the study's households once: from its latest visit for each plan,
-  its draw and its follow-up.
+- The report and the tariffs are made from each of the study's households once, or each of the
+  group's: from its latest visit for each plan, its draw and its follow-up. A plan's tariffs count
+  only that plan's offers.
 
 Proved about who sees what. This says nothing of how long a reply takes, or of the store's keys,
 counts and indexes:
@@ -179,6 +219,12 @@ Proved of the calculations:
   median are as described above.
 - A household that declined the price up front, or a lower one, never moves the median.
 - The follow-through counts just the offers. Each share and percentage is rounded to the nearest.
+- A tariff's counts, customers, margin and profit, and both suggestions, are as described above.
+- However the unsure households and the pending offers turn out, customers times `margin`, less
+  `fixed_cost`, is within the range of `profit`.
+- A suggested tariff is a price that households were asked. Someone said yes to it without
+  contradicting that, and those who did would cover the costs if they all bought. Take-up does count
+  an offer that came from a contradicted yes.
 
 Only tested:
 - That each route passes the real caller and its own inputs to the proved functions, and sends what
@@ -194,7 +240,9 @@ Only tested:
   answer.
 - That closing waits for the field work, and what the lists of revisits and of visits hold, including
   the workers' names.
-- That valid requests other than visits are accepted.
+- That valid requests other than visits are accepted, and that the largest profit doesn't overflow.
+- That a household's group is saved and shown as it was sent, reading the figures in a tariff's
+  query, and the order of its refusals.
 - Making and withdrawing invitations, the limits, pages, crashes, retries and races, and a study
   with the most households, plans and rows on the built server.
 
