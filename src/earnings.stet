@@ -329,7 +329,6 @@ pub proof fn suggestion_rests_on_uncontradicted_answers(
       }
     } by {
       flags_mark_contradictions(plan, visits, row_at(plan, way, step), buying(way))
-      yeses_cover_a_safe_price(tariff, offers, assumed)
     }
   }
 }
@@ -386,13 +385,4 @@ proof fn profit_follows_customers(tariff: Tariff, fixed_cost: Price, customers: 
   claim tariff.profit.low.units * whole
     <= customers * tariff.margin.units - fixed_cost.units * whole
     <= tariff.profit.high.units * whole
-}
-
-proof fn yeses_cover_a_safe_price(tariff: Tariff, offers: Tally, assumed: Assumptions) {
-  require tariff.customers.are_from(tariff.yes, tariff.unsure, offers, assumed.take_up)
-  require tariff.profit.is_from(tariff.customers, tariff.margin, assumed.fixed_cost)
-  require 0 <= offers.followed_through <= offers.offers, tariff.yes >= 0
-  require may_suggest(tariff)
-
-  claim tariff.yes >= 1 and tariff.yes * tariff.margin.units >= assumed.fixed_cost.units
 }
