@@ -1,10 +1,13 @@
 # Notes
 
 ## Open questions about the spec
-- Should a tariff's take-up leave out an offer that came from a contradicted yes? For now it counts,
-  as in the report's tally, since following through is what the household did and not what it said.
-  That yes is never counted as a customer, but its payment can raise take-up enough to make a price
-  safe.
+- Should the operator be able to remove a household that has been visited? For now that gets 409
+  `has_visits`, since rules 4 and 8 outrank the ticket. Removing it would discard what it said.
+  Enrolling its code again would then let sealed answers be asked afresh, and a late repeat of a
+  visit be saved a second time. So a family that was visited under two codes still counts twice.
+- Should a household be removable after closing? For now that gets 409 `closed`, since the one draw
+  of rule 5 has been made and never changes. That goes even for a household that never answered: it
+  has no offer to lose, but it has its row in the draw, and by then the operator has seen the results.
 
 ## Rules that must always hold
 1. A household is offered only something that it chose, at exactly the price on the drawn row.
@@ -23,8 +26,12 @@
 9. A household that turned down the price up front never moves the median premium.
 10. However the unsure households and the pending offers turn out, a tariff's profit on the
     operator's figures stays within its range.
-11. A suggested tariff is a price that households were asked, and never rests on a contradicted yes.
-12. A household's group never changes.
+11. A suggested tariff is a price that households were asked, and never counts a contradicted yes as
+    a customer. Take-up does count its offer, since paying is something that the household did.
+12. A household's group never changes. A code that's removed and enrolled again is a new household.
+13. A household that has been removed is counted nowhere.
+14. Removing one household changes nothing about any other, in this study or another.
+15. A removal that's refused changes nothing.
 
 ## Other rules
 - An empty `OPERATOR_KEY` counts as none. The key is checked before a new study's body is read, and
@@ -54,7 +61,13 @@
 - A `from` that isn't one of that list's `next` values gives its first page.
 - An invitation works once, for a week. Removing a field worker withdraws all of the study's
   invitations, and leaves what they recorded, with their name. The operator can't leave the crew.
-- Studies, households and accounts can't be edited or deleted.
+- Studies, households and accounts can't be edited, and only households can be removed.
+- A removal's refusals come in this order: 401, 404 for a stranger, 403, 404 for the code, 409
+  `closed`, and then 409 `has_visits`. A visit that was refused doesn't count as one.
+- A removed code is treated like one that was never enrolled. So a route's 403, `still_open` or
+  `closed` still comes before its 404.
+- For a day, a retry of a removed household's enrollment gets its first reply, and enrolls nobody.
+  A removal that's sent again without its idempotency key removes whoever has the code by then.
 - A price is 0 to 1,000,000,000, with up to two decimal places. A ladder's prices have to rise.
 - A code or a group is 1 to 40 lower-case letters, digits or hyphens. A name has up to 120
   characters, a description up to 500, and a currency is three capitals.
