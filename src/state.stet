@@ -128,13 +128,28 @@ pub State is saved_state.Stored {
     kept_owned_by_study = tx.keeps_rule("a study's rows are private to it", owned_by_study)
     proved require kept_owned_by_study
 
-    enrolled_by_crew = households.all_changes(before.households, ((study_id, _), old_row, _) => {
-      old_row is none and before.crew.has((study_id, tx.user_id))
+    enrolled_by_crew = households.all_changes(before.households, (key, old_row, new_row) => {
+      new_row is none or (old_row is none and before.crew.has((key.0, tx.user_id)))
     })
 
     kept_enrolled_by_crew =
-      tx.keeps_rule("only the crew enrolls a household, and it then stays", enrolled_by_crew)
+      tx.keeps_rule("only the crew enrolls a household, and nobody edits one", enrolled_by_crew)
     proved require kept_enrolled_by_crew
+
+    removed_by_operator = households.all_changes(before.households, ((study_id, _), _, new_row) => {
+      new_row is not none or studies.get(study_id)?.owner == tx.user_id
+    })
+
+    kept_removed_by_operator =
+      tx.keeps_rule("only the operator removes a household", removed_by_operator)
+    proved require kept_removed_by_operator
+
+    visited_stay = households.all_changes(before.households, (key, _, new_row) => {
+      new_row is not none or before.sheets.count_under(key) == 0
+    })
+
+    kept_visited_stay = tx.keeps_rule("a household that has been visited stays", visited_stay)
+    proved require kept_visited_stay
 
     recorded_by_crew = sheets.all_changes(before.sheets, ((study_id, household, _), _, _) => {
       before.crew.has((study_id, tx.user_id)) and households.has((study_id, household))
@@ -190,8 +205,7 @@ pub State is saved_state.Stored {
 
     while_open = households.all_changes(before.households, ((id, _), _, _) => after.is_open(id))
       and sheets.all_changes(before.sheets, ((id, _, _), _, _) => after.is_open(id))
-    kept_while_open =
-      tx.keeps_rule("households and answers are only added before closing", while_open)
+    kept_while_open = tx.keeps_rule("households and answers only change before closing", while_open)
     proved require kept_while_open
 
     drawn_once = draws.all_changes(

@@ -106,17 +106,40 @@ test "only its operator chooses a study's crew" {
   }
 }
 
-test "only the crew enrolls a household, and it then stays" {
-  rule = "only the crew enrolls a household, and it then stays"
+test "only the crew enrolls a household, and nobody edits one" {
+  rule = "only the crew enrolls a household, and nobody edits one"
   renamed = Private("s", Household { name: "Baraka" })
   regrouped = Private("s", Household { name: "Amina", group: "hill" })
   expect is_allowed(open_state(), "wen", state => enroll(edit state, "h2"))
   expect broken_rule(open_state(), "bo", state => enroll(edit state, "h2")) == rule
-  expect broken_rule(open_state(), "ann", state => state.households.remove(("s", "h1"))) == rule
   for changed in [renamed, regrouped] {
     expect broken_rule(open_state(), "ann", state => state.households.put(("s", "h1"), changed))
       == rule
   }
+}
+
+fn remove(edit state: State, code: Str = "h1") { state.households.remove(("s", code)) }
+
+test "only the operator removes a household" {
+  rule = "only the operator removes a household"
+  expect is_allowed(open_state(), "ann", state => remove(edit state))
+  for member_id in ["wen", "bo"] {
+    expect broken_rule(open_state(), member_id, state => remove(edit state)) == rule
+  }
+}
+
+test "a household that has been visited stays" {
+  rule = "a household that has been visited stays"
+  var before = answered_state(each(steady, muddled))
+  expect broken_rule(before, "ann", state => remove(edit state)) == rule
+  expect broken_rule(before, "ann", state => {
+    remove(edit state)
+    state.sheets.remove(("s", "h1", "lights"))
+  }) == rule
+
+  // A visit to "h1" isn't one to "h".
+  enroll(edit before, "h")
+  expect is_allowed(before, "ann", state => remove(edit state, "h"))
 }
 
 test "only the crew records answers, for enrolled households" {
@@ -241,13 +264,14 @@ test "closing draws for every household" {
   }) == rule
 }
 
-test "households and answers are only added before closing" {
-  rule = "households and answers are only added before closing"
+test "households and answers only change before closing" {
+  rule = "households and answers only change before closing"
   expect broken_rule(closed_state(), "wen", state => enroll(edit state, "h2")) == rule
 
   var unanswered = open_state()
   close(edit unanswered, draw: Draw { ..true_draw, outcome: :unanswered })
   expect broken_rule(unanswered, "wen", state => record(edit state, samples.sheet(steady))) == rule
+  expect broken_rule(unanswered, "ann", state => remove(edit state)) == rule
 }
 
 test "a draw is made at closing, and never changes" {
