@@ -1,8 +1,9 @@
-// The routes that enroll a study's households and list them.
+// The routes that enroll a study's households, list them, and remove those enrolled by mistake.
 import error
 import json { Json }
 import server/http { Created, Request, Response, SignedIn }
 import server/private_rows { Private }
+import server/saved_state { Tx }
 import server/verbs { Verbs }
 import ./access { Viewer }
 import ./paging { Paging }
@@ -15,6 +16,7 @@ const max_households = 5_000
 pub fn add_routes(edit router: http.Router<Text>) {
   router.write("POST /studies/:study/households", enroll)
   router.read("GET /studies/:study/households", list)
+  router.write("DELETE /studies/:study/households/:household", remove)
 }
 
 pub data HouseholdView is Json { code: Text, name: Text, group: Text? }
@@ -56,4 +58,26 @@ pub fn households_view(state: State, viewer: Viewer, paging: Paging) -> Househol
     })
 
   HouseholdsView { households: page.items, next: page.next }
+}
+
+fn remove(caller: SignedIn<Text>, request: Request, study: Str, household: Str) -> Response {
+  database.write(request, caller, (state, tx) => {
+    remove_household(edit state, tx, study, household)
+    http.empty(204)
+  })
+}
+
+// What a household said has to be kept, and so has the draw. Until it has a visit or a draw, its
+// own row is all there is of it.
+fn remove_household(edit state: State, tx: Tx, study: Str, household: Str) {
+  viewer = access.writer_for(state, tx, study)
+  viewer.require_operator()
+  key = viewer.key(household)
+  if not state.households.has(key) { fail error.not_found() }
+  viewer.study.require_open()
+  if state.sheets.count_under(key) > 0 {
+    fail error.conflict("that household has been visited, so it stays", code: "has_visits")
+  }
+
+  state.households.remove(key)
 }
