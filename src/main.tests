@@ -1337,9 +1337,62 @@ test "after closing, no household can be removed" with scenarios {
   })
 }
 
+test "of a removal and a visit at the same time, just one is saved" with scenarios {
+  with_server(() => {
+    (ann, study) = study_with_household()
+    statuses = simulate(only: [], () => tasks.map_index(2, i => {
+      if i == 0 { remove(ann, study, "h1") } else { visit(ann, study, "h1", "UUD WDW UUU") }
+    })).map(reply => reply.status())
+
+    kept = if statuses[0] == 204 { 0 } else { 1 }
+    expect statuses == [204, 404] or statuses == [409, 201]
+    expect listed_codes(ann, study).size == kept
+    expect ann.get("{study}/revisits").int_at("revisits.size") == kept
+  })
+}
+
+test "a household whose removal races the closing is either drawn for or gone" with scenarios {
+  with_server(() => {
+    (ann, study) = study_with_household()
+    statuses = simulate(only: [], () => tasks.map_index(2, i => {
+      if i == 0 {
+        remove(ann, study, "h1")
+      } else {
+        ann.post("{study}/close?leave_unfinished=true", "")
+      }
+    })).map(reply => reply.status())
+
+    kept = if statuses[0] == 204 { 0 } else { 1 }
+    expect statuses == [204, 200] or statuses == [409, 200]
+    expect ann.get("{study}/draws").int_at("draws.size") == kept
+    expect ann.get("{study}/report").int_at("households") == kept
+  })
+}
+
+test "whatever fails, retries neither bring a household back nor remove its code's next one"
+    with scenarios {
+  with_server(() => {
+    ann = sign_up("ann")
+    study = create_study(ann)
+    enroller = ann.with_header("idempotency-key", "enroll")
+    remover = ann.with_header("idempotency-key", "remove")
+    first = enroll(enroller, study, "h1", "hil")
+    _ = simulate(() => remove(remover, study, "h1"))
+    expect remove(remover, study, "h1").status() == 204
+
+    scenarios.power_loss()
+    start([])
+    expect enroll(enroller, study, "h1", "hil").body == first.body
+    expect enroll(ann, study, "h1", "hill").status() == 201
+    expect remove(remover, study, "h1").status() == 204
+    expect ann.get("{study}/households/h1").text_at("group") == "hill"
+  })
+}
+
 // A generated visit, in one of two studies whose households have the same codes. It always fits its
 // plan, so it's only refused for what was said before. If it has a `stray_number`, it's sent with
-// that as well, just before it's sent with the right one.
+// that as well, just before it's sent with the right one. If it `follows_removal`, the operator
+// first tries to remove its household.
 type Few = Int where 0 <= it <= 1
 
 data Said {
@@ -1349,6 +1402,7 @@ data Said {
   buys: [Bool; 2],
   either: [Choice; 2],
   stray_number: Int? = none,
+  follows_removal: Bool = false,
 }
 
 type Sayings = List<Said> where it.size <= 24
@@ -1524,18 +1578,36 @@ fn send_as_in_model(
   reply.status() == 201
 }
 
+// A household that's removed is enrolled again, so the model has the same two throughout.
+fn remove_as_in_model(operator: TestClient, study: Str, accepted: [Said], said: Said) {
+  code = "h{said.household}"
+  reply = remove(operator, study, code)
+  if accepted.any(earlier => earlier.household == said.household) {
+    expect is_refused(reply, 409, "has_visits")
+  } else {
+    group = if said.household == said.study { some("hill") } else { none }
+    expect reply.status() == 204 and enroll(operator, study, code, group).status() == 201
+  }
+}
+
 fn check_against_model(sayings: [Said], paid: [Bool; 2]) {
   ann = sign_up("ann")
   studies = [create_study(ann, model_plans()), create_study(ann, model_plans())]
 
-  // The group has a different household in each study.
+  // The group has a different household in each study. "h" is a mistake, so the model leaves it
+  // out.
   for number, study in studies {
     _ = enroll(ann, study, "h{number}", "hill")
     _ = enroll(ann, study, "h{1 - number}")
+    _ = enroll(ann, study, "h", "hill")
   }
 
   var accepted: List<List<Said>> = [[], []]
   for said in sayings {
+    if said.follows_removal {
+      remove_as_in_model(ann, studies[said.study], accepted[said.study], said)
+    }
+
     next = visits_of(accepted[said.study], said.household, said.plan).size + 1
     for number in [said.stray_number, next].filter_map(it => it) {
       if send_as_in_model(ann, studies[said.study], accepted[said.study], said, number) {
@@ -1544,6 +1616,7 @@ fn check_against_model(sayings: [Said], paid: [Bool; 2]) {
     }
   }
 
+  for study in studies { expect remove(ann, study, "h").status() == 204 }
   kill()
   start([])
   for number, study in studies {
