@@ -1,5 +1,5 @@
 // Takes the largest study that the limits allow through the built server, from enrolling to the
-// report and the tariffs, with a kill on the way.
+// report and the tariffs, with a removal and a kill on the way.
 import exec
 import json { Json }
 import settings
@@ -80,6 +80,26 @@ fn create_study(api: web.Client, study: Str) -> Text {
 }
 
 // The group `even` has every second household.
+fn enroll_and_visit(api: web.Client, id: Str, number: Int) {
+  household = json.object()
+    .put("code", "h{number}")
+    .put("name", "Household {number}")
+    .put("group", if number % 2 == 0 { "even" } else { "odd" })
+    .finish()
+  enrolled = api.post("/studies/{id}/households", :json(household))
+  check(enrolled.status == 201, "the household is enrolled")
+  for plan in 0..plan_count {
+    _ = api.post("/studies/{id}/households/h{number}/visits", :json(visit(number, plan)))
+  }
+}
+
+fn is_full(api: web.Client, id: Str) -> Bool {
+  one_more = web.Request { method: "POST", body: :json(`{"code":"one-more","name":"Amina"}`) }
+  api.send("/studies/{id}/households", one_more) is :response(reply)
+    and reply.status == 409
+    and reply.body.contains(`"study_full"`)
+}
+
 fn check_tariffs(api: web.Client, id: Str) {
   report = json.parse(api.get("/studies/{id}/report?group=even").body)
   check(report.at("households").int() == 2_500, "the report has the group's households")
@@ -137,23 +157,15 @@ fn main() {
   api.auth = web.bearer_from_secret(copy token, url)
   id = create_study(api, largest_study())
 
-  _ = tasks.map_index(household_count, 64, number => {
-    household = json.object()
-      .put("code", "h{number}")
-      .put("name", "Household {number}")
-      .put("group", if number % 2 == 0 { "even" } else { "odd" })
-      .finish()
-    _ = api.post("/studies/{id}/households", :json(household))
-    for plan in 0..plan_count {
-      _ = api.post("/studies/{id}/households/h{number}/visits", :json(visit(number, plan)))
-    }
-  })
+  // The last household gets its place from one that was enrolled by mistake.
+  _ = api.post("/studies/{id}/households", :json(`{"code":"mistake","name":"Amna","group":"even"}`))
+  _ = tasks.map_index(household_count - 1, 64, number => enroll_and_visit(api, id, number))
+  check(is_full(api, id), "the study is full")
+  removal = api.request("/studies/{id}/households/mistake", web.Request { method: "DELETE" })
+  check(removal.status == 204, "the mistake is removed")
+  enroll_and_visit(api, id, household_count - 1)
+  check(is_full(api, id), "the study is full again")
 
-  one_more = web.Request { method: "POST", body: :json(`{"code":"one-more","name":"Amina"}`) }
-  check(
-    api.send("/studies/{id}/households", one_more) is :response(reply) and reply.status == 409,
-    "the study is full",
-  )
   _ = api.post("/studies/{id}/close?leave_unfinished=true", :empty)
   draws = api.get("/studies/{id}/draws?limit=200").body
 
