@@ -8,7 +8,8 @@ import server/verbs { Verbs }
 import ./access { Viewer }
 import ./paging { Paging }
 import ./plans { Code }
-import ./state { database, Household, Name, State }
+import ./report { Scope }
+import ./state { database, Household, Name, peek, State }
 
 // Closing draws for all of them in one change, which other writers wait for.
 const max_households = 5_000
@@ -61,6 +62,9 @@ pub fn households_view(state: State, viewer: Viewer, paging: Paging) -> Househol
 }
 
 fn remove(caller: SignedIn<Text>, request: Request, study: Str, household: Str) -> Response {
+  // What's removed is the household that the request named.
+  claim before remove_household(_, _, study_id, code) { study_id == study and code == household }
+
   database.write(request, caller, (state, tx) => {
     remove_household(edit state, tx, study, household)
     http.empty(204)
@@ -70,6 +74,30 @@ fn remove(caller: SignedIn<Text>, request: Request, study: Str, household: Str) 
 // What a household said has to be kept, and so has the draw. Until it has a visit or a draw, its
 // own row is all there is of it.
 fn remove_household(edit state: State, tx: Tx, study: Str, household: Str) {
+  claim succeeds == may_remove(old state, tx.user_id, study, household)
+  claim if fails { identical(state, old state) }
+
+  // Its row goes, and nothing else changes, in this study or another.
+  claim if succeeds {
+    state.households.row((study, household)) is none
+      and state.households.differs_only_at(old state.households, (study, household))
+      and identical(state, State { ..old state, households: state.households })
+  }
+
+  // Nothing is left of it for a list or the closing to find, or for its code's next household.
+  claim if succeeds {
+    every plan: Text { state.sheets.row((study, household, plan)) is none }
+  }
+
+  claim if succeeds and (old state).is_valid() { state.draws.row((study, household)) is none }
+
+  // No report or tariff counts it, for the study or for any group.
+  claim if succeeds {
+    every scope: Scope {
+      every counted in report.saved_households(state, study, scope) { counted.1 != household }
+    }
+  }
+
   viewer = access.writer_for(state, tx, study)
   viewer.require_operator()
   key = viewer.key(household)
@@ -80,4 +108,14 @@ fn remove_household(edit state: State, tx: Tx, study: Str, household: Str) {
   }
 
   state.households.remove(key)
+}
+
+// Every removal that has to be accepted.
+spec fn may_remove(state: State, member: Str, study_id: Str, household: Str) -> Bool {
+  state.crew.row((study_id, member)) is not none
+    and state.studies.row(study_id)?.owner == member
+    and peek(state.studies.row(study_id)) is some(study)
+    and study.lottery.closed_at is none
+    and state.households.row((study_id, household)) is not none
+    and every plan: Text { state.sheets.row((study_id, household, plan)) is none }
 }
