@@ -47,6 +47,10 @@ study=$api/studies/$(call $api/studies -H "operator-key: $OPERATOR_KEY" --json '
 call $study    # The six numbered rows to ask about, and the seed's hash.
 call $study/households --json '{"code": "h1", "name": "Amina", "group": "river"}'
 
+# She's enrolled twice by mistake, so the operator removes the second.
+call $study/households --json '{"code": "h11", "name": "Amina", "group": "river"}'
+call -X DELETE $study/households/h11
+
 # No at 60 a week, but yes at 120 and 110: rows 3 to 5 are flagged. A revisit settles it.
 call $study/households/h1/visits --json '{"plan": "lights",
   "choices": ["up_front", "up_front", "decline", "weekly", "weekly", "up_front"]}'
@@ -79,6 +83,10 @@ A visit's `number` says which visit it is for that household and plan, and is 1 
 Unless it's one more than the `visits` saved so far, it gets 409 `wrong_number` and isn't saved. So
 send a visit again with the number that it first had, and it can't replace a newer one.
 
+**Remove a mistaken household before anyone records a visit to it, and before closing.** The study
+is then as if it had never been enrolled, and its code and its place are free. Later, removing it
+gets 409 `has_visits` or `closed`, since what a household said is kept, and the draw never changes.
+
 ## Routes
 Whoever creates a study is its operator. Its crew is the operator and the field workers. `…` is
 `/studies/ID`, and `H` is a household's code.
@@ -96,6 +104,7 @@ Whoever creates a study is its operator. Its crew is the operator and the field 
 | `DELETE …/crew/MEMBER_ID` | operator | Removes a field worker |
 | `POST …/households`, `GET …/households` | crew | Enrolls a household, or lists them. Its optional `group`, such as a hamlet, never changes |
 | `GET …/households/H` | crew | Whether each plan is `unanswered`, `flagged` or `sealed` |
+| `DELETE …/households/H` | operator, before closing | Removes a household that has had no visit, and gives 204 |
 | `POST …/households/H/visits` | crew | Records a visit or a revisit |
 | `GET …/revisits` | crew | Lists what's flagged |
 | `POST …/close` | operator | Draws. If visits or revisits are left, it needs `?leave_unfinished=true` |
@@ -169,11 +178,12 @@ Proved of the saved data, for every route, and checked again on every write:
   marked if that choice was contradicted. A household that chose to buy there gets the offer.
 - Closing draws for every household. The row comes from the seed, the household's code and the plans
   alone.
-- A study's prices and seed never change, and nor does a household's group. A study closes once, and
-  its households, answers and draws are then fixed.
+- A study's prices and seed never change, and nor does a household's group while it's enrolled. A
+  study closes once, and its households, answers and draws are then fixed.
 - Every saved visit flags just its contradictory rows, and says who recorded it and when. Only
   flagged answers can be revisited, and the earlier visits are kept.
-- Only the crew enrolls, records and follows up. Only the operator closes or invites.
+- Only the crew enrolls, records and follows up. Only the operator closes, invites or removes a
+  household, and one that has been visited is never removed.
 
 Proved of what routes save and show:
 - A new study's seed is only made in a request that has passed the check of the host's key. That
@@ -184,6 +194,12 @@ Proved of what routes save and show:
   its plan, has the next number, and is a first visit or a revisit that's allowed. The reply has
   just the flagged rows.
 - Once a visit has been accepted, the same one is never accepted again, whoever sends it and when.
+- A removal is accepted just when it comes from the operator of an open study, for an enrolled
+  household that has had no visit. It changes nothing else in any study, and a refused one changes
+  nothing at all.
+- A removal leaves no household or answers under that code, so it isn't among those that a report or
+  a tariff is made from. Nor does it leave a draw, if the data folder has only ever been written by
+  code that keeps these rules.
 - A draw's reply has the saved plan, row, offer, mark of a contradiction and follow-up. Its offer is
   what the household chose on the row that the reply names, at that row's price. That last part
   assumes that the data folder has only ever been written by code that keeps these rules.
@@ -240,7 +256,10 @@ Only tested:
   answer.
 - That closing waits for the field work, and what the lists of revisits and of visits hold, including
   the workers' names.
-- That valid requests other than visits are accepted, and that the largest profit doesn't overflow.
+- That valid requests other than visits and removals are accepted, and that the largest profit
+  doesn't overflow.
+- That a removed household is in no list, gets 404, doesn't hold up closing and frees its code and
+  its place, and the order of a removal's refusals.
 - That a household's group is saved and shown as it was sent, reading the figures in a tariff's
   query, and the order of its refusals.
 - Making and withdrawing invitations, the limits, pages, crashes, retries and races, and a study
