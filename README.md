@@ -171,73 +171,72 @@ household's other answers counts as a yes.
 
 ## What's proved, and what isn't
 The proofs trust sign-in, the store, SHA-256 and the system's random bytes. They cover requests that
-don't panic. A proof about a reply ends at the record that a route turns into JSON.
+don't panic, and a reply up to where it's turned into JSON. A server that's full or busy can refuse
+any request. What's marked † assumes that the data was only ever written under these rules.
 
 Proved of the saved data, for every route, and checked again on every write:
 - A saved offer is what the household last chose on the drawn row, at that row's price, and is
-  marked if that choice was contradicted. A household that chose to buy there gets the offer.
+  marked if that choice was flagged. A household that chose to buy there gets the offer.
 - Closing draws for every household. The row comes from the seed, the household's code and the plans
   alone.
 - A study's prices and seed never change, and nor does a household's group while it's enrolled. A
   study closes once, and its households, answers and draws are then fixed.
-- Every saved visit flags just its contradictory rows, and says who recorded it and when. Only
-  flagged answers can be revisited, and the earlier visits are kept.
+- Every saved visit has been checked for contradictions, and flags just the rows that the check
+  found. What's proved of that check is under the calculations, below.
+- Every saved visit says who recorded it and when. Only flagged answers can be revisited, and the
+  earlier visits are kept.
 - Only the crew enrolls, records and follows up. Only the operator closes, invites or removes a
   household, and one that has been visited is never removed.
 
 Proved of what routes save and show:
-- A new study's seed is only made in a request that has passed the check of the host's key. That
-  check passes just when a key is set, and the one that it's given has the same hash.
+- Creating a study needs the host's key, and nobody can create one if no key is set.
 - A study is saved as it was sent, and shows each of its rows with the saved prices.
-- A visit's choices are saved as they were sent, under the household and the plan that it names.
-  It's accepted just when it comes from the crew, for an enrolled household of an open study, fits
-  its plan, has the next number, and is a first visit or a revisit that's allowed. The reply has
-  just the flagged rows.
+- A visit is accepted just when it comes from the crew, for an enrolled household of an open study,
+  fits its plan, has the next number, and is a first visit or a revisit that's allowed.
+- Its choices are saved as they were sent, under the household and the plan that it names. The reply
+  has just the flagged rows.
 - Once a visit has been accepted, the same one is never accepted again, whoever sends it and when.
 - A removal is accepted just when it comes from the operator of an open study, for an enrolled
   household that has had no visit. It changes nothing else in any study, and a refused one changes
   nothing at all.
-- A removal leaves no household or answers under that code, so it isn't among those that a report or
-  a tariff is made from. Nor does it leave a draw, if the data folder has only ever been written by
-  code that keeps these rules.
+- A removal leaves no household, answers or draw† under that code, so no report or tariff counts it.
 - A draw's reply has the saved plan, row, offer, mark of a contradiction and follow-up. Its offer is
-  what the household chose on the row that the reply names, at that row's price. That last part
-  assumes that the data folder has only ever been written by code that keeps these rules.
+  what the household chose on the row that the reply names, at that row's price.†
 - A follow-up is saved as it was sent.
-- The report and the tariffs are made from each of the study's households once, or each of the
-  group's: from its latest visit for each plan, its draw and its follow-up. A plan's tariffs count
-  only that plan's offers.
+- The report and the tariffs count each household of the study or the group once, by its latest
+  visit for each plan, its draw and its follow-up. A plan's tariffs count only that plan's offers.
 
-Proved about who sees what. This says nothing of how long a reply takes, or of the store's keys,
-counts and indexes:
-- A route can only look inside a study's rows for someone on its crew. Answers that agree can only
-  be read for its operator, after closing, when the crew also sees the one on the drawn row.
+Proved about who sees what:
+- Only a study's crew can read its plans, names, answers and draws. Only its operator can read
+  answers that agree, and only after closing. The crew then sees the one on each drawn row.
 - `POST …/crew` lets in only someone who has a live invitation to that study, and uses it up.
-  Removing a field worker takes them off the crew, and leaves no invitation.
-- A study's seed is 32 random bytes. Only the route that closes a study can mark its seed as
-  revealed, and its change to the store only does that when it goes on to close the study.
-- Until closing, no `GET` under a study depends on its seed, apart from `seed_sha256`. Nor does one
-  depend on a household's answers, apart from the number of visits and the latest one's flagged
-  rows. That covers refusals too, and each route above but `GET …/revisits`.
-- The functions through which routes read an open study's answers give no more than that to any
-  route, including the list of revisits and the refusal of a visit.
+  Removing a field worker takes them off the crew, and withdraws all of the study's invitations.
+- A study's seed is 32 random bytes, and only closing that study unlocks it.
+- Until closing, a `GET` under a study tells nothing of its seed but `seed_sha256`. Of a household's
+  answers, it tells only the number of visits and the latest one's flagged rows. The same goes for
+  its refusals. For `GET …/revisits`, the part about the seed is only tested.
+- Until closing, no route can read any more of the saved answers than that, even to refuse a visit.
 
-That doesn't keep a flagged visit secret. From which rows are flagged and which aren't, the crew can
-often work out the rest of its choices.
+Those proofs say nothing of how long a reply takes. Nor do they keep a flagged visit secret: from
+which rows are flagged and which aren't, the crew can often work out the rest of its choices.
 
 Proved of the calculations:
-- A yes at one price with a no at the same or a lower one is always flagged. A household that weighs
-  each price against a fixed worth never is, if on a tie it buys, and pays up front.
+- A yes at one price with a no at the same or a lower one is always flagged, if both are for the
+  same plan and way of paying. A weekly price is never compared with a price up front.
+- On the third ladder, paying up front on one row and weekly on a dearer one is always flagged.
+- A household is never flagged if it always takes the best deal, by its own fixed idea of what the
+  plan is worth. That assumes that it breaks a tie by buying, and by paying up front.
 - Answers on other rows don't change an offer.
-- Each point of a demand curve counts just the unflagged visits that chose that price, and no curve
-  rises with price.
+- Each point of a demand curve counts just the unflagged households that chose to buy on that row,
+  and no curve rises with price.
 - Each step of paying later has its true premium and counts, and `buyers`, `weekly_only` and the
   median are as described above.
 - A household that declined the price up front, or a lower one, never moves the median.
 - The follow-through counts just the offers. Each share and percentage is rounded to the nearest.
 - A tariff's counts, customers, margin and profit, and both suggestions, are as described above.
-- However the unsure households and the pending offers turn out, customers times `margin`, less
-  `fixed_cost`, is within the range of `profit`.
+- However the unsure households and the pending offers turn out, the profit on your figures stays
+  within its range. That assumes one take-up at every price: your `take_up`, or else the share of
+  offers that are followed through. If fewer follow through at a high price, it can earn less.
 - A suggested tariff is a price that households were asked. Someone said yes to it without
   contradicting that, and those who did would cover the costs if they all bought. Take-up does count
   an offer that came from a contradicted yes.
@@ -247,21 +246,22 @@ Only tested:
   they return.
 - Reading `OPERATOR_KEY` and the `operator-key` header, and that the key is never shown, logged or
   saved.
-- That answers are flagged just when no ranking of the purchases could explain them, and which other
-  rows a flagged one `contradicts`.
+- That a visit is flagged just when no ranking of the purchases could explain it, that it flags no
+  more rows than disagree, and which rows each one `contradicts`.
 - That the draw is even and follows the recipe above, and that `seed_sha256` is the seed's hash,
   and so doesn't give it away.
-- That the replies to writes, `GET /studies` and the list of revisits give away no seed or drawn
-  row, that no seed is logged, and that the replies to writes, retries aside, give away no sealed
-  answer.
+- That a stranger can't list a study's household codes or crew, or count them.
+- That no seed or drawn row is given away by `GET /studies`, the list of revisits or the reply to a
+  write, and that no seed is logged.
+- That the reply to a write gives away no sealed answer, except to a retry that guesses it.
 - That closing waits for the field work, and what the lists of revisits and of visits hold, including
   the workers' names.
 - That valid requests other than visits and removals are accepted, and that the largest profit
   doesn't overflow.
 - That a removed household is in no list, gets 404, doesn't hold up closing and frees its code and
   its place, and the order of a removal's refusals.
-- That a household's group is saved and shown as it was sent, reading the figures in a tariff's
-  query, and the order of its refusals.
+- That a household's code, name and group are saved and shown as they were sent.
+- Reading the figures in a tariff's query, and the order of its refusals.
 - Making and withdrawing invitations, the limits, pages, crashes, retries and races, and a study
   with the most households, plans and rows on the built server.
 
