@@ -46,3 +46,44 @@ README.md's plan unless they say otherwise. U is `up_front`, W is `weekly` and D
    without its key, leaves no, and nothing records the yes.
 
 The owner has already accepted the flagged rows in 6, and the rule in 8.
+
+## 2027-01-09, at b59e01e
+**No bug found.** This looked where the review above didn't, on the built server unless it says so:
+- All 6,480 ways to answer 15 plans with tied and zero prices. Each was flagged just when no ranking
+  could explain it. 5,000 draws over three plans of unequal size were even.
+- Paging through revisits while settling them, with kills between pages, and 12,000 forged `from`s.
+- A disk that fills during closing. It got 507, gave away no seed, and closed once there was room.
+- Data from a build before visit numbers, going back to one before groups, and copies of live data.
+- 40 studies of 5,000 households closing at once, 200 reports and tariffs at once, and races for
+  the last study, invitation and place.
+- A stranger who logged in and out 636,000 times with retry keys. A 256 MB server kept taking writes.
+- Spellings of `leave_unfinished`, other methods, repeated JSON fields, encodings, odd keys, accented
+  names and passwords, logging out, and the settings for a proxy.
+- In a simulated scene, 14 months passing, with power cuts and a clock that's set back.
+
+### For the owner to decide
+These are new, and the eight above still stand. None breaks a written rule. The worst come first,
+and they're written as above.
+
+9. **A doubted worker's visits can't be found in time, or set aside.** Bob recorded U U W W W W for
+   ten households, and the operator removed him. Asking who had recorded a visit got 409
+   `still_open`, asking a household again got `sealed`, and removing it got `has_visits`. At closing
+   all ten were counted, and got offers from Bob's answers. Should the operator see who recorded a
+   visit before closing, or be able to leave a worker's visits out of the report?
+10. **A clash gets the same refusal as a harmless repeat.** Ann enrolls h2. Bob, who was out of
+    signal, then sends Juma as h2, and gets the `already_enrolled` that a repeat would get. If his
+    phone carries on, Juma's visit gets 201 and is sealed for Ann's family. Likewise a second worker's
+    different answers get the same `sealed` as a repeat, and nothing tells the operator of them.
+    Should an enrollment with another name or group get a refusal of its own?
+11. **A small group's range can be exact and far out,** since its take-up rests on its own few
+    offers. 200 households in 40 groups of five all answered U U W W W W, and half of the offers up
+    front were taken up. At 1,000, the study had 101 to 102 customers. But eight groups had 0 to 0,
+    and seven had 5 to 5, each from one or two offers. README.md warns of sampling error, but the
+    reply doesn't. Should a suggestion need a least number of offers?
+12. **A yes up front is trusted even if the household refused to pay far less weekly.** On a plan of
+    one week, ten households answered U U D D U U: no to one payment of 60, but yes to 1,000. All were
+    sealed, and with `take_up=100`, `most_profit` was 1,000 with 10 to 10 customers. NOTES.md calls
+    that a taste, but it's also how a skipped weekly ladder would look. Should it get a revisit?
+13. **Two slips in setting up get no warning.** With a space or a newline at the end of
+    `OPERATOR_KEY`, the server starts, but every new study gets 403. And a study with no households
+    closes for good without `leave_unfinished`, as when the operator picks next season's by mistake.
