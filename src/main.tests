@@ -255,7 +255,11 @@ test "only the operator changes the crew, and stays on it" with scenarios {
 }
 
 fn enroll(worker: TestClient, study: Str, code: Str, group: Str? = none) -> Reply {
-  var household = json.object().put("code", code).put("name", "known to {worker.name}")
+  enroll_as(worker, study, code, "known to {worker.name}", group)
+}
+
+fn enroll_as(worker: TestClient, study: Str, code: Str, name: Str, group: Str? = none) -> Reply {
+  var household = json.object().put("code", code).put("name", name)
   if group is some(given) { household = household.put("group", given) }
   worker.post("{study}/households", household.finish())
 }
@@ -325,9 +329,11 @@ fn visit(
   letters: Str,
   plan: Str = "lights",
   number: Int? = none,
+  name: Str? = none,
 ) -> Reply {
   var body = json.object().put("plan", plan).put("choices", choices(letters))
   if number is some(given) { body = body.put("number", given) }
+  if name is some(given) { body = body.put("name", given) }
   worker.post("{study}/households/{household}/visits", body.finish())
 }
 
@@ -1386,6 +1392,83 @@ test "whatever fails, retries neither bring a household back nor remove its code
     expect enroll(ann, study, "h1", "hill").status() == 201
     expect remove(remover, study, "h1").status() == 204
     expect ann.get("{study}/households/h1").text_at("group") == "hill"
+  })
+}
+
+// Returns the operator, and the path of a study in which "h7" was Amna, and is now Juma.
+fn juma_in_place_of_amna() -> (TestClient, Text) {
+  ann = sign_up("ann")
+  study = create_study(ann, [readme_lights()])
+  _ = enroll_as(ann, study, "h7", "Amna")
+  expect remove(ann, study, "h7").status() == 204
+  expect enroll_as(ann, study, "h7", "Juma").status() == 201
+  (ann, study)
+}
+
+test "a late visit that names its family isn't saved for its code's next one" with scenarios {
+  with_server(() => {
+    (ann, study) = juma_in_place_of_amna()
+    saved = scenarios.stored_rows()
+    for name in ["Amna", "juma", "Juma ", "Jum"] {
+      expect is_refused(visit(ann, study, "h7", "UU WW WW", name: name), 409, "wrong_household")
+    }
+
+    expect scenarios.stored_rows() == saved
+    expect ann.get("{study}/households/h7").text_at("plans.0.status") == "unanswered"
+    own = visit(ann, study, "h7", "DD DD DD", number: 1, name: "Juma")
+    expect own.status() == 201 and own.text_at("status") == "sealed"
+  })
+}
+
+test "a visit's name is checked after the closing and the code, and before the rest"
+    with scenarios {
+  with_server(() => {
+    (ann, study) = juma_in_place_of_amna()
+    expect visit(ann, study, "h7", "DD DD DD", name: "Juma").status() == 201
+    for (letters, plan) in [("UU WW WW", "lights"), ("UU", "lights"), ("UU WW WW", "fans")] {
+      expect is_refused(
+        visit(ann, study, "h7", letters, plan, name: "Amna"),
+        409,
+        "wrong_household",
+      )
+    }
+
+    expect is_refused(visit(ann, study, "h7", "UU WW WW", name: "Juma"), 409, "sealed")
+    expect is_refused(visit(ann, study, "h7", "UU WW WW"), 409, "sealed")
+    for name in ["", " ", "a".repeat(121)] {
+      expect visit(ann, study, "h7", "UU WW WW", name: name).status() == 400
+    }
+
+    expect visit(ann, study, "h9", "UU WW WW", name: "Amna").status() == 404
+    _ = enroll_as(ann, study, "h8", "Amna")
+    misnumbered = visit(ann, study, "h8", "UU WW WW", number: 5, name: "Juma")
+    expect is_refused(misnumbered, 409, "wrong_household")
+    expect visit(ann, study, "h8", "UU WW WW").status() == 201
+
+    expect ann.post("{study}/close", "").status() == 200
+    expect is_refused(visit(ann, study, "h7", "UU WW WW", name: "Amna"), 409, "closed")
+  })
+}
+
+test "a named visit that races its code's change of family is never the new family's"
+    with scenarios {
+  with_server(() => {
+    ann = sign_up("ann")
+    study = create_study(ann, [readme_lights()])
+    _ = enroll_as(ann, study, "h7", "Amna")
+    statuses = simulate(only: [], () => tasks.map_index(2, i => {
+      if i == 0 { return visit(ann, study, "h7", "UU WW WW", name: "Amna") }
+      _ = remove(ann, study, "h7")
+      enroll_as(ann, study, "h7", "Juma")
+    })).map(reply => reply.status())
+
+    shown = ann.get("{study}/households/h7")
+    family = (shown.text_at("name"), shown.text_at("plans.0.status"))
+    if statuses[0] == 201 {
+      expect statuses[1] == 409 and family == ("Amna", "sealed")
+    } else {
+      expect statuses[0] is 404 | 409 and statuses[1] == 201 and family == ("Juma", "unanswered")
+    }
   })
 }
 
