@@ -10,7 +10,7 @@ import ./answers { Answer, Choice }
 import ./paging { Paging }
 import ./plans { Code, Plan, Price }
 import ./sheets { Sheet }
-import ./state { database, peek, SheetKey, State }
+import ./state { database, Name, peek, SheetKey, State }
 
 pub fn add_routes(edit router: http.Router<Text>) {
   router.write("POST /studies/:study/households/:household/visits", record)
@@ -81,7 +81,8 @@ spec fn ProgressView.shows(self, plan: Plan, saved: Sheet?) -> Bool {
     }
 }
 
-pub data NewVisit is Json { plan: Code, number: Int = 1, choices: List<Choice> }
+// `name` says whose visit it is, since a code can pass to another family while it's on its way.
+pub data NewVisit is Json { name: Name?, plan: Code, number: Int = 1, choices: List<Choice> }
 
 fn record(
   caller: SignedIn<Text>,
@@ -116,6 +117,11 @@ pub fn save_visit(
       and state.sheets.row((study, household, new.plan))?.owner == study
       and state.sheets.differs_only_at(old state.sheets, (study, household, new.plan))
       and identical(state, State { ..old state, sheets: state.sheets })
+  }
+
+  // The harm, from the family's side: it's given the answers of a family with another name.
+  claim if succeeds and new.name is some(name) {
+    peek(state.households.row((study, household)))?.name == name
   }
 
   // It's signed, and the earlier visits are kept.
@@ -184,7 +190,8 @@ spec fn may_record(
   new: NewVisit,
 ) -> Bool {
   state.crew.row((study_id, member)) is not none
-    and state.households.row((study_id, household)) is not none
+    and peek(state.households.row((study_id, household))) is some(enrolled)
+    and (new.name is none or new.name == enrolled.name)
     and peek(state.studies.row(study_id)) is some(study)
     and study.lottery.closed_at is none
     and study.plan(new.plan) is some(plan)
