@@ -32,11 +32,16 @@
 13. A household that has been removed is counted nowhere.
 14. Removing one household changes nothing about any other, in this study or another.
 15. A removal that's refused changes nothing.
+16. A visit that gives a name is never saved for a household with another name.
 
 ## Other rules
 - An empty `OPERATOR_KEY` counts as none. The key is checked before a new study's body is read, and
   a retry needs it too.
 - A revisit asks the whole plan again, and only the latest visit counts.
+- A visit gets `wrong_household` after `closed` and the 404 for its code, and before any refusal
+  about its plan, its choices or earlier visits. A `name` that couldn't be enrolled gets 400, and a
+  null one counts as none.
+- Names are compared byte for byte, so capitals, spaces and how an accent is encoded all matter.
 - A visit gets `wrong_number` only if it has no other fault, so a repeat of one that was sealed gets
   `sealed`. A `number` that isn't a 64-bit integer gets 400.
 - Answers that agree are sealed: they can't be changed, even to mend a slip of the pen. Until

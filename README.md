@@ -52,10 +52,10 @@ call $study/households --json '{"code": "h11", "name": "Amina", "group": "river"
 call -X DELETE $study/households/h11
 
 # No at 60 a week, but yes at 120 and 110: rows 3 to 5 are flagged. A revisit settles it.
-call $study/households/h1/visits --json '{"plan": "lights",
+call $study/households/h1/visits --json '{"name": "Amina", "plan": "lights",
   "choices": ["up_front", "up_front", "decline", "weekly", "weekly", "up_front"]}'
 call $study/revisits
-call $study/households/h1/visits --json '{"plan": "lights", "number": 2,
+call $study/households/h1/visits --json '{"name": "Amina", "plan": "lights", "number": 2,
   "choices": ["up_front", "up_front", "weekly", "weekly", "weekly", "up_front"]}'
 
 seed=$(call -X POST $study/close | field seed)
@@ -82,6 +82,11 @@ whose terms for it were no better. They can be on different ladders.
 A visit's `number` says which visit it is for that household and plan, and is 1 if it's left out.
 Unless it's one more than the `visits` saved so far, it gets 409 `wrong_number` and isn't saved. So
 send a visit again with the number that it first had, and it can't replace a newer one.
+
+**Send the household's `name` with each visit,** since a code may have passed to another family by
+the time that it arrives. Unless it's exactly the enrolled name, the visit gets 409
+`wrong_household` and isn't saved. Nothing protects a visit that has no name, or tells apart two
+families with one name.
 
 **Remove a mistaken household before anyone records a visit to it, and before closing.** The study
 is then as if it had never been enrolled, and its code and its place are free. Later, removing it
@@ -192,7 +197,8 @@ Proved of what routes save and show:
 - Creating a study needs the host's key, and nobody can create one if no key is set.
 - A study is saved as it was sent, and shows each of its rows with the saved prices.
 - A visit is accepted just when it comes from the crew, for an enrolled household of an open study,
-  fits its plan, has the next number, and is a first visit or a revisit that's allowed.
+  gives that household's name or none, fits its plan, has the next number, and is a first visit or a
+  revisit that's allowed.
 - Its choices are saved as they were sent, under the household and the plan that it names. The reply
   has just the flagged rows.
 - Once a visit has been accepted, the same one is never accepted again, whoever sends it and when.
@@ -256,6 +262,7 @@ Only tested:
 - That the reply to a write gives away no sealed answer, except to a retry that guesses it.
 - That closing waits for the field work, and what the lists of revisits and of visits hold, including
   the workers' names.
+- The order of a visit's refusals.
 - That valid requests other than visits and removals are accepted, and that the largest profit
   doesn't overflow.
 - That a removed household is in no list, gets 404, doesn't hold up closing and frees its code and

@@ -156,7 +156,11 @@ pub fn save_visit(
 
   viewer = access.writer_for(state, tx, study)
   viewer.study.require_open()
-  if not state.households.has(viewer.key(household)) { fail error.not_found() }
+  enrolled = viewer.household(error.found(state.households.get(viewer.key(household))))
+  if new.name is some(name) and name != enrolled.name {
+    fail error.conflict("that code's household has another name", code: "wrong_household")
+  }
+
   plan = viewer.study.plan(new.plan)
     else fail error.bad_request("the study has no such plan", code: "unknown_plan")
   visit = sheets.visit_of(plan, new.choices, tx.user_id, tx.now) else fail error.bad_request(
