@@ -276,6 +276,31 @@ test "a household is enrolled once, even by two workers at the same time" with s
   })
 }
 
+test "a code that's in use is `already_enrolled` for the same name and group, and else taken"
+    with scenarios {
+  with_server(() => {
+    (ann, wen) = (sign_up("ann"), sign_up("wen"))
+    study = create_study(ann, [readme_lights()])
+    _ = hire(ann, study, wen)
+    expect enroll_as(ann, study, "h2", "Amina", "river").status() == 201
+    expect enroll_as(ann, study, "h3", "Juma").status() == 201
+    saved = scenarios.stored_rows()
+
+    expect is_refused(enroll_as(wen, study, "h2", "Amina", "river"), 409, "already_enrolled")
+    expect is_refused(enroll_as(wen, study, "h2", "Juma", "river"), 409, "code_taken")
+    expect is_refused(enroll_as(wen, study, "h2", "Amina", "lake"), 409, "code_taken")
+    expect is_refused(enroll_as(wen, study, "h2", "Amina"), 409, "code_taken")
+    expect is_refused(enroll_as(wen, study, "h3", "Juma"), 409, "already_enrolled")
+    expect is_refused(enroll_as(wen, study, "h3", "Juma", "river"), 409, "code_taken")
+    expect scenarios.stored_rows() == saved
+    shown = ann.get("{study}/households/h2")
+    expect shown.text_at("name") == "Amina" and shown.text_at("group") == "river"
+
+    close_unfinished(ann, study)
+    expect is_refused(enroll_as(wen, study, "h2", "Juma", "river"), 409, "closed")
+  })
+}
+
 test "a household's group is shown with its name, and never changes" with scenarios {
   with_server(() => {
     ann = sign_up("ann")
@@ -285,7 +310,7 @@ test "a household's group is shown with its name, and never changes" with scenar
     expect enroll(ann, study, "h3", "hill").body == in_hill
     expect enroll(ann, study, "h6").body == in_none
     for code in ["h3", "h6"] {
-      expect is_refused(enroll(ann, study, code, "river"), 409, "already_enrolled")
+      expect is_refused(enroll(ann, study, code, "river"), 409, "code_taken")
     }
 
     kill()
