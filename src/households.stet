@@ -25,6 +25,14 @@ data NewHousehold is Json { code: Code, name: Name, group: Code? }
 
 fn enroll(caller: SignedIn<Text>, request: Request, study: Str, new: NewHousehold) -> Response {
   database.write(request, caller, (state, tx) => {
+    // The harm, from the worker's side: they're told that their family is enrolled, and carry on,
+    // when the code is another's.
+    claim if succeeds or fails error.Error { code: "already_enrolled", .. } {
+      peek(state.households.row((study, new.code))) is some(enrolled)
+        and enrolled.name == new.name
+        and enrolled.group == new.group
+    }
+
     viewer = access.writer_for(state, tx, study)
     viewer.study.require_open()
     if state.households.has(viewer.key(new.code)) {
