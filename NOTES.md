@@ -33,6 +33,7 @@
 14. Removing one household changes nothing about any other, in this study or another.
 15. A removal that's refused changes nothing.
 16. A visit that gives a name is never saved for a household with another name.
+17. An enrollment gets `already_enrolled` only if its code's household has the same name and group.
 
 ## Other rules
 - An empty `OPERATOR_KEY` counts as none. The key is checked before a new study's body is read, and

@@ -83,6 +83,10 @@ A visit's `number` says which visit it is for that household and plan, and is 1 
 Unless it's one more than the `visits` saved so far, it gets 409 `wrong_number` and isn't saved. So
 send a visit again with the number that it first had, and it can't replace a newer one.
 
+Enrolling a code that's in use changes nothing. With exactly the same name and group it gets 409
+`already_enrolled`, which is a harmless repeat. **Anything else gets 409 `code_taken`, so don't send
+that family's visits under the code.** Having no group differs from having one.
+
 **Send the household's `name` with each visit,** since a code may have passed to another family by
 the time that it arrives. Unless it's exactly the enrolled name, the visit gets 409
 `wrong_household` and isn't saved. Nothing protects a visit that has no name, or tells apart two
@@ -196,6 +200,8 @@ Proved of the saved data, for every route, and checked again on every write:
 Proved of what routes save and show:
 - Creating a study needs the host's key, and nobody can create one if no key is set.
 - A study is saved as it was sent, and shows each of its rows with the saved prices.
+- A household is saved with the code, name and group that were sent, and an enrollment gets
+  `already_enrolled` only if its code's household has that name and group.
 - A visit is accepted just when it comes from the crew, for an enrolled household of an open study,
   gives that household's name or none, fits its plan, has the next number, and is a first visit or a
   revisit that's allowed.
@@ -267,7 +273,8 @@ Only tested:
   doesn't overflow.
 - That a removed household is in no list, gets 404, doesn't hold up closing and frees its code and
   its place, and the order of a removal's refusals.
-- That a household's code, name and group are saved and shown as they were sent.
+- That a household's code, name and group are shown as they were saved, and that a repeat of its
+  enrollment gets `already_enrolled`, and a clash `code_taken`.
 - Reading the figures in a tariff's query, and the order of its refusals.
 - Making and withdrawing invitations, the limits, pages, crashes, retries and races, and a study
   with the most households, plans and rows on the built server.

@@ -35,15 +35,19 @@ fn enroll(caller: SignedIn<Text>, request: Request, study: Str, new: NewHousehol
 
     viewer = access.writer_for(state, tx, study)
     viewer.study.require_open()
-    if state.households.has(viewer.key(new.code)) {
-      fail error.conflict("a household already has that code", code: "already_enrolled")
+    household = Household { name: new.name, group: new.group }
+    if state.households.get(viewer.key(new.code)) is some(stored) {
+      if viewer.household(stored) == household {
+        fail error.conflict("a household already has that code", code: "already_enrolled")
+      }
+
+      fail error.conflict("that code's household has another name or group", code: "code_taken")
     }
 
     if state.households.count_under(study) >= max_households {
       fail error.conflict("the study has too many households", code: "study_full")
     }
 
-    household = Household { name: new.name, group: new.group }
     state.households.insert(viewer.key(new.code), Private(study, household))
     Created(HouseholdView { code: new.code, name: new.name, group: new.group }).respond()
   })
