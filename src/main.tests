@@ -1176,6 +1176,66 @@ test "tariffs refuse as the report does, then an unknown plan or group, then a b
   })
 }
 
+// Returns the path of a closed study in which h1 in `river` and h2 in `lake` say yes to everything.
+fn river_and_lake(operator: TestClient) -> Text {
+  study = create_study(operator, [readme_lights()])
+  for (code, group) in [("h1", "river"), ("h2", "lake")] {
+    _ = enroll(operator, study, code, group)
+    _ = visit(operator, study, code, "UU WW WW")
+  }
+
+  expect operator.post("{study}/close", "").status() == 200
+  study
+}
+
+fn is_unknown_name(reply: Reply, name: Str) -> Bool {
+  is_refused(reply, 400, "unknown_name") and reply.text_at("field") == name
+}
+
+test "a misspelled name in the query of a report or a tariff is refused" with scenarios {
+  with_server(() => {
+    ann = sign_up("ann")
+    study = river_and_lake(ann)
+    costly = ann.get("{study}/tariffs/lights?take_up=100&fixed_cost=5000")
+    expect fields_at(costly, "up_front.prices", ["0.profit", "1.profit"])
+      == [`{"low":-4000.00,"high":-4000.00}`, `{"low":-3000.00,"high":-3000.00}`]
+    for name in ["cheapest", "most_profit"] { expect not costly.json_at("up_front").contains(name) }
+    expect ann.get("{study}/report?group=lake").int_at("households") == 1
+
+    for (page, name) in [
+      ("tariffs/lights?take_up=100&fixed-cost=5000", "fixed-cost"),
+      ("tariffs/lights?Cost=400", "Cost"),
+      ("report?groups=lake", "groups"),
+      ("report?cost=400", "cost"),
+    ] {
+      expect is_unknown_name(ann.get("{study}/{page}"), name)
+    }
+  })
+}
+
+test "other refusals come before that of a name, and other routes still ignore one" with scenarios {
+  with_server(() => {
+    (ann, wen, eve) = (sign_up("ann"), sign_up("wen"), sign_up("eve"))
+    (study, open) = (river_and_lake(ann), create_study(ann))
+    _ = hire(ann, study, wen)
+    for page in ["report?fixed-cost=5000", "tariffs/lights?fixed-cost=5000"] {
+      path = "{study}/{page}"
+      expect anonymous().get(path).status() == 401 and eve.get(path).status() == 404
+      expect is_refused(wen.get(path), 403, "not_operator")
+      expect is_refused(ann.get("{open}/{page}"), 409, "still_open")
+      expect ann.get("{path}&group=hill").status() == 404
+      expect is_refused(ann.get("{path}&group=lake&group=river"), 400, "bad_request")
+    }
+
+    expect ann.get("{study}/tariffs/fans?fixed-cost=5000").status() == 404
+    bad_figure = ann.get("{study}/tariffs/lights?fixed-cost=5000&cost=-1")
+    expect is_refused(bad_figure, 400, "bad_request") and bad_figure.text_at("field") == "cost"
+    for page in ["households", "draws", "revisits"] {
+      expect ann.get("{study}/{page}?groups=lake").body == ann.get("{study}/{page}").body
+    }
+  })
+}
+
 // Closes studies in which ten households say yes to everything, until one's draw makes three offers
 // up front. Returns its path, and those three households.
 fn three_offers_up_front(operator: TestClient) -> (Text, List<Text>) {
