@@ -1188,8 +1188,10 @@ fn river_and_lake(operator: TestClient) -> Text {
   study
 }
 
+// An empty name, as in `?=5`, has no `field`, since a field with no value is left out.
 fn is_unknown_name(reply: Reply, name: Str) -> Bool {
-  is_refused(reply, 400, "unknown_name") and reply.text_at("field") == name
+  is_refused(reply, 400, "unknown_name")
+    and if name == "" { not reply.contains(`"field"`) } else { reply.text_at("field") == name }
 }
 
 test "a misspelled name in the query of a report or a tariff is refused" with scenarios {
@@ -1207,6 +1209,7 @@ test "a misspelled name in the query of a report or a tariff is refused" with sc
       ("tariffs/lights?Cost=400", "Cost"),
       ("report?groups=lake", "groups"),
       ("report?cost=400", "cost"),
+      ("report?=lake", ""),
     ] {
       expect is_unknown_name(ann.get("{study}/{page}"), name)
     }
@@ -1232,6 +1235,74 @@ test "other refusals come before that of a name, and other routes still ignore o
     expect is_refused(bad_figure, 400, "bad_request") and bad_figure.text_at("field") == "cost"
     for page in ["households", "draws", "revisits"] {
       expect ann.get("{study}/{page}?groups=lake").body == ann.get("{study}/{page}").body
+    }
+  })
+}
+
+// Each name that a tariff's query takes, with a value that changes the reply.
+table Figure | value: Str {
+  group      | "lake"
+  cost       | "1"
+  fixed_cost | "1"
+  repaid     | "50"
+  take_up    | "100"
+}
+
+type Spelling = right | capitals | hyphens | after(Text) | before(Text) | instead(Text)
+
+// A generated part of a query. If it `is_escaped`, even the letters of its name are sent as %XX.
+data Asked { figure: Figure, spelling: Spelling, is_escaped: Bool }
+
+fn Asked.name(self) -> Text {
+  match @spelling {
+    :right => @figure.name
+    :capitals => @figure.name.upper_ascii()
+    :hyphens => @figure.name.replace("_", "-")
+    :after(text) => "{text}{@figure.name}"
+    :before(text) => "{@figure.name}{text}"
+    :instead(text) => text
+  }
+}
+
+fn query_of(parts: [Asked]) -> Text {
+  parts
+    .map(part => {
+      name = if part.is_escaped {
+        part.name().bytes.map(byte => "%{byte.hex(2)}").join("")
+      } else {
+        part.name().percent_encode()
+      }
+
+      "{name}={part.figure.value}"
+    })
+    .join("&")
+}
+
+type FewParts = List<Asked> where it.size <= 4
+
+test "each name in a query changes the report or the tariffs, or else is refused" (drawn: FewParts)
+    with scenarios {
+  // Sending a name twice has a refusal of its own.
+  var parts = List<Asked>()
+  for part in drawn {
+    if parts.all(earlier => earlier.name() != part.name()) { parts.push(part) }
+  }
+
+  with_server(() => {
+    ann = sign_up("ann")
+    study = river_and_lake(ann)
+    for (page, taken) in [("report", Figure.all[..1]), ("tariffs/lights", Figure.all[..])] {
+      reply = ann.get("{study}/{page}?{query_of(parts)}")
+      if parts.first_where(part => taken.all(it => it.name != part.name())) is some(unknown) {
+        expect is_unknown_name(reply, unknown.name())
+        continue
+      }
+
+      expect reply.status() == 200
+      for at in 0..parts.size {
+        fewer = query_of(parts[..at] + parts[at + 1..])
+        expect ann.get("{study}/{page}?{fewer}").body != reply.body
+      }
     }
   })
 }
