@@ -34,6 +34,7 @@
 15. A removal that's refused changes nothing.
 16. A visit that gives a name is never saved for a household with another name.
 17. An enrollment gets `already_enrolled` only if its code's household has the same name and group.
+18. No report or tariff is given for a query with a name that it ignored.
 
 ## Other rules
 - An empty `OPERATOR_KEY` counts as none. The key is checked before a new study's body is read, and
@@ -63,6 +64,8 @@
   One that's sent twice, or isn't valid text, gets 400 before the route's other refusals.
 - A tariff's refusals come in this order: those of the report, 404 for the plan or the group, and
   then 400 for a bad figure. An empty figure is a bad one.
+- A report or a tariff gets `unknown_name` only if it has no other fault. Names are compared, and
+  shown in `field`, with their escapes decoded. An empty one, as in `?=5`, is refused with no `field`.
 - Both ends of a tariff's profit use the rounded `margin`.
 - A `from` that isn't one of that list's `next` values gives its first page.
 - An invitation works once, for a week. Removing a field worker withdraws all of the study's

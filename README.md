@@ -127,6 +127,9 @@ Whoever creates a study is its operator. Its crew is the operator and the field 
 Long lists take `limit` and `from`, which is the `next` of the page before. An error has an `error`
 code and a `message`. A field with no value, such as a share of nobody, is left out.
 
+On the report and the tariffs, a name in the query that the route doesn't take gets 400
+`unknown_name`, with the first such name in `field`. Capitals matter. Other routes ignore one.
+
 For a day, a write to a study can be retried with the same `idempotency-key` header, and isn't done
 twice. The retry gets the first reply, or 409 `already_done` if that had an invitation or the caller
 has since been removed from any crew. After a day it counts as a new request, though a visit's
@@ -275,7 +278,8 @@ Only tested:
   its place, and the order of a removal's refusals.
 - That a household's code, name and group are shown as they were saved, and that a repeat of its
   enrollment gets `already_enrolled`, and a clash `code_taken`.
-- Reading the figures in a tariff's query, and the order of its refusals.
+- Reading the figures in a tariff's query, that a report or a tariff refuses any name that it doesn't
+  take, and the order of their refusals.
 - Making and withdrawing invitations, the limits, pages, crashes, retries and races, and a study
   with the most households, plans and rows on the built server.
 

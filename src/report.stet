@@ -7,6 +7,7 @@ import ./access { Viewer }
 import ./draws { Outcome }
 import ./figures { Demand, FollowThrough, PayingLater }
 import ./plans { Plan }
+import ./queries
 import ./sheets { Visit }
 import ./state { database, peek, State, Study }
 
@@ -38,7 +39,10 @@ pub data Scope { group: Text? }
 pub Scope is http.Query { null_is_none = false }
 
 fn show(caller: SignedIn<Text>, request: Request, study: Str, scope: Scope) -> Report {
-  database.read(request, state => report(state, access.viewer_for(state, caller, study), scope))
+  shown =
+    database.read(request, state => report(state, access.viewer_for(state, caller, study), scope))
+  queries.require_only(request, queries.names_in<Scope>)  // Every other refusal comes first.
+  shown
 }
 
 pub fn report(state: State, viewer: Viewer, scope: Scope) -> Report {

@@ -7,6 +7,7 @@ import ./access { Viewer }
 import ./earnings { Assumptions, Earnings }
 import ./figures
 import ./plans { Plan }
+import ./queries
 import ./report { Scope }
 import ./state { database, peek, State, Study }
 
@@ -24,9 +25,13 @@ fn show(
   scope: Scope,
   query: Later<Assumptions>,
 ) -> TariffsView {
-  database.read(request, state => {
+  shown = database.read(request, state => {
     tariffs_view(state, access.viewer_for(state, caller, study), plan, scope, query)
   })
+
+  // Every other refusal comes first.
+  queries.require_only(request, queries.names_in<Scope> + queries.names_in<Assumptions>)
+  shown
 }
 
 // The operator's figures are read last, so that every other refusal comes before theirs.
