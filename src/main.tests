@@ -122,6 +122,24 @@ test "a key of under 16 characters stops the server from starting" with scenario
   })
 }
 
+test "a key with a stray space or line ending stops the server from starting" with scenarios {
+  key: Text = each("{host_key} ", "{host_key}\n", "{host_key}\r", " {host_key}")
+  scenarios.run(main, autostart: false, settings: ["OPERATOR_KEY={key}"], () => {
+    ended = scenarios.run_command("")
+    expect ended.exit_code == 2 and not ended.stderr.contains(host_key)
+    expect ended.stderr.contains(
+      "OPERATOR_KEY: can't begin or end with a space, tab or line ending"
+    )
+  })
+}
+
+test "a key may have spaces inside it" with scenarios {
+  key = "sixteen letters or more"
+  scenarios.run(main, settings: ["OPERATOR_KEY={key}"], () => {
+    expect with_key(sign_up("ann"), key).post("/studies", study_json("Kijiji")).status() == 201
+  })
+}
+
 test "the host's key is never shown, logged or saved" with scenarios {
   scenarios.run(main, autostart: false, () => {
     since = scenarios.checkpoint()
