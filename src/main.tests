@@ -140,6 +140,24 @@ test "a key may have spaces inside it" with scenarios {
   })
 }
 
+// What pasting a key, or reading it from a file, may leave at an end. The first four are sendable.
+const key_ends = ["", "!", "é", "\u{a0}", " ", "\t", "\r", "\n"]
+
+test "the server starts only with a key that can create a study" with scenarios {
+  (first, last) = (each(0..key_ends.size), each(0..key_ends.size))
+  key = "{key_ends[first]}sixteen letters\tor more{key_ends[last]}"
+  scenarios.run(main, autostart: false, settings: ["OPERATOR_KEY={key}"], () => {
+    server = scenarios.start_command("PORT=8090")
+    exit_code = server.wait_for_exit(1m)
+    if exit_code is none {
+      expect with_key(sign_up("ann"), key).post("/studies", study_json("Kijiji")).status() == 201
+    } else {
+      expect exit_code == 2 and max(first, last) >= 4
+      expect server.stderr().contains("OPERATOR_KEY") and not server.stderr().contains("sixteen")
+    }
+  })
+}
+
 test "the host's key is never shown, logged or saved" with scenarios {
   scenarios.run(main, autostart: false, () => {
     since = scenarios.checkpoint()
