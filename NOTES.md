@@ -8,6 +8,9 @@
 - Should a household be removable after closing? For now that gets 409 `closed`, since the one draw
   of rule 5 has been made and never changes. That goes even for a household that never answered: it
   has no offer to lose, but it has its row in the draw, and by then the operator has seen the results.
+- Should a key with a line ending inside it, or another control character anywhere, stop the server
+  too? For now it starts, since the ticket names only four characters, at the ends. No header can
+  carry such a key, so nobody can create a study. A long key that was wrapped over two lines is one.
 
 ## Rules that must always hold
 1. A household is offered only something that it chose, at exactly the price on the drawn row.
@@ -37,8 +40,8 @@
 18. No report or tariff is given for a query with a name that it ignored.
 
 ## Other rules
-- An empty `OPERATOR_KEY` counts as none. The key is checked before a new study's body is read, and
-  a retry needs it too.
+- An empty `OPERATOR_KEY` counts as none, but one that's all spaces stops the server from starting.
+  The key is checked before a new study's body is read, and a retry needs it too.
 - A revisit asks the whole plan again, and only the latest visit counts.
 - A visit gets `wrong_household` after `closed` and the 404 for its code, and before any refusal
   about its plan, its choices or earlier visits. A `name` that couldn't be enrolled gets 400, and a

@@ -18,7 +18,8 @@ and `HOSTS` lists the names that it answers to. Put it behind a proxy for TLS, a
 
 - **Give `OPERATOR_KEY` only to those who may run studies.** Creating a study needs it, and nothing
   else does. With no key set, nobody can create one, and the existing ones carry on. A key of under
-  16 characters stops the server from starting. Make it random, since guesses aren't limited.
+  16 characters stops the server from starting, and so does one that begins or ends with a space,
+  tab, carriage return or newline. Make it random, since guesses aren't limited.
 - **A stranger can still sign up,** since field workers need to. Each address can make 600 accounts
   an hour, with up to 20 sessions each. They take memory, disk and names, and are never deleted.
   Logins take processor time, and even refused requests add to the log.

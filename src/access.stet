@@ -14,8 +14,15 @@ import ./state { CrewMember, Household, peek, State, Study }
 // The hash of the key that the host gives to those who may run studies, or none if it set no key.
 pub data HostKey { hash: [u8; 32]? }
 
+// A header loses these from its ends, so a key that has one there could never be sent.
+const blanks = ascii_set(" \t\r\n")
+
 pub fn HostKey.from_settings() -> HostKey {
   key = settings.secret("OPERATOR_KEY") else return HostKey { hash: none }
+  if key.expose().trim_chars(blanks).size < key.expose().size {
+    fail settings.invalid("OPERATOR_KEY", "can't begin or end with a space, tab or line ending")
+  }
+
   if key.expose().char_count() < 16 {
     fail settings.invalid("OPERATOR_KEY", "must have at least 16 characters")
   }
