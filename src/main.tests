@@ -1343,28 +1343,33 @@ test "each name in a query changes the report or the tariffs, or else is refused
   })
 }
 
-// Closes studies in which ten households say yes to everything, until one's draw makes three offers
-// up front. Returns its path, and those three households.
-fn three_offers_up_front(operator: TestClient) -> (Text, List<Text>) {
-  codes = List.filled_by(10, number => "h{number}")
-  loop {
-    study = create_study(operator, [readme_lights()])
-    for code in codes {
-      _ = enroll(operator, study, code)
-      _ = visit(operator, study, code, "UU WW WW")
-    }
-
-    seed = operator.post("{study}/close", "").text_at("seed")
-    up_front = codes.filter(code => recipe(seed, code, [6]).1 <= 2)
-    if up_front.size == 3 { return (study, up_front) }
+// Closes the server's first study, in which a household that says yes to everything draws each of
+// these rows. Returns its path, and their codes. It picks them by the seed on the server's disk.
+fn closed_on_rows(operator: TestClient, rows: [Int]) -> (Text, List<Text>) {
+  study = create_study(operator, [readme_lights()])
+  saved = json.parse(scenarios.stored_rows("studies")[0].value)
+  seed = saved.at("row").at("lottery").at("seed").text()
+  var codes = List<Text>(), number = 0
+  for row in rows {
+    while recipe(seed, "h{number}", [6]).1 != row { number += 1 }
+    codes.push("h{number}")
+    number += 1
   }
+
+  for code in codes {
+    _ = enroll(operator, study, code)
+    _ = visit(operator, study, code, "UU WW WW")
+  }
+
+  expect operator.post("{study}/close", "").text_at("seed") == seed
+  (study, codes)
 }
 
 test "each way of paying has its own take-up, which narrows as offers are followed up"
     with scenarios {
   with_server(() => {
     ann = sign_up("ann")
-    (study, offered) = three_offers_up_front(ann)
+    (study, offered) = closed_on_rows(ann, [2, 2, 2, 3, 3, 4, 4, 5, 5, 6])
     _ = follow_up(ann, study, offered[0], true)
     _ = follow_up(ann, study, offered[1], false)
     both = ["prices.0.customers", "prices.1.customers"]
@@ -1380,6 +1385,73 @@ test "each way of paying has its own take-up, which narrows as offers are follow
     _ = follow_up(ann, study, offered[2], true)
     expect fields_at(ann.get("{study}/tariffs/lights"), "up_front", both)
       .all(range => range == `{"low":6,"high":7}`)
+  })
+}
+
+test "paying a low price is no evidence for a high one" with scenarios {
+  with_server(() => {
+    ann = sign_up("ann")
+    study = create_study(ann, [Plan { ..readme_lights(), up_front: [0, 1000] }])
+    codes = List.filled_by(100, number => "h{number}")
+    for code in codes {
+      _ = enroll(ann, study, code)
+      _ = visit(ann, study, code, "UU WW UU")
+    }
+
+    seed = ann.post("{study}/close", "").text_at("seed")
+    for code in codes {
+      expect follow_up(ann, study, code, recipe(seed, code, [6]).1 == 1).status() == 200
+    }
+
+    path = "{study}/tariffs/lights?cost=400&fixed_cost=5000"
+    observed = ann.get(path)
+    expect fields_at(observed, "up_front.prices.1", ["customers.low", "profit.low"])
+      == ["0", "-5000.00"]
+    for name in ["cheapest", "most_profit"] {
+      expect not observed.json_at("up_front").contains(name)
+    }
+
+    assumed = ann.get("{path}&take_up=50")
+    expect fields_at(assumed, "up_front.prices.1", ["customers", "profit"])
+      == [`{"low":50,"high":50}`, `{"low":25000.00,"high":25000.00}`]
+    expect fields_at(assumed, "up_front", ["cheapest", "most_profit"]) == ["1000.00", "1000.00"]
+  })
+}
+
+test "a price's low take-up is the worse of all the offers and those that are as dear"
+    with scenarios {
+  with_server(() => {
+    ann = sign_up("ann")
+    (study, codes) = closed_on_rows(ann, [1, 1, 1, 1, 2, 2, 2, 2, 3, 4])
+    for at in 0..7 { _ = follow_up(ann, study, codes[at], at < 5) }
+    tariffs = ann.get("{study}/tariffs/lights")
+    expect fields_at(tariffs, "up_front.prices.0", ["customers", "profit"])
+      == [`{"low":6,"high":8}`, `{"low":3000.00,"high":4000.00}`]
+    expect fields_at(tariffs, "up_front.prices.1", ["customers", "profit"])
+      == [`{"low":2,"high":8}`, `{"low":2000.00,"high":8000.00}`]
+    expect fields_at(tariffs, "up_front", ["cheapest", "most_profit"]) == ["500.00", "500.00"]
+    expect tariffs.json_at("up_front.follow_through")
+      == `{"offers":8,"followed_through":5,"did_not":2,"pending":1,"share":0.6250}`
+
+    for at in 0..8 { _ = follow_up(ann, study, codes[at], at >= 2) }
+    expect fields_at(ann.get("{study}/tariffs/lights"), "up_front.prices", [
+      "0.customers", "1.customers",
+    ]).all(range => range == `{"low":7,"high":8}`)
+  })
+}
+
+test "a price needs an offer that's as dear, which may be from the third ladder" with scenarios {
+  // Row 3 is at 60 a week, and row 6 at 130.
+  (row, at_120, most_profit) =
+    each((3, `{"low":0,"high":10}`, "60.00"), (6, `{"low":10,"high":10}`, "120.00"))
+  with_server(() => {
+    ann = sign_up("ann")
+    (study, codes) = closed_on_rows(ann, [3, row, 1, 1, 1, 1, 2, 2, 2, 2])
+    for code in codes { _ = follow_up(ann, study, code, true) }
+    tariffs = ann.get("{study}/tariffs/lights")
+    expect fields_at(tariffs, "weekly.prices", ["0.customers", "1.customers"])
+      == [`{"low":10,"high":10}`, at_120]
+    expect fields_at(tariffs, "weekly", ["cheapest", "most_profit"]) == ["60.00", most_profit]
   })
 }
 
@@ -1813,10 +1885,19 @@ fn check_tariffs(operator: TestClient, study: Str, query: Str, accepted: [Said],
         name => tariffs.int_at("{way}.follow_through.{name}")
       ) == [offers.size, paid, pending]
 
-      (low, high) = if offers.is_empty() {
-        (0, yes + unsure)
+      asked = if row == 0 { plan.up_front[0] } else { plan.weekly[0] }
+      as_dear = offers.filter(draw => json.decode<Price>(draw.json_at("offer.price")) >= asked)
+      paid_as_much = as_dear.count(draw => draw.contains(`"followed_through":true`))
+      low = if as_dear.is_empty() {
+        0
       } else {
-        (yes * paid / offers.size, ((yes + unsure) * (paid + pending)).ceil_div(offers.size))
+        min(yes * paid / offers.size, yes * paid_as_much / as_dear.size)
+      }
+
+      high = if offers.is_empty() {
+        yes + unsure
+      } else {
+        ((yes + unsure) * (paid + pending)).ceil_div(offers.size)
       }
 
       expect ["low", "high"].map(end => tariffs.int_at("{way}.prices.0.customers.{end}"))
