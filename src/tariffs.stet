@@ -6,7 +6,7 @@ import server/verbs { Verbs }
 import ./access { Viewer }
 import ./earnings { Assumptions, Earnings }
 import ./figures
-import ./plans { Plan }
+import ./plans { Payment, Plan, Price }
 import ./queries
 import ./report { Scope }
 import ./state { database, peek, State, Study }
@@ -54,6 +54,12 @@ pub fn tariffs_view(
       and result.is_made_from(state, viewer.study, asked, keys, assumed)
   }
 
+  // The harm, from the operator's side: they're told that a price is safe, when nobody has paid as
+  // much. This goes by the saved offers and follow-ups, and not by any count or share of them.
+  claim if succeeds and query.read() returns assumed and assumed.take_up is none {
+    result.suggests_only_what_was_paid(state, viewer.study, keys)
+  }
+
   viewer.require_operator()
   viewer.study.require_closed()
   plan = error.found(viewer.study.plan(plan_code))
@@ -99,6 +105,41 @@ spec fn TariffsView.is_made_from(
     and @households == keys.size
     and @up_front == earnings.earnings(plan, :up_front, visits, keys.size, offers.up_front, assumed)
     and @weekly == earnings.earnings(plan, :weekly, visits, keys.size, offers.weekly, assumed)
+}
+
+spec fn TariffsView.suggests_only_what_was_paid(
+  self,
+  state: State,
+  study: Study,
+  keys: [(Text, Text)],
+) -> Bool {
+  was_paid(state, study, keys, @plan, :up_front, @up_front.cheapest)
+    and was_paid(state, study, keys, @plan, :up_front, @up_front.most_profit)
+    and was_paid(state, study, keys, @plan, :weekly, @weekly.cheapest)
+    and was_paid(state, study, keys, @plan, :weekly, @weekly.most_profit)
+}
+
+// Whether one of these households followed through on the plan, paying this way, at the suggested
+// price or higher.
+spec fn was_paid(
+  state: State,
+  study: Study,
+  keys: [(Text, Text)],
+  plan: Str,
+  way: Payment,
+  suggested: Price?,
+) -> Bool {
+  price = suggested else return true
+  any key in keys {
+    peek(state.follow_ups.row(key))?.followed_through == true
+      and peek(state.draws.row(key)) is some(draw)
+      and study.plans.get(draw.place.plan)?.code == plan
+      and match draw.outcome {
+        :up_front(paid) => way is :up_front and paid >= price
+        :weekly(paid) => way is :weekly and paid >= price
+        :unanswered | :declined => false
+      }
+  }
 }
 
 // The households whose drawn row is one of this plan's.
