@@ -38,6 +38,8 @@
 16. A visit that gives a name is never saved for a household with another name.
 17. An enrollment gets `already_enrolled` only if its code's household has the same name and group.
 18. No report or tariff is given for a query with a name that it ignored.
+19. Unless the operator gives a take-up, a price is suggested only if someone followed through on
+    that plan, paying that way, at that price or higher.
 
 ## Other rules
 - An empty `OPERATOR_KEY` counts as none, but one that's all spaces stops the server from starting.

@@ -161,9 +161,13 @@ a visit's key can test guesses at its choices by retrying it.
 | `repaid` | The whole percentage of weekly payments that you expect to collect | 100 |
 | `take_up` | The whole percentage of those who say yes that you expect to follow through | A range, from the offers |
 
-`follow_through` tallies this plan's offers that are paid that way, from any ladder. Take-up runs
-from the share that were followed through to that plus those still pending, or with no offers, from
-none to all. `prices` has each price on that way's own ladder:
+`follow_through` tallies this plan's offers that are paid that way, from any ladder. The high take-up
+is the share that were followed through or are still pending, or with no offers, all. Paying a low
+price is no evidence for a high one, so each price has its own low take-up. That's the share that
+were followed through, either of all those offers or of those at that price or higher, whichever is
+smaller. A pending offer counts as not followed through, and with no such offer the share is 0.
+
+`prices` has each price on that way's own ladder:
 - **`yes`** and **`no`** count the latest answers on that row, even from a household that's flagged
   on another. The rest are **`unsure`**: the row is flagged, or they never answered the plan.
 - **`customers`** runs from `yes` times the low take-up, rounded down, to `yes` plus `unsure` times
@@ -178,9 +182,9 @@ safe price, and `most_profit` is the one with the highest `profit.low`, or on a 
 are left out if no price is safe.
 
 **The range doesn't cover sampling error, or slips that contradict nothing.** It only covers how the
-unsure households and the pending offers could turn out. So a take-up that rests on three offers
-looks as firm as one that rests on three hundred, and a mistaken yes that agrees with the
-household's other answers counts as a yes.
+unsure households and the pending offers could turn out. A high price, or a small group, may rest on
+very few offers, and a take-up that rests on one looks as firm as one that rests on three hundred. A
+mistaken yes that agrees with the household's other answers counts as a yes.
 
 ## What's proved, and what isn't
 The proofs trust sign-in, the store, SHA-256 and the system's random bytes. They cover requests that
@@ -251,8 +255,11 @@ Proved of the calculations:
 - The follow-through counts just the offers. Each share and percentage is rounded to the nearest.
 - A tariff's counts, customers, margin and profit, and both suggestions, are as described above.
 - However the unsure households and the pending offers turn out, the profit on your figures stays
-  within its range. That assumes one take-up at every price: your `take_up`, or else the share of
-  offers that are followed through. If fewer follow through at a high price, it can earn less.
+  within its range. That assumes that take-up is your `take_up`, or else the share of all the offers
+  paid that way that are followed through. If fewer follow through at a price than its low take-up,
+  it can earn less.
+- Unless you give a `take_up`, a price is suggested only if a household of the study or the group
+  followed through on that plan, paying that way, at that price or higher.
 - A suggested tariff is a price that households were asked. Someone said yes to it without
   contradicting that, and those who did would cover the costs if they all bought. Take-up does count
   an offer that came from a contradicted yes.

@@ -2,6 +2,7 @@
 // nobody out: a household whose answer is flagged or missing widens the range.
 import server/http
 import ./answers { Choice }
+import ./draws { Outcome }
 import ./figures { Tally }
 import ./plans { Money, Payment, Plan, Price }
 import ./sheets { Visit }
@@ -60,39 +61,47 @@ pub data Earnings {
 }
 
 // `visits` has the latest for the plan of each of the `households` that has answered it, and
-// `offers` tallies their offers of the plan that are paid this way.
+// `outcomes` has those of their draws that fell on the plan, with whether each followed through.
 pub fn earnings(
   plan: Plan,
   way: Payment,
   visits: [Visit],
   households: Int,
-  offers: Tally,
+  outcomes: [(Outcome, Bool?)],
   assumed: Assumptions,
 ) -> Earnings {
   require visits.size <= households
 
-  claim result.follow_through == offers
+  claim figures.is_true_tally(result.follow_through, outcomes, [buying(way)])
   claim result.prices.size == (if way is :up_front { plan.up_front } else { plan.weekly }).size
   claim every step, tariff in result.prices {
+    as_dear = tally_as_dear(outcomes, way, tariff.price)
     tariff.counts_row(plan, way, step, visits, households)
-      and tariff.customers.are_from(tariff.yes, tariff.unsure, offers, assumed.take_up)
+      and tariff.customers.are_from(
+        tariff.yes, tariff.unsure, result.follow_through, as_dear, assumed.take_up,
+      )
       and tariff.has_true_margin(plan, way, assumed)
       and tariff.profit.is_from(tariff.customers, tariff.margin, assumed.fixed_cost)
   }
 
   claim is_cheapest(result.cheapest, result.prices)
   claim is_most_profit(result.most_profit, result.prices)
+  claim if assumed.take_up is none {
+    is_backed(result.cheapest, outcomes, way) and is_backed(result.most_profit, outcomes, way)
+  }
 
   (ladder, first_row, purchase) = match way {
     :up_front => (plan.up_front, 0, Choice.up_front)
     :weekly => (plan.weekly, plan.up_front.size, Choice.weekly)
   }
 
+  offers = figures.tally(outcomes, [purchase])
   prices = List.filled_by(ladder.size, step => {
     yes = count_unflagged(visits, first_row + step, purchase)
     no = count_unflagged(visits, first_row + step, :decline)
     unsure = households - yes - no
-    customers = customer_range(yes, unsure, offers, assumed.take_up)
+    as_dear = tally_as_dear(outcomes, way, ladder[step])
+    customers = customer_range(yes, unsure, offers, as_dear, assumed.take_up)
     margin = income(plan, way, ladder[step], assumed.repaid) - assumed.cost
     profit = profit_range(customers, margin, assumed.fixed_cost)
     Tariff { price: ladder[step], yes, no, unsure, customers, margin, profit }
@@ -126,12 +135,34 @@ fn count_unflagged(visits: [Visit], at: Size, choice: Choice) -> Int {
   visits.count(visit => not visit.flagged.has(at) and visit.choices[at] == choice)
 }
 
-fn customer_range(yes: Int, unsure: Int, offers: Tally, assumed: Percentage?) -> Customers {
-  claim result.are_from(yes, unsure, offers, assumed)
+// Tallies the offers that are paid this way, at this price or higher.
+fn tally_as_dear(outcomes: [(Outcome, Bool?)], way: Payment, price: Price) -> Tally {
+  claim result.offers == outcomes.count(it => is_as_dear(it.0, way, price))
+  claim result.followed_through
+    == outcomes.count(it => is_as_dear(it.0, way, price) and it.1 == true)
 
-  share = take_up(offers, assumed)
+  as_dear =
+    outcomes.filter(it => it.0 is :up_front(offered) | :weekly(offered) and offered >= price)
+  figures.tally(as_dear, [if way is :up_front { :up_front } else { :weekly }])
+}
+
+// Paying a low price is no evidence for a high one, so the low end also has to hold for the offers
+// that are `as_dear` as this price.
+fn customer_range(
+  yes: Size,
+  unsure: Int,
+  offers: Tally,
+  as_dear: Tally,
+  assumed: Percentage?,
+) -> Customers {
+  claim result.are_from(yes, unsure, offers, as_dear, assumed)
+
+  (share, dear_share) = (take_up(offers, assumed), take_up(as_dear, assumed))
   Customers {
-    low: (yes * share.low).floor_div(share.out_of),
+    low: min(
+      (yes * share.low).floor_div(share.out_of),
+      (yes * dear_share.low).floor_div(dear_share.out_of),
+    ),
     high: ((yes + unsure) * share.high).ceil_div(share.out_of),
   }
 }
@@ -183,11 +214,20 @@ spec fn stands_by(visit: Visit, at: Int, choice: Choice) -> Bool {
   visit.choices.get(at) == choice and every flag in visit.flagged { flag != at }
 }
 
+spec fn is_as_dear(outcome: Outcome, way: Payment, price: Price) -> Bool {
+  match outcome {
+    :up_front(offered) => way is :up_front and offered >= price
+    :weekly(offered) => way is :weekly and offered >= price
+    :unanswered | :declined => false
+  }
+}
+
 spec fn Customers.are_from(
   self,
   yes: Int,
   unsure: Int,
   offers: Tally,
+  as_dear: Tally,
   assumed: Percentage?,
 ) -> Bool {
   opaque
@@ -196,13 +236,23 @@ spec fn Customers.are_from(
     some(percent) =>
       is_floor(@low, yes * percent, 100) and is_ceiling(@high, (yes + unsure) * percent, 100)
     none if offers.offers == 0 => @low == 0 and @high == yes + unsure
-    none => is_floor(@low, yes * offers.followed_through, offers.offers)
+    none => is_fewest(@low, yes, offers, as_dear)
       and is_ceiling(
         @high,
         (yes + unsure) * (offers.followed_through + offers.pending),
         offers.offers,
       )
   }
+}
+
+// Whether `low` is `yes` times the smaller of the two shares that were followed through, rounded
+// down.
+spec fn is_fewest(low: Int, yes: Int, offers: Tally, as_dear: Tally) -> Bool {
+  if as_dear.offers == 0 { return low == 0 }
+  low * offers.offers <= yes * offers.followed_through
+    and low * as_dear.offers <= yes * as_dear.followed_through
+    and (is_floor(low, yes * offers.followed_through, offers.offers)
+      or is_floor(low, yes * as_dear.followed_through, as_dear.offers))
 }
 
 spec fn is_floor(rounded: Int, dividend: Int, divisor: Int) -> Bool {
@@ -253,6 +303,12 @@ spec fn is_most_profit(suggested: Price?, prices: [Tariff]) -> Bool {
   }
 }
 
+// Whether someone followed through at the suggested price or higher, paying this way.
+pub spec fn is_backed(suggested: Price?, outcomes: [(Outcome, Bool?)], way: Payment) -> Bool {
+  price = suggested else return true
+  any it in outcomes { is_as_dear(it.0, way, price) and it.1 == true }
+}
+
 // The next two say what would hurt the operator. They go by the answers, and not by the counts, the
 // flags or the rounding above.
 
@@ -263,7 +319,7 @@ pub proof fn profit_stays_in_range(
   way: Payment,
   visits: [Visit],
   households: Int,
-  offers: Tally,
+  outcomes: [(Outcome, Bool?)],
   assumed: Assumptions,
   step: Size,
   buyers: Int,
@@ -274,9 +330,9 @@ pub proof fn profit_stays_in_range(
   require step < (if way is :up_front { plan.up_front } else { plan.weekly }).size
   require buyers >= uncontradicted(plan, visits, row_at(plan, way, step), buying(way))
   require buyers <= households - uncontradicted(plan, visits, row_at(plan, way, step), :decline)
-  require is_possible_take_up(part, whole, offers, assumed.take_up)
+  require is_possible_take_up(part, whole, figures.tally(outcomes, [buying(way)]), assumed.take_up)
 
-  claim if earnings(plan, way, visits, households, offers, assumed) returns earned {
+  claim if earnings(plan, way, visits, households, outcomes, assumed) returns earned {
     tariff = earned.prices[step]
     tariff.profit.low.units * whole
       <= buyers * part * tariff.margin.units - assumed.fixed_cost.units * whole
@@ -286,9 +342,12 @@ pub proof fn profit_stays_in_range(
   at = row_at(plan, way, step)
   flags_mark_contradictions(plan, visits, at, buying(way))
   flags_mark_contradictions(plan, visits, at, :decline)
-  if earnings(plan, way, visits, households, offers, assumed) returns earned {
+  if earnings(plan, way, visits, households, outcomes, assumed) returns earned {
     tariff = earned.prices[step]
-    customers_stay_in_range(tariff, offers, assumed.take_up, buyers, part, whole)
+    as_dear = tally_as_dear(outcomes, way, tariff.price)
+    customers_stay_in_range(
+      tariff, earned.follow_through, as_dear, assumed.take_up, buyers, part, whole,
+    )
     profit_follows_customers(tariff, assumed.fixed_cost, buyers * part, whole)
   }
 }
@@ -300,14 +359,13 @@ pub proof fn suggestion_rests_on_uncontradicted_answers(
   way: Payment,
   visits: [Visit],
   households: Int,
-  offers: Tally,
+  outcomes: [(Outcome, Bool?)],
   assumed: Assumptions,
   price: Price,
 ) {
   require visits.size <= households, every visit in visits { visit.is_true_to(plan) }
-  require 0 <= offers.followed_through <= offers.offers
 
-  claim if earnings(plan, way, visits, households, offers, assumed) returns earned {
+  claim if earnings(plan, way, visits, households, outcomes, assumed) returns earned {
     if earned.cheapest == price or earned.most_profit == price {
       any step, tariff in earned.prices {
         sure = uncontradicted(plan, visits, row_at(plan, way, step), buying(way))
@@ -320,7 +378,7 @@ pub proof fn suggestion_rests_on_uncontradicted_answers(
     }
   }
 
-  if earnings(plan, way, visits, households, offers, assumed) returns earned {
+  if earnings(plan, way, visits, households, outcomes, assumed) returns earned {
     prove every step, tariff in earned.prices {
       if may_suggest(tariff) {
         tariff.yes == uncontradicted(plan, visits, row_at(plan, way, step), buying(way))
@@ -329,6 +387,8 @@ pub proof fn suggestion_rests_on_uncontradicted_answers(
       }
     } by {
       flags_mark_contradictions(plan, visits, row_at(plan, way, step), buying(way))
+      as_dear = tally_as_dear(outcomes, way, tariff.price)
+      yeses_cover_a_safe_price(tariff, earned.follow_through, as_dear, assumed)
     }
   }
 }
@@ -365,16 +425,32 @@ proof fn flags_mark_contradictions(plan: Plan, visits: [Visit], at: Int, choice:
 proof fn customers_stay_in_range(
   tariff: Tariff,
   offers: Tally,
+  as_dear: Tally,
   assumed: Percentage?,
   buyers: Int,
   part: Int,
   whole: Int,
 ) {
-  require tariff.customers.are_from(tariff.yes, tariff.unsure, offers, assumed)
+  require tariff.customers.are_from(tariff.yes, tariff.unsure, offers, as_dear, assumed)
   require 0 <= tariff.yes <= buyers <= tariff.yes + tariff.unsure
   require is_possible_take_up(part, whole, offers, assumed)
 
   claim tariff.customers.low * whole <= buyers * part <= tariff.customers.high * whole
+}
+
+proof fn yeses_cover_a_safe_price(
+  tariff: Tariff,
+  offers: Tally,
+  as_dear: Tally,
+  assumed: Assumptions,
+) {
+  require tariff.customers.are_from(tariff.yes, tariff.unsure, offers, as_dear, assumed.take_up)
+  require tariff.profit.is_from(tariff.customers, tariff.margin, assumed.fixed_cost)
+  require tariff.yes >= 0, 0 <= offers.followed_through <= offers.offers
+
+  claim if may_suggest(tariff) {
+    tariff.yes >= 1 and tariff.yes * tariff.margin.units >= assumed.fixed_cost.units
+  }
 }
 
 // There are `customers / whole` customers.

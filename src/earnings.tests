@@ -7,16 +7,27 @@ fn visits_for(plan: Plan, households: [Str]) -> List<Visit> {
   })
 }
 
-fn tally(followed_through: Int, did_not: Int, pending: Int) -> Tally {
-  offers = followed_through + did_not + pending
-  Tally { offers, followed_through, did_not, pending, share: none }
+fn offers_at(
+  offer: Outcome,
+  followed_through: Size,
+  did_not: Size,
+  pending: Size,
+) -> List<(Outcome, Bool?)> {
+  List.filled(followed_through, (offer, some(true)))
+    + List.filled(did_not, (offer, some(false)))
+    + List.filled(pending, (offer, none))
+}
+
+// These are all at the highest price up front, so they count for every price.
+fn top_offers(followed_through: Size, did_not: Size, pending: Size) -> List<(Outcome, Bool?)> {
+  offers_at(:up_front(1000), followed_through, did_not, pending)
 }
 
 // The fourth household is flagged on rows 3 to 5, the fifth on rows 1, 2 and 6, and a sixth never
 // answered.
 fn village(way: Payment, assumed: Assumptions) -> Earnings {
   answered = ["UU WW WW", "UU WW UU", "UD WD DD", "UU DW WU", "DU WW WU"]
-  earnings(readme_lights(), way, visits_for(readme_lights(), answered), 6, tally(0, 0, 0), assumed)
+  earnings(readme_lights(), way, visits_for(readme_lights(), answered), 6, [], assumed)
 }
 
 // At 500 and 1,000 up front, and then at 60 and 120 weekly.
@@ -61,27 +72,44 @@ test "customers are rounded down at the low end, and up at the high end" {
   expect customers_at(nobody).all(it => it == (0, 0)) and profits_at(nobody).all(it => it == (0, 0))
 }
 
-fn all_say_yes(households: Int, offers: Tally, assumed: Assumptions = Assumptions {}) -> Earnings {
+fn all_say_yes(
+  households: Int,
+  offers: [(Outcome, Bool?)],
+  assumed: Assumptions = Assumptions {},
+) -> Earnings {
   visits = visits_for(readme_lights(), List.filled_by(households, _ => "UU WW WW"))
   earnings(readme_lights(), :up_front, visits, households, offers, assumed)
 }
 
 test "take-up runs from the offers that were followed through to those that still may be" {
-  expect customers_at(all_say_yes(10, tally(1, 1, 1)).prices)[0] == (3, 7)
-  expect customers_at(all_say_yes(10, tally(2, 1, 0)).prices)[0] == (6, 7)
-  expect customers_at(all_say_yes(10, tally(0, 3, 0)).prices)[0] == (0, 0)
-  expect customers_at(all_say_yes(10, tally(0, 0, 0)).prices)[0] == (0, 10)
-  expect customers_at(all_say_yes(10, tally(0, 3, 0), Assumptions { take_up: 50 }).prices)[0]
+  expect customers_at(all_say_yes(10, top_offers(1, 1, 1)).prices)[0] == (3, 7)
+  expect customers_at(all_say_yes(10, top_offers(2, 1, 0)).prices)[0] == (6, 7)
+  expect customers_at(all_say_yes(10, top_offers(0, 3, 0)).prices)[0] == (0, 0)
+  expect customers_at(all_say_yes(10, []).prices)[0] == (0, 10)
+  expect customers_at(all_say_yes(10, top_offers(0, 3, 0), Assumptions { take_up: 50 }).prices)[0]
     == (5, 5)
 
   // Shares of 0.3333 and 0.6667 would give 0 to 3.
-  expect customers_at(all_say_yes(3, tally(1, 1, 1)).prices)[0] == (1, 2)
+  expect customers_at(all_say_yes(3, top_offers(1, 1, 1)).prices)[0] == (1, 2)
+}
+
+test "an offer is evidence only for its own way of paying, at its price or less" {
+  cheap_paid = offers_at(:up_front(999.99), 3, 0, 0)
+  expect customers_at(all_say_yes(10, cheap_paid).prices) == [(10, 10), (0, 10)]
+  expect customers_at(all_say_yes(10, cheap_paid + top_offers(0, 0, 1)).prices)
+    == [(7, 10), (0, 10)]
+  expect customers_at(all_say_yes(10, cheap_paid + top_offers(1, 1, 0)).prices) == [(8, 8), (5, 8)]
+
+  // Neither a weekly offer nor a household that has no offer counts for a price up front.
+  others = offers_at(:weekly(5000), 3, 0, 0) + offers_at(:declined, 0, 0, 3)
+  expect customers_at(all_say_yes(10, others + cheap_paid).prices) == [(10, 10), (0, 10)]
+  expect customers_at(all_say_yes(10, others + top_offers(1, 1, 0)).prices) == [(5, 5), (5, 5)]
 }
 
 test "weekly income is rounded down once, before the cost comes off" {
   plan = Plan { ..readme_lights(), weeks: 3, weekly: [0.99] }
   (cost, margin): (Price, Money) = each((0, 1.48), (2, -0.52))
-  weekly = earnings(plan, :weekly, [], 0, tally(0, 0, 0), Assumptions { repaid: 50, cost })
+  weekly = earnings(plan, :weekly, [], 0, [], Assumptions { repaid: 50, cost })
   expect weekly.prices[0].margin == margin
 }
 
@@ -89,7 +117,7 @@ test "the profit is exact for the largest study and prices" {
   plan = Plan { ..readme_lights(), weeks: 520, weekly: [1_000_000_000] }
   visits = List.filled(5_000, visits_for(plan, ["UU W WW"])[0])
   assumed = Assumptions { take_up: 100, repaid: 99, fixed_cost: 0.01 }
-  expect profits_at(earnings(plan, :weekly, visits, 5_000, tally(0, 0, 0), assumed).prices)
+  expect profits_at(earnings(plan, :weekly, visits, 5_000, [], assumed).prices)
     == [(2_573_999_999_999_999.99, 2_573_999_999_999_999.99)]
 }
 
@@ -119,12 +147,11 @@ test "a price isn't safe unless it's sure of a customer" {
   way = each(Payment.all)
   expect suggested(village(way, Assumptions { take_up: 0 })) == (none, none)
   expect suggested(village(way, Assumptions {})) == (none, none)
-  expect suggested(earnings(readme_lights(), way, [], 0, tally(0, 0, 0), Assumptions {}))
-    == (none, none)
+  expect suggested(earnings(readme_lights(), way, [], 0, [], Assumptions {})) == (none, none)
 }
 
 test "a contradicted yes supports no suggestion, even if the no is on another ladder" {
   visits = visits_for(readme_lights(), List.filled_by(9, _ => "UU DD DD"))
-  earned = earnings(readme_lights(), :up_front, visits, 9, tally(9, 0, 0), Assumptions {})
+  earned = earnings(readme_lights(), :up_front, visits, 9, top_offers(9, 0, 0), Assumptions {})
   expect earned.prices.map(tariff => tariff.yes) == [9, 0] and suggested(earned) == (500, 500)
 }

@@ -256,7 +256,7 @@ pub fn follow_through(outcomes: [(Outcome, Bool?)]) -> FollowThrough {
   }
 }
 
-fn tally(outcomes: [(Outcome, Bool?)], ways: [Choice]) -> Tally {
+pub fn tally(outcomes: [(Outcome, Bool?)], ways: [Choice]) -> Tally {
   claim is_true_tally(result, outcomes, ways)
 
   offers = outcomes.filter(
@@ -274,7 +274,7 @@ fn tally(outcomes: [(Outcome, Bool?)], ways: [Choice]) -> Tally {
 }
 
 // Whether the tally counts just the offers that are paid in one of these ways.
-spec fn is_true_tally(given: Tally, outcomes: [(Outcome, Bool?)], ways: [Choice]) -> Bool {
+pub spec fn is_true_tally(given: Tally, outcomes: [(Outcome, Bool?)], ways: [Choice]) -> Bool {
   given.offers == outcomes.count(it => is_paid_by(it.0, ways))
     and given.followed_through == outcomes.count(it => is_paid_by(it.0, ways) and it.1 == true)
     and given.did_not == outcomes.count(it => is_paid_by(it.0, ways) and it.1 == false)

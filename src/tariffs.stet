@@ -5,7 +5,6 @@ import server/http { Later, Request, SignedIn }
 import server/verbs { Verbs }
 import ./access { Viewer }
 import ./earnings { Assumptions, Earnings }
-import ./figures
 import ./plans { Payment, Plan, Price }
 import ./queries
 import ./report { Scope }
@@ -78,15 +77,26 @@ fn gather(
   proved require every key in households { key.0 == viewer.study_id() }
 
   claim result.is_made_from(state, viewer.study, plan, households, assumed)
+  claim if assumed.take_up is none {
+    result.suggests_only_what_was_paid(state, viewer.study, households)
+  }
 
   visits = report.latest_visits(state, viewer, households, plan.code)
   drawn = drawn_for(state, viewer, households, plan.code)
-  offers = figures.follow_through(report.outcomes(state, viewer, drawn))
+  outcomes = report.outcomes(state, viewer, drawn)
+  prove every way: Payment, suggested: Price? {
+    if earnings.is_backed(suggested, outcomes, way) {
+      was_paid(state, viewer.study, households, plan.code, way, suggested)
+    }
+  } by {
+    backing_was_paid(state, viewer.study, households, plan.code, way, suggested)
+  }
+
   TariffsView {
     plan: plan.code,
     households: households.size,
-    up_front: earnings.earnings(plan, :up_front, visits, households.size, offers.up_front, assumed),
-    weekly: earnings.earnings(plan, :weekly, visits, households.size, offers.weekly, assumed),
+    up_front: earnings.earnings(plan, :up_front, visits, households.size, outcomes, assumed),
+    weekly: earnings.earnings(plan, :weekly, visits, households.size, outcomes, assumed),
   }
 }
 
@@ -100,11 +110,11 @@ spec fn TariffsView.is_made_from(
 ) -> Bool {
   visits = report.saved_visits(state, keys, plan.code)
   drawn = saved_drawn_for(state, study, keys, plan.code)
-  offers = figures.follow_through(report.saved_outcomes(state, drawn))
+  outcomes = report.saved_outcomes(state, drawn)
   @plan == plan.code
     and @households == keys.size
-    and @up_front == earnings.earnings(plan, :up_front, visits, keys.size, offers.up_front, assumed)
-    and @weekly == earnings.earnings(plan, :weekly, visits, keys.size, offers.weekly, assumed)
+    and @up_front == earnings.earnings(plan, :up_front, visits, keys.size, outcomes, assumed)
+    and @weekly == earnings.earnings(plan, :weekly, visits, keys.size, outcomes, assumed)
 }
 
 spec fn TariffsView.suggests_only_what_was_paid(
@@ -139,6 +149,20 @@ spec fn was_paid(
         :weekly(paid) => way is :weekly and paid >= price
         :unanswered | :declined => false
       }
+  }
+}
+
+proof fn backing_was_paid(
+  state: State,
+  study: Study,
+  keys: [(Text, Text)],
+  plan: Str,
+  way: Payment,
+  suggested: Price?,
+) {
+  spec outcomes = report.saved_outcomes(state, saved_drawn_for(state, study, keys, plan))
+  claim if earnings.is_backed(suggested, outcomes, way) {
+    was_paid(state, study, keys, plan, way, suggested)
   }
 }
 
