@@ -107,6 +107,13 @@ pub fn earnings(
     Tariff { price: ladder[step], yes, no, unsure, customers, margin, profit }
   })
 
+  // A price that's sure of a customer has been paid.
+  prove every tariff in prices {
+    if assumed.take_up is none and tariff.customers.low > 0 {
+      is_backed(tariff.price, outcomes, way)
+    }
+  }
+
   Earnings {
     follow_through: offers,
     cheapest: cheapest(prices),

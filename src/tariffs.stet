@@ -88,8 +88,6 @@ fn gather(
     if earnings.is_backed(suggested, outcomes, way) {
       was_paid(state, viewer.study, households, plan.code, way, suggested)
     }
-  } by {
-    backing_was_paid(state, viewer.study, households, plan.code, way, suggested)
   }
 
   TariffsView {
@@ -149,20 +147,6 @@ spec fn was_paid(
         :weekly(paid) => way is :weekly and paid >= price
         :unanswered | :declined => false
       }
-  }
-}
-
-proof fn backing_was_paid(
-  state: State,
-  study: Study,
-  keys: [(Text, Text)],
-  plan: Str,
-  way: Payment,
-  suggested: Price?,
-) {
-  spec outcomes = report.saved_outcomes(state, saved_drawn_for(state, study, keys, plan))
-  claim if earnings.is_backed(suggested, outcomes, way) {
-    was_paid(state, study, keys, plan, way, suggested)
   }
 }
 
