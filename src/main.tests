@@ -2027,7 +2027,7 @@ fn set_up_customer(name: Str) -> Customer {
   _ = hire(operator, study, worker)
   _ = enroll(worker, study, "{name}-1", "{name}-river")
   _ = visit(worker, study, "{name}-1", "UUD WDW UUU")
-  _ = visit(worker, study, "{name}-1", "DUU DDD UUU", number: 2)
+  _ = visit(worker, study, "{name}-1", "DUU DDD UUU", number: 2, name: "known to {worker.name}")
   for code in ["{name}-3", "{name}-4"] { _ = enroll(worker, study, code) }
   _ = remove(operator, study, "{name}-4")
 

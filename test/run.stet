@@ -29,6 +29,8 @@ fn largest_study() -> Text {
   `{"name":"Kijiji","currency":"KES","plans":[` + plans.join(",") + "]}"
 }
 
+fn longest_name(household: Int) -> Text { "🌞".repeat(116) + household.zero_pad(4) }
+
 // Household number n buys on the first n % 21 steps of each ladder. Every hundredth says the
 // opposite, which contradicts itself.
 fn visit(household: Int, plan: Int) -> Text {
@@ -47,7 +49,11 @@ fn visit(household: Int, plan: Int) -> Text {
     }
   }
 
-  json.object().put("plan", "plan-{plan}").put("choices", choices).finish()
+  json.object()
+    .put("name", longest_name(household))
+    .put("plan", "plan-{plan}")
+    .put("choices", choices)
+    .finish()
 }
 
 fn check(holds: Bool, what: Str) {
@@ -83,7 +89,7 @@ fn create_study(api: web.Client, study: Str) -> Text {
 fn enroll_and_visit(api: web.Client, id: Str, number: Int) {
   household = json.object()
     .put("code", "h{number}")
-    .put("name", "Household {number}")
+    .put("name", longest_name(number))
     .put("group", if number % 2 == 0 { "even" } else { "odd" })
     .finish()
   enrolled = api.post("/studies/{id}/households", :json(household))
@@ -93,11 +99,25 @@ fn enroll_and_visit(api: web.Client, id: Str, number: Int) {
   }
 }
 
-fn is_full(api: web.Client, id: Str) -> Bool {
-  one_more = web.Request { method: "POST", body: :json(`{"code":"one-more","name":"Amina"}`) }
-  api.send("/studies/{id}/households", one_more) is :response(reply)
+fn conflicts(api: web.Client, path: Url, body: Str, code: Str) -> Bool {
+  api.send(path, web.Request { method: "POST", body: :json(body) }) is :response(reply)
     and reply.status == 409
-    and reply.body.contains(`"study_full"`)
+    and reply.body.contains("\"{code}\"")
+}
+
+fn is_full(api: web.Client, id: Str) -> Bool {
+  conflicts(api, "/studies/{id}/households", `{"code":"one-more","name":"Amina"}`, "study_full")
+}
+
+fn check_other_family(api: web.Client, id: Str) {
+  check(
+    conflicts(api, "/studies/{id}/households", `{"code":"h1","name":"Juma"}`, "code_taken"),
+    "a clash is told from a full study",
+  )
+  check(
+    conflicts(api, "/studies/{id}/households/h1/visits", visit(2, 0), "wrong_household"),
+    "a name that differs only at its end is another family's",
+  )
 }
 
 fn check_tariffs(api: web.Client, id: Str) {
@@ -142,11 +162,17 @@ fn check_largest_profit(api: web.Client) {
   })
 
   _ = api.post("/studies/{id}/close", :empty)
+  largest = `"profit":{"low":2573999999999999.99,"high":2573999999999999.99}`
   tariffs = api.get("/studies/{id}/tariffs/grid?take_up=100&repaid=99&fixed_cost=0.01").body
-  check(
-    tariffs.contains(`"profit":{"low":2573999999999999.99,"high":2573999999999999.99}`),
-    "the largest profit is exact",
-  )
+  check(tariffs.contains(largest), "the largest profit is exact")
+
+  _ = tasks.map_index(household_count, 64, number => {
+    paid = web.Request { method: "PUT", body: :json(`{"followed_through":true}`) }
+    _ = api.request("/studies/{id}/households/h{number}/follow-up", paid)
+  })
+
+  observed = api.get("/studies/{id}/tariffs/grid?repaid=99&fixed_cost=0.01").body
+  check(observed.contains(largest), "it's the same once every offer has been followed through")
 }
 
 fn main() {
@@ -165,6 +191,7 @@ fn main() {
   check(removal.status == 204, "the mistake is removed")
   enroll_and_visit(api, id, household_count - 1)
   check(is_full(api, id), "the study is full again")
+  check_other_family(api, id)
 
   _ = api.post("/studies/{id}/close?leave_unfinished=true", :empty)
   draws = api.get("/studies/{id}/draws?limit=200").body
