@@ -1,13 +1,6 @@
 # Notes
 
 ## Open questions about the spec
-- Should the operator be able to remove a household that has been visited? For now that gets 409
-  `has_visits`, since rules 4 and 8 outrank the ticket. Removing it would discard what it said.
-  Enrolling its code again would then let sealed answers be asked afresh, and a late repeat of a
-  visit be saved a second time. So a family that was visited under two codes still counts twice.
-- Should a household be removable after closing? For now that gets 409 `closed`, since the one draw
-  of rule 5 has been made and never changes. That goes even for a household that never answered: it
-  has no offer to lose, but it has its row in the draw, and by then the operator has seen the results.
 - Should a key with a line ending inside it, or another control character anywhere, stop the server
   too? For now it starts, since the ticket names only four characters, at the ends. No header can
   carry such a key, so nobody can create a study. A long key that was wrapped over two lines is one.
@@ -40,6 +33,8 @@
 18. No report or tariff is given for a query with a name that it ignored.
 19. Unless the operator gives a take-up, a price is suggested only if someone followed through on
     that plan, paying that way, at that price or higher.
+20. A household that has been visited is never removed, and none is removed after closing, even one
+    that never answered.
 
 ## Other rules
 - An empty `OPERATOR_KEY` counts as none, but one that's all spaces stops the server from starting.

@@ -87,3 +87,7 @@ and they're written as above.
 13. **Two slips in setting up get no warning.** With a space or a newline at the end of
     `OPERATOR_KEY`, the server starts, but every new study gets 403. And a study with no households
     closes for good without `leave_unfinished`, as when the operator picks next season's by mistake.
+
+## The owner's answers
+Points 1, 2 and 3, the enrollment in 10 and the key in 13 have been mended, as README.md describes.
+The rest stay as built.
