@@ -43,7 +43,8 @@
 - A visit gets `wrong_household` after `closed` and the 404 for its code, and before any refusal
   about its plan, its choices or earlier visits. A `name` that couldn't be enrolled gets 400, and a
   null one counts as none.
-- Names are compared byte for byte, so capitals, spaces and how an accent is encoded all matter.
+- A household's name is compared byte for byte, so capitals, spaces and how an accent is encoded all
+  matter.
 - A visit gets `wrong_number` only if it has no other fault, so a repeat of one that was sealed gets
   `sealed`. A `number` that isn't a 64-bit integer gets 400.
 - Answers that agree are sealed: they can't be changed, even to mend a slip of the pen. Until
@@ -65,7 +66,8 @@
 - A tariff's refusals come in this order: those of the report, 404 for the plan or the group, and
   then 400 for a bad figure. An empty figure is a bad one.
 - A report or a tariff gets `unknown_name` only if it has no other fault. Names are compared, and
-  shown in `field`, with their escapes decoded. An empty one, as in `?=5`, is refused with no `field`.
+  shown in `field`, with their escapes decoded. An empty one, as in `?=5`, is refused with no
+  `field`.
 - Both ends of a tariff's profit use the rounded `margin`.
 - A `from` that isn't one of that list's `next` values gives its first page.
 - An invitation works once, for a week. Removing a field worker withdraws all of the study's

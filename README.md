@@ -161,11 +161,12 @@ a visit's key can test guesses at its choices by retrying it.
 | `repaid` | The whole percentage of weekly payments that you expect to collect | 100 |
 | `take_up` | The whole percentage of those who say yes that you expect to follow through | A range, from the offers |
 
-`follow_through` tallies this plan's offers that are paid that way, from any ladder. The high take-up
-is the share that were followed through or are still pending, or with no offers, all. Paying a low
-price is no evidence for a high one, so each price has its own low take-up. That's the share that
-were followed through, either of all those offers or of those at that price or higher, whichever is
-smaller. A pending offer counts as not followed through, and with no such offer the share is 0.
+`follow_through` tallies this plan's offers that are paid that way, from any ladder. The high
+take-up is the share that were followed through or are still pending, or with no offers, all. Paying
+a low price is no evidence for a high one, so each price has its own low take-up. That's the share
+that were followed through, either of all those offers or of those at that price or higher,
+whichever is smaller. A pending offer counts as not followed through, and with no such offer the
+share is 0.
 
 `prices` has each price on that way's own ladder:
 - **`yes`** and **`no`** count the latest answers on that row, even from a household that's flagged
@@ -286,8 +287,8 @@ Only tested:
   its place, and the order of a removal's refusals.
 - That a household's code, name and group are shown as they were saved, and that a repeat of its
   enrollment gets `already_enrolled`, and a clash `code_taken`.
-- Reading the figures in a tariff's query, that a report or a tariff refuses any name that it doesn't
-  take, and the order of their refusals.
+- Reading the figures in a tariff's query, that a report or a tariff refuses any name that it
+  doesn't take, and the order of their refusals.
 - Making and withdrawing invitations, the limits, pages, crashes, retries and races, and a study
   with the most households, plans and rows on the built server.
 
