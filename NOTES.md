@@ -1,9 +1,7 @@
 # Notes
 
 ## Open questions about the spec
-- Should a key with a line ending inside it, or another control character anywhere, stop the server
-  too? For now it starts, since the ticket names only four characters, at the ends. No header can
-  carry such a key, so nobody can create a study. A long key that was wrapped over two lines is one.
+There are none.
 
 ## Rules that must always hold
 1. A household is offered only something that it chose, at exactly the price on the drawn row.

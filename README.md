@@ -20,12 +20,19 @@ and `HOSTS` lists the names that it answers to. Put it behind a proxy for TLS, a
   else does. With no key set, nobody can create one, and the existing ones carry on. A key of under
   16 characters stops the server from starting, and so does one that begins or ends with a space,
   tab, carriage return or newline. Make it random, since guesses aren't limited.
+- **Keep the key on one line.** One with a line ending inside it starts the server, but can't be
+  sent.
 - **A stranger can still sign up,** since field workers need to. Each address can make 600 accounts
   an hour, with up to 20 sessions each. They take memory, disk and names, and are never deleted.
   Logins take processor time, and even refused requests add to the log.
 - **Anyone on a crew can fill their study,** even one that was created without a key. The largest
   takes about 50 MB, or 750 MB with every revisit used. If the memory fills, nobody can record a
   visit or close a study until the server is given more.
+- **Retry keys take memory too.** Each keeps its reply in memory for a day, so a study can take far
+  more than those sizes. 12,000 heavily flagged visits took 99 MB with keys, and 10 MB without.
+- **Nobody can see who recorded a visit until closing,** and a doubted worker's visits can't be set
+  aside.
+- **A study with no households closes for good** without `leave_unfinished`.
 - **Warn operators that a lost password can't be reset.** Nobody else can close their studies or
   read their reports.
 - **Back up before upgrading to groups.** Old data opens with no groups, but once one is saved, a
