@@ -10,37 +10,14 @@ import server/two_worlds
 import ./answers { Choice }
 import ./plans { Plan, Price }
 import ./samples { choices, fridge, lights, radio, readme_lights }
+import ./scenes/helpers {
+  host_key, sign_up, log_in, is_refused, study_json, with_key, create_study, invite, accept, hire,
+  enroll, enroll_as, remove, visit, close_unfinished, follow_up, read_pages, fields_at, recipe,
+  study_with_household,
+}
 
-const host_key = "sixteen-letters-or-more"
-
-fn with_server(scenario: fn()) {
+pub fn with_server(scenario: fn()) {
   scenarios.run(main, settings: ["OPERATOR_KEY={host_key}"], scenario)
-}
-
-fn sign_up(name: Str) -> TestClient {
-  as_user(name).with_login(anonymous().post("/join", "name={name}&password={name}+password", :form))
-}
-
-fn log_in(name: Str) -> TestClient {
-  as_user(name)
-    .with_login(anonymous().post("/login", "name={name}&password={name}+password", :form))
-}
-
-fn is_refused(reply: Reply, status: Int, code: Str) -> Bool {
-  reply.status() == status and reply.text_at("error") == code
-}
-
-fn study_json(name: Str, plans: [Plan] = [lights()]) -> Text {
-  json.object().put("name", name).put("currency", "KES").put("plans", plans).finish()
-}
-
-fn with_key(client: TestClient, key: Str = host_key) -> TestClient {
-  client.with_header("operator-key", key)
-}
-
-// Returns the new study's path.
-fn create_study(operator: TestClient, plans: [Plan] = [lights()]) -> Text {
-  "/studies/{with_key(operator).post("/studies", study_json(operator.name, plans)).text_at("id")}"
 }
 
 test "a study needs an account, a name, a currency and a plan" with scenarios {
@@ -206,21 +183,6 @@ test "an operator has at most 100 studies" with scenarios {
   })
 }
 
-fn invite(operator: TestClient, study: Str) -> Text {
-  operator.post("{study}/invitations", "").text_at("invitation")
-}
-
-fn accept(worker: TestClient, study: Str, invitation: Str) -> Reply {
-  worker.post("{study}/crew", json.object().put("invitation", invitation).finish())
-}
-
-// Returns the path of the worker's place on the crew. It's the last, since they signed up last.
-fn hire(operator: TestClient, study: Str, worker: TestClient) -> Text {
-  expect accept(worker, study, invite(operator, study)).status() == 204
-  listed = operator.get("{study}/crew")
-  "{study}/crew/{listed.text_at("crew.{listed.int_at("crew.size") - 1}.id")}"
-}
-
 test "an invitation works for a week, on its own study, until it's withdrawn" with scenarios {
   with_server(() => {
     (ann, wen) = (sign_up("ann"), sign_up("wen"))
@@ -288,16 +250,6 @@ test "only the operator changes the crew, and stays on it" with scenarios {
     expect is_refused(wen.delete(own_place), 403, "not_operator")
     expect is_refused(ann.delete(own_place), 409, "operator_stays")
   })
-}
-
-fn enroll(worker: TestClient, study: Str, code: Str, group: Str? = none) -> Reply {
-  enroll_as(worker, study, code, "known to {worker.name}", group)
-}
-
-fn enroll_as(worker: TestClient, study: Str, code: Str, name: Str, group: Str? = none) -> Reply {
-  var household = json.object().put("code", code).put("name", name)
-  if group is some(given) { household = household.put("group", given) }
-  worker.post("{study}/households", household.finish())
 }
 
 test "a household is enrolled once, even by two workers at the same time" with scenarios {
@@ -381,47 +333,6 @@ test "households are listed in pages" with scenarios {
     expect ann.get("{study}/households?from={first.text_at("next")}").body
       == `{"households":[{"code":"h3","name":"known to ann"}]}`
   })
-}
-
-fn visit(
-  worker: TestClient,
-  study: Str,
-  household: Str,
-  letters: Str,
-  plan: Str = "lights",
-  number: Int? = none,
-  name: Str? = none,
-) -> Reply {
-  var body = json.object().put("plan", plan).put("choices", choices(letters))
-  if number is some(given) { body = body.put("number", given) }
-  if name is some(given) { body = body.put("name", given) }
-  worker.post("{study}/households/{household}/visits", body.finish())
-}
-
-// Returns the operator, and the path of a study in which "h1" is enrolled.
-fn study_with_household(plans: [Plan] = [lights()]) -> (TestClient, Text) {
-  ann = sign_up("ann")
-  study = create_study(ann, plans)
-  expect enroll(ann, study, "h1").status() == 201
-  (ann, study)
-}
-
-// Follows `next` through a list, and returns one field of each of its items.
-fn read_pages(client: TestClient, path: Str, list: Str, field: Str, limit: Int) -> List<Text> {
-  var found = List<Text>(), from = ""
-  loop {
-    page = client.get("{path}?limit={limit}&from={from}")
-    size = page.int_at("{list}.size")
-    for at in 0..size {
-      item = page.text_at("{list}.{at}.{field}")
-      expect not found.has(item)
-      found.push(item)
-    }
-
-    if not page.contains(`"next"`) { return found }
-    expect size == limit
-    from = page.text_at("next")
-  }
 }
 
 test "the pages of each list have all of its items, once each" with scenarios {
@@ -657,14 +568,6 @@ test "until closing, two studies with different seeds and draws give the same re
 
     expect draws[0] != draws[1]
   })
-}
-
-// The plan and the row that a seed draws, worked out as README.md tells a checker to. `row_counts`
-// has the number of rows in each plan. Both results count from 1.
-fn recipe(seed: Str, household: Str, row_counts: [Int]) -> (Int, Int) {
-  digest = codec.hex(sha256.sha256("{seed}:{household}"))
-  plan = Int(digest[0..8].parse_digits(16) else panic("that's hex")) % row_counts.size
-  (plan + 1, Int(digest[8..16].parse_digits(16) else panic("that's hex")) % row_counts[plan] + 1)
 }
 
 // The same, in a study whose only plan is `lights`.
@@ -978,11 +881,6 @@ test "whatever fails, requests that race a closing tell of it only if it's saved
   })
 }
 
-fn follow_up(worker: TestClient, study: Str, household: Str, followed_through: Bool) -> Reply {
-  body = json.object().put("followed_through", followed_through).finish()
-  worker.put("{study}/households/{household}/follow-up", body)
-}
-
 test "only an offer can be followed up, and the latest word counts" with scenarios {
   with_server(() => {
     (ann, study) = study_with_household()
@@ -1093,10 +991,6 @@ fn river_and_hill(operator: TestClient) -> Text {
   study
 }
 
-fn close_unfinished(operator: TestClient, study: Str) {
-  expect operator.post("{study}/close?leave_unfinished=true", "").status() == 200
-}
-
 test "a group's report counts only its households and their offers" with scenarios {
   with_server(() => {
     ann = sign_up("ann")
@@ -1136,11 +1030,6 @@ test "a group with no household in the study gets 404, after the other refusals"
       expect ann.get(path).status() == 404
     }
   })
-}
-
-// Each of these fields of one price, such as "up_front.prices.0".
-fn fields_at(tariffs: Reply, price: Str, fields: [Str]) -> List<Text> {
-  fields.map(field => tariffs.json_at("{price}.{field}"))
 }
 
 test "tariffs show what each price would earn, on the figures in the query" with scenarios {
@@ -1453,10 +1342,6 @@ test "a price needs an offer that's as dear, which may be from the third ladder"
       == [`{"low":10,"high":10}`, at_120]
     expect fields_at(tariffs, "weekly", ["cheapest", "most_profit"]) == ["60.00", most_profit]
   })
-}
-
-fn remove(operator: TestClient, study: Str, household: Str) -> Reply {
-  operator.delete("{study}/households/{household}")
 }
 
 fn listed_codes(client: TestClient, study: Str) -> List<Text> {
