@@ -12,8 +12,8 @@ import ./plans { Plan, Price }
 import ./samples { choices, fridge, lights, radio, readme_lights }
 import ./scenes/helpers {
   host_key, sign_up, log_in, is_refused, study_json, with_key, create_study, invite, accept, hire,
-  enroll, enroll_as, remove, visit, close_unfinished, follow_up, read_pages, fields_at, recipe,
-  study_with_household,
+  enroll, enroll_as, remove, visit, close, close_unfinished, follow_up, read_pages, fields_at,
+  recipe, study_with_household,
 }
 
 pub fn with_server(scenario: fn()) {
@@ -84,7 +84,7 @@ test "without its key the server makes no new study, and the old ones carry on" 
     }
 
     expect visit(ann, study, "h1", "UUD WWD WWU").status() == 201
-    expect ann.post("{study}/close", "").status() == 200
+    expect close(ann, study).status() == 200
     expect ann.get("{study}/report").int_at("households") == 1
   })
 }
@@ -284,7 +284,7 @@ test "a code that's in use is `already_enrolled` for the same name and group, an
     shown = ann.get("{study}/households/h2")
     expect shown.text_at("name") == "Amina" and shown.text_at("group") == "river"
 
-    close_unfinished(ann, study)
+    expect close_unfinished(ann, study).status() == 200
     expect is_refused(enroll_as(wen, study, "h2", "Juma", "river"), 409, "closed")
   })
 }
@@ -353,7 +353,7 @@ test "the pages of each list have all of its items, once each" with scenarios {
 
     expect read_pages(ann, "{studies[1]}/households", "households", "code", limit) == codes
     expect read_pages(ann, "{studies[1]}/revisits", "revisits", "household", limit) == codes
-    for study in studies { _ = ann.post("{study}/close?leave_unfinished=true", "") }
+    for study in studies { _ = close_unfinished(ann, study) }
     expect read_pages(ann, "{studies[1]}/draws", "draws", "household", limit) == codes
   })
 }
@@ -432,7 +432,7 @@ test "a visit's other refusals come before that of its number" with scenarios {
     expect visit(ann, study, "h2", "UUD WWD WWU", number: 5).status() == 404
     expect is_refused(visit(ann, study, "h1", "U W U", "fridge", 5), 400, "unknown_plan")
     expect is_refused(visit(ann, study, "h1", "UUD", number: 5), 400, "bad_choices")
-    _ = ann.post("{study}/close?leave_unfinished=true", "")
+    _ = close_unfinished(ann, study)
     expect is_refused(visit(ann, study, "h1", "UUD WWD WWU", number: 5), 409, "closed")
   })
 }
@@ -468,14 +468,14 @@ test "a household is asked about a plan at most 20 times" with scenarios {
 test "closing waits for the field work, unless the operator says to leave it" with scenarios {
   with_server(() => {
     (ann, study) = study_with_household()
-    expect is_refused(ann.post("{study}/close", ""), 409, "visits_left")
+    expect is_refused(close(ann, study), 409, "visits_left")
     _ = visit(ann, study, "h1", "UUD WDW UUU")
-    expect is_refused(ann.post("{study}/close", ""), 409, "revisits_left")
-    expect ann.post("{study}/close?leave_unfinished=true", "").status() == 200
+    expect is_refused(close(ann, study), 409, "revisits_left")
+    expect close_unfinished(ann, study).status() == 200
 
     expect is_refused(visit(ann, study, "h1", "UUD WWD WWU"), 409, "closed")
     expect is_refused(enroll(ann, study, "h2"), 409, "closed")
-    expect is_refused(ann.post("{study}/close", ""), 409, "closed")
+    expect is_refused(close(ann, study), 409, "closed")
   })
 }
 
@@ -485,10 +485,10 @@ test "the operator's closing reveals the seed that was committed to" with scenar
     wen = sign_up("wen")
     _ = hire(ann, study, wen)
     _ = visit(wen, study, "h1", "UUD WWD WWU")
-    expect is_refused(wen.post("{study}/close", ""), 403, "not_operator")
+    expect is_refused(close(wen, study), 403, "not_operator")
 
     open = ann.get(study)
-    seed = ann.post("{study}/close", "").text_at("seed")
+    seed = close(ann, study).text_at("seed")
     expect seed.size == 64 and not open.contains(seed)
     expect codec.hex(sha256.sha256(seed)) == open.text_at("seed_sha256")
   })
@@ -510,7 +510,7 @@ fn do_fieldwork(team: Str) -> Fieldwork {
   codes = List.filled_by(12, number => "h{number}")
   for number, code in codes {
     replies.push(enroll(worker, study, code))
-    replies.push(operator.post("{study}/close", ""))
+    replies.push(close(operator, study))
 
     // A household is unanswered, flagged, sealed, or refused another visit.
     for at, letters in ["UUD WDW UUU", "UUD WWD WWU", "DDD DDD DDD"][..number % 4] {
@@ -518,7 +518,7 @@ fn do_fieldwork(team: Str) -> Fieldwork {
     }
 
     replies.push(visit(worker, study, code, "UUD WWD WWU", number: 9))
-    replies.push(worker.post("{study}/close", ""))
+    replies.push(close(worker, study))
     replies.push(follow_up(worker, study, code, true))
   }
 
@@ -560,7 +560,7 @@ test "until closing, two studies with different seeds and draws give the same re
 
     var draws = List<Text>()
     for work in [first, second] {
-      seed = work.operator.post("{work.study}/close?leave_unfinished=true", "").text_at("seed")
+      seed = close_unfinished(work.operator, work.study).text_at("seed")
       expect not work.replies.any(reply => reply.contains(seed))
       expect since.places_reached(seed) == []
       draws.push(work.operator.get("{work.study}/draws").body)
@@ -597,7 +597,7 @@ test "each household is offered what it last chose on the row that the seed draw
     }
 
     expect is_refused(ann.get("{study}/draws"), 409, "still_open")
-    seed = ann.post("{study}/close?leave_unfinished=true", "").text_at("seed")
+    seed = close_unfinished(ann, study).text_at("seed")
     for code in codes {
       (draw, row) = (ann.get("{study}/households/{code}/draw"), recipe_row(seed, code))
       expect draw.int_at("row") == row and draw.json_at("contradicted") == "false"
@@ -653,7 +653,7 @@ test "in a study with several plans, a draw names the recipe's plan and has that
       expect visit(ann, study, code, "U W UW", "radio").status() == 201
     }
 
-    seed = ann.post("{study}/close?leave_unfinished=true", "").text_at("seed")
+    seed = close_unfinished(ann, study).text_at("seed")
     listed = ann.get("{study}/draws")
     for at, code in codes {
       (plan, row) = recipe(seed, code, [3, 4])
@@ -676,7 +676,7 @@ test "after closing, the operator can read every visit, and a flagged draw says 
     for at, letters in ["U D D", "U W D"] { _ = visit(ann, study, "h1", letters, "fridge", at + 1) }
     expect is_refused(ann.get("{study}/households/h1/visits"), 409, "still_open")
 
-    _ = ann.post("{study}/close?leave_unfinished=true", "")
+    _ = close_unfinished(ann, study)
     listed = ann.get("{study}/households/h1/visits")
     expect listed.json_at("visits.0.choices") == `["up_front","decline","decline"]`
     expect listed.json_at("visits.1.flagged_rows") == "[1,2,3]"
@@ -695,7 +695,7 @@ test "each visit is listed with who recorded it and when, even once they've left
     _ = visit(yao, study, "h1", "UUD WWD WWU", number: 2)
     wait(24h)
 
-    _ = ann.post("{study}/close", "")
+    _ = close(ann, study)
     listed = ann.get("{study}/households/h1/visits")
     for at, age in [72h, 24h] {
       expect "{study}/crew/{listed.text_at("visits.{at}.recorded_by")}" == places[at]
@@ -714,7 +714,7 @@ test "a removed worker's visit and the operator's revisit each keep their name" 
     _ = visit(bob, study, "h1", "UU DW WU")
     expect ann.delete(place).status() == 204
     _ = visit(ann, study, "h1", "UU WW WU", number: 2)
-    _ = ann.post("{study}/close", "")
+    _ = close(ann, study)
 
     listed = ann.get("{study}/households/h1/visits")
     for at, (name, member) in [("bob", "crew.1"), ("ann", "crew.0")] {
@@ -767,7 +767,7 @@ test "until closing, not even the operator can tell what a household chose" with
 
       // These replies are compared too. The second household keeps the study from closing.
       expect enroll(ann, study, "h2").status() == 201
-      expect ann.post("{study}/close", "").status() == 409
+      expect close(ann, study).status() == 409
       expect is_refused(visit(ann, study, "h1", "UUD"), 400, "bad_choices")
       expect is_refused(remove(ann, study, "h1"), 409, "has_visits")
 
@@ -803,11 +803,7 @@ test "a visit that races the closing is either drawn from or refused" with scena
   with_server(() => {
     (ann, study) = study_with_household()
     replies = simulate(only: [], () => tasks.map_index(3, i => {
-      if i == 0 {
-        visit(ann, study, "h1", "UUU WWW WWW")
-      } else {
-        ann.post("{study}/close?leave_unfinished=true", "")
-      }
+      if i == 0 { visit(ann, study, "h1", "UUU WWW WWW") } else { close_unfinished(ann, study) }
     }))
 
     expect replies[1..].map(reply => reply.status()).sorted() == [200, 409]
@@ -824,13 +820,10 @@ test "whatever fails, retries leave one visit and one draw, from the committed s
     commitment = ann.get(study).text_at("seed_sha256")
     visitor = ann.with_header("idempotency-key", "visit")
     closer = ann.with_header("idempotency-key", "close")
-    _ = simulate(() => [
-      visit(visitor, study, "h1", "UUU WWW WWW"),
-      closer.post("{study}/close", ""),
-    ])
+    _ = simulate(() => [visit(visitor, study, "h1", "UUU WWW WWW"), close(closer, study)])
 
     expect visit(visitor, study, "h1", "UUU WWW WWW").status() == 201
-    seed = closer.post("{study}/close", "").text_at("seed")
+    seed = close(closer, study).text_at("seed")
     kill()
     start([])
     expect codec.hex(sha256.sha256(seed)) == commitment
@@ -866,7 +859,7 @@ test "whatever fails, requests that race a closing tell of it only if it's saved
     (ann, study) = study_with_household()
     _ = visit(ann, study, "h1", "DDD DDD DDD")
     replies = simulate(() => tasks.map_index(4, i => match i {
-      0 => ann.post("{study}/close", "")
+      0 => close(ann, study)
       1 => ann.get(study)
       2 => ann.get("{study}/households/h1/draw")
       else => follow_up(ann, study, "h1", true)
@@ -889,7 +882,7 @@ test "only an offer can be followed up, and the latest word counts" with scenari
     _ = visit(ann, study, "h2", "DDD DDD DDD")
     expect is_refused(follow_up(ann, study, "h1", true), 409, "still_open")
 
-    _ = ann.post("{study}/close", "")
+    _ = close(ann, study)
     expect is_refused(follow_up(ann, study, "h2", true), 409, "no_offer")
     expect follow_up(ann, study, "h3", true).status() == 404
     offer = ann.get("{study}/households/h1/draw")
@@ -916,7 +909,7 @@ test "the report counts the latest answers that agree, once the study has closed
     _ = visit(ann, study, "h3", "UUD WDW UUU")
     expect is_refused(ann.get("{study}/report"), 409, "still_open")
 
-    _ = ann.post("{study}/close?leave_unfinished=true", "")
+    _ = close_unfinished(ann, study)
     report = ann.get("{study}/report")
     expect report.int_at("households") == 4
     expect ["counted", "flagged", "unanswered"].map(name => report.int_at("plans.0.{name}"))
@@ -936,7 +929,7 @@ fn report_on(operator: TestClient, plan: Plan, households: [Str]) -> Reply {
     expect visit(operator, study, "h{at}", letters).text_at("status") == "sealed"
   }
 
-  _ = operator.post("{study}/close", "")
+  _ = close(operator, study)
   operator.get("{study}/report")
 }
 
@@ -995,7 +988,7 @@ test "a group's report counts only its households and their offers" with scenari
   with_server(() => {
     ann = sign_up("ann")
     study = river_and_hill(ann)
-    close_unfinished(ann, study)
+    expect close_unfinished(ann, study).status() == 200
     hill = ann.get("{study}/report?group=hill")
     expect hill.int_at("households") == 3 and ann.get("{study}/report").int_at("households") == 6
     expect ["counted", "flagged", "unanswered"].map(name => hill.int_at("plans.0.{name}"))
@@ -1024,7 +1017,7 @@ test "a group with no household in the study gets 404, after the other refusals"
     paths = ["lake", "Hill", "Hill%20Top", ""].map(group => "{study}/report?group={group}")
     for path in paths { expect is_refused(ann.get(path), 409, "still_open") }
 
-    close_unfinished(ann, study)
+    expect close_unfinished(ann, study).status() == 200
     for path in paths {
       expect is_refused(wen.get(path), 403, "not_operator")
       expect ann.get(path).status() == 404
@@ -1036,7 +1029,7 @@ test "tariffs show what each price would earn, on the figures in the query" with
   with_server(() => {
     ann = sign_up("ann")
     study = river_and_hill(ann)
-    close_unfinished(ann, study)
+    expect close_unfinished(ann, study).status() == 200
     all = ann.get("{study}/tariffs/lights?take_up=100")
     expect all.text_at("plan") == "lights" and all.int_at("households") == 6
     expect all.json_at("weekly.prices.1")
@@ -1085,7 +1078,7 @@ test "tariffs refuse as the report does, then an unknown plan or group, then a b
     study = river_and_hill(ann)
     _ = hire(ann, study, wen)
     for is_closed in [false, true] {
-      if is_closed { close_unfinished(ann, study) }
+      if is_closed { expect close_unfinished(ann, study).status() == 200 }
       for (endings, status) in [(fine, 200), (unknown, 404), (bad_figures, 400)] {
         for path in endings.map(ending => "{study}/tariffs/{ending}") {
           expect anonymous().get(path).status() == 401 and eve.get(path).status() == 404
@@ -1109,7 +1102,7 @@ fn river_and_lake(operator: TestClient) -> Text {
     _ = visit(operator, study, code, "UU WW WW")
   }
 
-  expect operator.post("{study}/close", "").status() == 200
+  expect close(operator, study).status() == 200
   study
 }
 
@@ -1250,7 +1243,7 @@ fn closed_on_rows(operator: TestClient, rows: [Int]) -> (Text, List<Text>) {
     _ = visit(operator, study, code, "UU WW WW")
   }
 
-  expect operator.post("{study}/close", "").text_at("seed") == seed
+  expect close(operator, study).text_at("seed") == seed
   (study, codes)
 }
 
@@ -1287,7 +1280,7 @@ test "paying a low price is no evidence for a high one" with scenarios {
       _ = visit(ann, study, code, "UU WW UU")
     }
 
-    seed = ann.post("{study}/close", "").text_at("seed")
+    seed = close(ann, study).text_at("seed")
     for code in codes {
       expect follow_up(ann, study, code, recipe(seed, code, [6]).1 == 1).status() == 200
     }
@@ -1359,13 +1352,13 @@ test "a removed household is in no list, doesn't hold up closing, and isn't coun
 
     _ = visit(ann, study, "h1", "UU WW WW")
     _ = visit(ann, study, "h2", "UD WD DD")
-    expect is_refused(ann.post("{study}/close", ""), 409, "visits_left")
+    expect is_refused(close(ann, study), 409, "visits_left")
     removed = remove(ann, study, "h3")
     expect removed.status() == 204 and removed.body == ""
     expect listed_codes(ann, study) == ["h1", "h2"]
     expect ann.get("{study}/households/h3").status() == 404
     expect visit(ann, study, "h3", "UU WW WW").status() == 404
-    expect ann.post("{study}/close", "").status() == 200
+    expect close(ann, study).status() == 200
 
     expect read_pages(ann, "{study}/draws", "draws", "household", 50) == ["h1", "h2"]
     for page in ["draw", "visits"] {
@@ -1480,7 +1473,7 @@ test "after closing, no household can be removed" with scenarios {
     _ = hire(ann, study, wen)
     _ = enroll(ann, study, "h2")
     _ = visit(ann, study, "h1", "UUU WWW WWW")
-    close_unfinished(ann, study)
+    expect close_unfinished(ann, study).status() == 200
     saved = scenarios.stored_rows()
     for code in ["h1", "h2"] {
       expect is_refused(remove(ann, study, code), 409, "closed")
@@ -1510,11 +1503,7 @@ test "a household whose removal races the closing is either drawn for or gone" w
   with_server(() => {
     (ann, study) = study_with_household()
     statuses = simulate(only: [], () => tasks.map_index(2, i => {
-      if i == 0 {
-        remove(ann, study, "h1")
-      } else {
-        ann.post("{study}/close?leave_unfinished=true", "")
-      }
+      if i == 0 { remove(ann, study, "h1") } else { close_unfinished(ann, study) }
     })).map(reply => reply.status())
 
     kept = if statuses[0] == 204 { 0 } else { 1 }
@@ -1594,7 +1583,7 @@ test "a visit's name is checked after the closing and the code, and before the r
     expect is_refused(misnumbered, 409, "wrong_household")
     expect visit(ann, study, "h8", "UU WW WW").status() == 201
 
-    expect ann.post("{study}/close", "").status() == 200
+    expect close(ann, study).status() == 200
     expect is_refused(visit(ann, study, "h7", "UU WW WW", name: "Amna"), 409, "closed")
   })
 }
@@ -1682,10 +1671,10 @@ fn close_as_in_model(operator: TestClient, study: Str, accepted: [Said]) -> Text
         .finish()
   }
 
-  closing = operator.post("{study}/close", "")
+  closing = close(operator, study)
   if flagged.is_empty() and last_visits(accepted).size == 4 { return closing.text_at("seed") }
   expect is_refused(closing, 409, if flagged.is_empty() { "visits_left" } else { "revisits_left" })
-  operator.post("{study}/close?leave_unfinished=true", "").text_at("seed")
+  close_unfinished(operator, study).text_at("seed")
 }
 
 fn check_saved_visits(operator: TestClient, study: Str, accepted: [Said], household: Int) {

@@ -84,8 +84,10 @@ pub fn visit(
   worker.post("{study}/households/{household}/visits", body.finish())
 }
 
-pub fn close_unfinished(operator: TestClient, study: Str) {
-  expect operator.post("{study}/close?leave_unfinished=true", "").status() == 200
+pub fn close(operator: TestClient, study: Str) -> Reply { operator.post("{study}/close", "") }
+
+pub fn close_unfinished(operator: TestClient, study: Str) -> Reply {
+  operator.post("{study}/close?leave_unfinished=true", "")
 }
 
 pub fn follow_up(worker: TestClient, study: Str, household: Str, followed_through: Bool) -> Reply {
