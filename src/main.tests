@@ -12,8 +12,8 @@ import ./plans { Plan, Price }
 import ./samples { choices, fridge, lights, radio, readme_lights }
 import ./scenes/helpers {
   host_key, sign_up, log_in, is_refused, study_json, with_key, create_study, invite, accept, hire,
-  enroll, enroll_as, remove, visit, close, close_unfinished, follow_up, read_pages, fields_at,
-  recipe, study_with_household,
+  enroll, enroll_as, remove, visit, enroll_and_visit, close, close_unfinished, follow_up,
+  read_pages, fields_at, recipe, study_with_household,
 }
 
 pub fn with_server(scenario: fn()) {
@@ -345,10 +345,7 @@ test "the pages of each list have all of its items, once each" with scenarios {
     // The study that's read has another's rows on either side of its own.
     codes: List<Text> = ["h1", "h10", "h2"]
     for study in studies {
-      for code in codes {
-        _ = enroll(ann, study, code)
-        _ = visit(ann, study, code, "UUD WDW UUU")
-      }
+      for code in codes { _ = enroll_and_visit(ann, study, code, "UUD WDW UUU") }
     }
 
     expect read_pages(ann, "{studies[1]}/households", "households", "code", limit) == codes
@@ -925,8 +922,7 @@ test "the report counts the latest answers that agree, once the study has closed
 fn report_on(operator: TestClient, plan: Plan, households: [Str]) -> Reply {
   study = create_study(operator, [plan])
   for at, letters in households {
-    _ = enroll(operator, study, "h{at}")
-    expect visit(operator, study, "h{at}", letters).text_at("status") == "sealed"
+    expect enroll_and_visit(operator, study, "h{at}", letters).text_at("status") == "sealed"
   }
 
   _ = close(operator, study)
@@ -969,17 +965,11 @@ test "a household is a buyer unless it declined the price up front, or a lower o
 // flagged on rows 3 to 5, and h5 on rows 1, 2 and 6. h6 has no group, and never answers.
 fn river_and_hill(operator: TestClient) -> Text {
   study = create_study(operator, [readme_lights()])
-  for (code, group, letters) in [
-    ("h1", "river", "UU WW WW"),
-    ("h2", "river", "UU WW UU"),
-    ("h3", "hill", "UD WD DD"),
-    ("h4", "hill", "UU DW WU"),
-    ("h5", "hill", "DU WW WU"),
-  ] {
-    _ = enroll(operator, study, code, group)
-    expect visit(operator, study, code, letters).status() == 201
-  }
-
+  _ = enroll_and_visit(operator, study, "h1", "UU WW WW", "river")
+  _ = enroll_and_visit(operator, study, "h2", "UU WW UU", "river")
+  _ = enroll_and_visit(operator, study, "h3", "UD WD DD", "hill")
+  _ = enroll_and_visit(operator, study, "h4", "UU DW WU", "hill")
+  _ = enroll_and_visit(operator, study, "h5", "DU WW WU", "hill")
   _ = enroll(operator, study, "h6")
   study
 }
@@ -1097,11 +1087,8 @@ test "tariffs refuse as the report does, then an unknown plan or group, then a b
 // Returns the path of a closed study in which h1 in `river` and h2 in `lake` say yes to everything.
 fn river_and_lake(operator: TestClient) -> Text {
   study = create_study(operator, [readme_lights()])
-  for (code, group) in [("h1", "river"), ("h2", "lake")] {
-    _ = enroll(operator, study, code, group)
-    _ = visit(operator, study, code, "UU WW WW")
-  }
-
+  _ = enroll_and_visit(operator, study, "h1", "UU WW WW", "river")
+  _ = enroll_and_visit(operator, study, "h2", "UU WW WW", "lake")
   expect close(operator, study).status() == 200
   study
 }
@@ -1238,11 +1225,7 @@ fn closed_on_rows(operator: TestClient, rows: [Int]) -> (Text, List<Text>) {
     number += 1
   }
 
-  for code in codes {
-    _ = enroll(operator, study, code)
-    _ = visit(operator, study, code, "UU WW WW")
-  }
-
+  for code in codes { _ = enroll_and_visit(operator, study, code, "UU WW WW") }
   expect close(operator, study).text_at("seed") == seed
   (study, codes)
 }
@@ -1275,10 +1258,7 @@ test "paying a low price is no evidence for a high one" with scenarios {
     ann = sign_up("ann")
     study = create_study(ann, [Plan { ..readme_lights(), up_front: [0, 1000] }])
     codes = List.filled_by(100, number => "h{number}")
-    for code in codes {
-      _ = enroll(ann, study, code)
-      _ = visit(ann, study, code, "UU WW UU")
-    }
+    for code in codes { _ = enroll_and_visit(ann, study, code, "UU WW UU") }
 
     seed = close(ann, study).text_at("seed")
     for code in codes {

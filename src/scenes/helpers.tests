@@ -84,6 +84,20 @@ pub fn visit(
   worker.post("{study}/households/{household}/visits", body.finish())
 }
 
+// Enrolls a household, and saves its first visit for the plan `lights`. Returns that visit's reply.
+pub fn enroll_and_visit(
+  worker: TestClient,
+  study: Str,
+  code: Str,
+  letters: Str,
+  group: Str? = none,
+) -> Reply {
+  expect enroll(worker, study, code, group).status() == 201
+  visited = visit(worker, study, code, letters)
+  expect visited.status() == 201
+  visited
+}
+
 pub fn close(operator: TestClient, study: Str) -> Reply { operator.post("{study}/close", "") }
 
 pub fn close_unfinished(operator: TestClient, study: Str) -> Reply {
