@@ -685,38 +685,22 @@ test "each visit is listed with who recorded it and when, even once they've left
   with_server(() => {
     (ann, study) = study_with_household()
     (wen, yao) = (sign_up("wen"), sign_up("yao"))
-    places = [hire(ann, study, wen), hire(ann, study, yao)]
+    own_place = "{study}/crew/{ann.get("{study}/crew").text_at("crew.0.id")}"
+    places = [hire(ann, study, wen), hire(ann, study, yao), own_place]
     _ = visit(wen, study, "h1", "UUD WDW UUU")
     expect ann.delete(places[0]).status() == 204
     wait(48h)
-    _ = visit(yao, study, "h1", "UUD WWD WWU", number: 2)
-    wait(24h)
+    _ = visit(yao, study, "h1", "DUU DDD UUU", number: 2)
+    wait(12h)
+    _ = visit(ann, study, "h1", "UUD WWD WWU", number: 3)
+    wait(12h)
 
     _ = close(ann, study)
     listed = ann.get("{study}/households/h1/visits")
-    for at, age in [72h, 24h] {
+    for at, (name, age) in [("wen", 72h), ("yao", 24h), ("ann", 12h)] {
       expect "{study}/crew/{listed.text_at("visits.{at}.recorded_by")}" == places[at]
-      expect listed.text_at("visits.{at}.recorded_by_name") == ["wen", "yao"][at]
-      expect listed.is_time_near("visits.{at}.recorded_at", -age)
-    }
-  })
-}
-
-test "a removed worker's visit and the operator's revisit each keep their name" with scenarios {
-  with_server(() => {
-    (ann, study) = study_with_household([readme_lights()])
-    bob = sign_up("bob")
-    place = hire(ann, study, bob)
-    crew = ann.get("{study}/crew")
-    _ = visit(bob, study, "h1", "UU DW WU")
-    expect ann.delete(place).status() == 204
-    _ = visit(ann, study, "h1", "UU WW WU", number: 2)
-    _ = close(ann, study)
-
-    listed = ann.get("{study}/households/h1/visits")
-    for at, (name, member) in [("bob", "crew.1"), ("ann", "crew.0")] {
       expect listed.text_at("visits.{at}.recorded_by_name") == name
-      expect listed.text_at("visits.{at}.recorded_by") == crew.text_at("{member}.id")
+      expect listed.is_time_near("visits.{at}.recorded_at", -age)
     }
   })
 }
