@@ -1,12 +1,5 @@
 import ./samples { readme_lights }
 
-fn visits_for(plan: Plan, households: [Str]) -> List<Visit> {
-  households.map(letters => {
-    sheets.visit_of(plan, samples.choices(letters), "wen", Moment.epoch())
-      else panic("the letters fit")
-  })
-}
-
 fn offers_at(
   offer: Outcome,
   followed_through: Size,
@@ -27,7 +20,7 @@ fn top_offers(followed_through: Size, did_not: Size, pending: Size) -> List<(Out
 // answered.
 fn village(way: Payment, assumed: Assumptions) -> Earnings {
   answered = ["UU WW WW", "UU WW UU", "UD WD DD", "UU DW WU", "DU WW WU"]
-  earnings(readme_lights(), way, visits_for(readme_lights(), answered), 6, [], assumed)
+  earnings(readme_lights(), way, samples.visits(answered, readme_lights()), 6, [], assumed)
 }
 
 // At 500 and 1,000 up front, and then at 60 and 120 weekly.
@@ -77,7 +70,7 @@ fn all_say_yes(
   offers: [(Outcome, Bool?)],
   assumed: Assumptions = Assumptions {},
 ) -> Earnings {
-  visits = visits_for(readme_lights(), List.filled_by(households, _ => "UU WW WW"))
+  visits = List.filled(households, samples.visit("UU WW WW", readme_lights()))
   earnings(readme_lights(), :up_front, visits, households, offers, assumed)
 }
 
@@ -115,7 +108,7 @@ test "weekly income is rounded down once, before the cost comes off" {
 
 test "the profit is exact for the largest study and prices" {
   plan = Plan { ..readme_lights(), weeks: 520, weekly: [1_000_000_000] }
-  visits = List.filled(5_000, visits_for(plan, ["UU W WW"])[0])
+  visits = List.filled(5_000, samples.visit("UU W WW", plan))
   assumed = Assumptions { take_up: 100, repaid: 99, fixed_cost: 0.01 }
   expect profits_at(earnings(plan, :weekly, visits, 5_000, [], assumed).prices)
     == [(2_573_999_999_999_999.99, 2_573_999_999_999_999.99)]
@@ -151,7 +144,7 @@ test "a price isn't safe unless it's sure of a customer" {
 }
 
 test "a contradicted yes supports no suggestion, even if the no is on another ladder" {
-  visits = visits_for(readme_lights(), List.filled_by(9, _ => "UU DD DD"))
+  visits = List.filled(9, samples.visit("UU DD DD", readme_lights()))
   earned = earnings(readme_lights(), :up_front, visits, 9, top_offers(9, 0, 0), Assumptions {})
   expect earned.prices.map(tariff => tariff.yes) == [9, 0] and suggested(earned) == (500, 500)
 }

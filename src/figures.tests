@@ -1,9 +1,5 @@
 import ./plans
-import ./samples { lights }
-
-fn visits(households: [Str]) -> List<Visit> {
-  households.map(letters => samples.sheet(letters).latest)
-}
+import ./samples { lights, visits }
 
 test "a curve counts the buyers at each price" {
   curves = demand(lights(), visits(["UUD WWD WWU", "UDD WWW WWW", "DDD DDD DDD"]))
@@ -61,11 +57,7 @@ test "a household that turned down the price up front doesn't move the median" {
 
 test "declining a row of the third ladder turns its price down too, and a cent more doesn't" {
   plan = Plan { ..samples.readme_lights(), up_front: [500, 1000.01] }
-  answered = ["UD WW WW", "UD WD WD", "UD WD DD"].map(letters => {
-    sheets.visit_of(plan, samples.choices(letters), "wen", Moment.epoch())
-      else panic("the letters fit")
-  })
-
+  answered = visits(["UD WW WW", "UD WD WD", "UD WD DD"], plan)
   expect count_sealed(answered) == 3
   later = paying_later(plan, answered)
   expect later.buyers == 1 and later.weekly_only == 1

@@ -1,7 +1,7 @@
 // Plans and answers that several files' tests use.
 import ./answers { Choice }
 import ./plans { Either, Plan }
-import ./sheets { Sheet }
+import ./sheets { Sheet, Visit }
 
 // Rows 1 to 3 are up front, 4 to 6 are weekly, and 7 to 9 offer both.
 pub fn lights() -> Plan {
@@ -59,10 +59,15 @@ pub fn choices(letters: Str) -> List<Choice> {
   })
 }
 
-// A sheet for `lights`, from one visit.
-pub fn sheet(letters: Str) -> Sheet {
-  Sheet {
-    latest: sheets.visit_of(lights(), choices(letters), "wen", Moment.epoch())
-      else panic("the letters fit"),
-  }
+// A visit that Wen recorded, with any contradiction flagged.
+pub fn visit(letters: Str, plan: Plan = lights()) -> Visit {
+  sheets.visit_of(plan, choices(letters), "wen", Moment.epoch()) else panic("the letters fit")
 }
+
+// A visit to each of several households.
+pub fn visits(households: [Str], plan: Plan = lights()) -> List<Visit> {
+  households.map(letters => visit(letters, plan))
+}
+
+// A sheet for `lights`, from one visit.
+pub fn sheet(letters: Str) -> Sheet { Sheet { latest: visit(letters) } }

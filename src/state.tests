@@ -2,7 +2,7 @@
 // would notice if a rule were weakened or removed. Each names the rule that it expects to break,
 // since another could otherwise stand in for it.
 import sha256
-import ./samples { lights }
+import ./samples { lights, visit }
 import ./sheets { Visit }
 
 // Returns the name of the first rule that the edit breaks.
@@ -37,8 +37,6 @@ fn open_state() -> State {
   enroll(edit state, "h1")
   state
 }
-
-fn visit(letters: Str) -> Visit { samples.sheet(letters).latest }
 
 fn record(edit state: State, sheet: Sheet, household: Str = "h1") {
   state.sheets.put(("s", household, "lights"), Private("s", sheet))
