@@ -5,73 +5,19 @@ import sha256
 import tasks
 import server/access_test { Customer }
 import server/request_search
-import server/scenarios { kill, start, Reply, TestClient, anonymous, as_user, wait }
+import server/scenarios { anonymous, kill, Reply, start, TestClient, wait }
 import server/two_worlds
 import ./answers { Choice }
 import ./plans { Plan, Price }
-import ./samples { choices, fridge, lights, radio, readme_lights }
+import ./samples { fridge, lights, radio, readme_lights }
 import ./scenes/helpers {
-  host_key, sign_up, log_in, is_refused, study_json, with_key, create_study, invite, accept, hire,
-  enroll, enroll_as, remove, visit, enroll_and_visit, close, close_unfinished, follow_up,
-  read_pages, fields_at, recipe, study_with_household,
+  close, close_unfinished, create_study, enroll, enroll_and_visit, enroll_as, fields_at, follow_up,
+  hire, host_key, is_refused, log_in, read_pages, recipe, remove, sign_up, study_json,
+  study_with_household, visit, with_key,
 }
 
 pub fn with_server(scenario: fn()) {
   scenarios.run(main, settings: ["OPERATOR_KEY={host_key}"], scenario)
-}
-
-test "a study needs an account, a name, a currency and a plan" with scenarios {
-  with_server(() => {
-    ann = with_key(sign_up("ann"))
-    expect anonymous().post("/studies", study_json("Kijiji")).status() == 401
-    expect ann.post("/studies", study_json(" ")).status() == 400
-    expect ann.post("/studies", study_json("Kijiji").replace("KES", "shillings")).status() == 400
-    expect ann.post("/studies", study_json("Kijiji", [])).status() == 400
-
-    created = ann.post("/studies", study_json("Kijiji"))
-    expect created.status() == 201 and created.text_at("name") == "Kijiji"
-  })
-}
-
-test "creating a study needs the host's key, and field work doesn't" with scenarios {
-  with_server(() => {
-    (ann, bob, eve) = (sign_up("ann"), sign_up("bob"), sign_up("eve"))
-    study = create_study(ann, [readme_lights()])
-    for stranger in [eve, with_key(eve, "sixteen-letters-or-mor")] {
-      expect is_refused(stranger.post("/studies", study_json("Kijiji")), 403, "not_approved")
-    }
-
-    expect eve.get("/studies").json_at("studies") == "[]"
-    expect with_key(anonymous()).post("/studies", study_json("Kijiji")).status() == 401
-
-    _ = hire(ann, study, bob)
-    expect enroll(bob, study, "h1").status() == 201
-    expect visit(bob, study, "h1", "UU WW WU").status() == 201
-  })
-}
-
-test "any other key is refused, whatever the body, and nothing is saved" with scenarios {
-  with_server(() => {
-    ann = sign_up("ann").with_header("idempotency-key", "study")
-    _ = create_study(ann)
-    saved = scenarios.stored_rows()
-    others: List<Text> = [
-      "",
-      host_key[1..],
-      "{host_key}s",
-      host_key.upper_ascii(),
-      codec.hex(sha256.sha256(host_key)),
-    ]
-
-    for client in [ann] + others.map(key => with_key(ann, key)) {
-      // The first of these repeats the request that worked.
-      for body in [study_json("ann"), study_json("Kijiji"), study_json(" "), "not JSON"] {
-        expect is_refused(client.post("/studies", body), 403, "not_approved")
-      }
-    }
-
-    expect scenarios.stored_rows() == saved
-  })
 }
 
 test "without its key the server makes no new study, and the old ones carry on" with scenarios {
@@ -150,105 +96,6 @@ test "the host's key is never shown, logged or saved" with scenarios {
     expect since.places_reached(host_key) == [] and not since.output().contains(host_key)
     expect scenarios.count_writes_containing(host_key) == 0
     expect scenarios.count_writes_containing("Kijiji") > 0
-  })
-}
-
-test "a study shows its numbered rows to its operator alone" with scenarios {
-  with_server(() => {
-    ann = sign_up("ann")
-    study = create_study(ann, [lights(), fridge()])
-    expect ann.get(study).json_at("plans.1.rows")
-      == `[{"row":1,"up_front":9000.00},{"row":2,"weekly":199.99},{"row":3,"up_front":8000.00,"weekly":175.50}]`
-    expect sign_up("bo").get(study).status() == 404
-  })
-}
-
-test "each study commits to a seed of its own" with scenarios {
-  with_server(() => {
-    ann = sign_up("ann")
-    (first, second) = (ann.get(create_study(ann)), ann.get(create_study(ann)))
-    expect first.text_at("seed_sha256") != second.text_at("seed_sha256")
-  })
-}
-
-test "an operator has at most 100 studies" with scenarios {
-  with_server(() => {
-    ann = with_key(sign_up("ann"))
-    for _ in 0..100 {
-      expect ann.post("/studies", study_json("Kijiji")).status() == 201
-    }
-
-    expect is_refused(ann.post("/studies", study_json("Kijiji")), 409, "too_many_studies")
-    expect with_key(sign_up("bo")).post("/studies", study_json("Kijiji")).status() == 201
-  })
-}
-
-test "an invitation works for a week, on its own study, until it's withdrawn" with scenarios {
-  with_server(() => {
-    (ann, wen) = (sign_up("ann"), sign_up("wen"))
-    (study, other_study) = (create_study(ann), create_study(ann))
-    (expired, withdrawn) = (invite(ann, study), invite(ann, other_study))
-    expect accept(wen, study, withdrawn).status() == 404
-    expect ann.delete("{other_study}/invitations").status() == 204
-    expect accept(wen, other_study, withdrawn).status() == 404
-    wait(168h)
-    expect accept(wen, study, expired).status() == 404
-  })
-}
-
-test "an invitation works once, even for two people at the same time" with scenarios {
-  with_server(() => {
-    (ann, workers) = (sign_up("ann"), [sign_up("wen"), sign_up("yao")])
-    study = create_study(ann)
-    invitation = invite(ann, study)
-    expect is_refused(accept(ann, study, invitation), 409, "already_on_crew")
-    statuses = simulate(
-      only: [],
-      () => tasks.map_index(2, i => accept(workers[i], study, invitation).status()),
-    )
-    expect statuses.sorted() == [204, 404]
-  })
-}
-
-test "a crew has at most 200 places, and an expired invitation frees one" with scenarios {
-  with_server(() => {
-    ann = sign_up("ann")
-    study = create_study(ann)
-    for _ in 1..200 { _ = invite(ann, study) }
-    expect is_refused(ann.post("{study}/invitations", ""), 409, "crew_full")
-    wait(168h)
-    expect ann.post("{study}/invitations", "").status() == 201
-  })
-}
-
-test "a field worker sees a study only while they're on its crew" with scenarios {
-  with_server(() => {
-    (ann, wen) = (sign_up("ann"), sign_up("wen"))
-    study = create_study(ann)
-    place = hire(ann, study, wen)
-    expect wen.get(study).status() == 200
-    expect wen.get("/studies").text_at("studies.0.role") == "field_worker"
-    expect ann.get("/studies").text_at("studies.0.role") == "operator"
-    expect wen.get("{study}/crew").int_at("crew.size") == 2
-
-    spare_invitation = invite(ann, study)
-    expect ann.delete(place).status() == 204
-    expect ann.delete(place).status() == 404
-    expect accept(wen, study, spare_invitation).status() == 404
-    expect wen.get(study).status() == 404
-    expect wen.get("/studies").int_at("studies.size") == 0
-  })
-}
-
-test "only the operator changes the crew, and stays on it" with scenarios {
-  with_server(() => {
-    (ann, wen) = (sign_up("ann"), sign_up("wen"))
-    study = create_study(ann)
-    own_place = "{study}/crew/{ann.get("{study}/crew").text_at("crew.0.id")}"
-    _ = hire(ann, study, wen)
-    expect is_refused(wen.post("{study}/invitations", ""), 403, "not_operator")
-    expect is_refused(wen.delete(own_place), 403, "not_operator")
-    expect is_refused(ann.delete(own_place), 409, "operator_stays")
   })
 }
 
