@@ -1,8 +1,5 @@
 // These tests run the real server on a simulated network, disk and clock.
-import codec
 import json
-import sha256
-import tasks
 import server/access_test { Customer }
 import server/request_search
 import server/scenarios { anonymous, kill, Reply, start, TestClient }
@@ -99,35 +96,6 @@ test "the host's key is never shown, logged or saved" with scenarios {
   })
 }
 
-test "closing waits for the field work, unless the operator says to leave it" with scenarios {
-  with_server(() => {
-    (ann, study) = study_with_household()
-    expect is_refused(close(ann, study), 409, "visits_left")
-    _ = visit(ann, study, "h1", "UUD WDW UUU")
-    expect is_refused(close(ann, study), 409, "revisits_left")
-    expect close_unfinished(ann, study).status() == 200
-
-    expect is_refused(visit(ann, study, "h1", "UUD WWD WWU"), 409, "closed")
-    expect is_refused(enroll(ann, study, "h2"), 409, "closed")
-    expect is_refused(close(ann, study), 409, "closed")
-  })
-}
-
-test "the operator's closing reveals the seed that was committed to" with scenarios {
-  with_server(() => {
-    (ann, study) = study_with_household()
-    wen = sign_up("wen")
-    _ = hire(ann, study, wen)
-    _ = visit(wen, study, "h1", "UUD WWD WWU")
-    expect is_refused(close(wen, study), 403, "not_operator")
-
-    open = ann.get(study)
-    seed = close(ann, study).text_at("seed")
-    expect seed.size == 64 and not open.contains(seed)
-    expect codec.hex(sha256.sha256(seed)) == open.text_at("seed_sha256")
-  })
-}
-
 // A study that's still open, and every reply that its crew was sent. `own_texts` has what's bound
 // to differ from one such study to another.
 data Fieldwork { operator: TestClient, study: Text, replies: List<Reply>, own_texts: List<Text> }
@@ -204,106 +172,6 @@ test "until closing, two studies with different seeds and draws give the same re
   })
 }
 
-// The same, in a study whose only plan is `lights`.
-fn recipe_row(seed: Str, household: Str) -> Int { recipe(seed, household, [9]).1 }
-
-test "each household is offered what it last chose on the row that the seed draws" with scenarios {
-  offers = [
-    `{"pay":"up_front","price":500.00,"payments":1,"total":500.00}`,
-    `{"pay":"up_front","price":1000.00,"payments":1,"total":1000.00}`,
-    "",
-    `{"pay":"weekly","price":60.00,"payments":10,"total":600.00}`,
-    `{"pay":"weekly","price":120.00,"payments":10,"total":1200.00}`,
-    "",
-    `{"pay":"weekly","price":100.00,"payments":10,"total":1000.00}`,
-    `{"pay":"weekly","price":110.00,"payments":10,"total":1100.00}`,
-    `{"pay":"up_front","price":1000.00,"payments":1,"total":1000.00}`,
-  ]
-
-  with_server(() => {
-    (ann, study) = study_with_household()
-    codes = List.filled_by(60, number => "answered-{number}")
-    for code in codes {
-      _ = enroll(ann, study, code)
-      for at, letters in ["DDU DDW UUW", "UUD WWD WWU"] {
-        expect visit(ann, study, code, letters, number: at + 1).status() == 201
-      }
-    }
-
-    expect is_refused(ann.get("{study}/draws"), 409, "still_open")
-    seed = close_unfinished(ann, study).text_at("seed")
-    for code in codes {
-      (draw, row) = (ann.get("{study}/households/{code}/draw"), recipe_row(seed, code))
-      expect draw.int_at("row") == row and draw.json_at("contradicted") == "false"
-      if offers[row - 1] == "" {
-        expect draw.text_at("outcome") == "declined" and not draw.contains("price")
-      } else {
-        expect draw.text_at("outcome") == "offered" and draw.json_at("offer") == offers[row - 1]
-      }
-    }
-
-    expect ann.get("{study}/households/h1/draw").body
-      == json.object()
-        .put("household", "h1")
-        .put("plan", "lights")
-        .put("row", recipe_row(seed, "h1"))
-        .put("outcome", "unanswered")
-        .put("contradicted", false)
-        .finish()
-    expect ann.get("{study}/draws?limit=200").int_at("draws.size") == 61
-  })
-}
-
-test "in a study with several plans, a draw names the recipe's plan and has that plan's terms"
-    with scenarios {
-  // The plan's code, and for each of its rows, the offer and whether that was contradicted.
-  expected: List<(Text, List<(Text, Bool)>)> = [
-    (
-      "fridge",
-      [
-        (`{"pay":"up_front","price":9000.00,"payments":1,"total":9000.00}`, false),
-        (`{"pay":"weekly","price":199.99,"payments":52,"total":10399.48}`, false),
-        (`{"pay":"weekly","price":175.50,"payments":52,"total":9126.00}`, false),
-      ],
-    ),
-    (
-      "radio",
-      [
-        (`{"pay":"up_front","price":300.00,"payments":1,"total":300.00}`, false),
-        (`{"pay":"weekly","price":80.00,"payments":4,"total":320.00}`, false),
-        (`{"pay":"up_front","price":250.00,"payments":1,"total":250.00}`, true),
-        (`{"pay":"weekly","price":75.00,"payments":4,"total":300.00}`, true),
-      ],
-    ),
-  ]
-
-  with_server(() => {
-    ann = sign_up("ann")
-    study = create_study(ann, [fridge(), radio()])
-    codes = List.filled_by(50, number => "h{number.zero_pad(2)}")
-    for code in codes {
-      _ = enroll(ann, study, code)
-      expect visit(ann, study, code, "U W W", "fridge").status() == 201
-      expect visit(ann, study, code, "U W UW", "radio").status() == 201
-    }
-
-    seed = close_unfinished(ann, study).text_at("seed")
-    listed = ann.get("{study}/draws")
-    for at, code in codes {
-      (plan, row) = recipe(seed, code, [3, 4])
-      (plan_code, rows) = expected[plan - 1]
-      draw = ann.get("{study}/households/{code}/draw")
-      expect draw.text_at("plan") == plan_code and draw.int_at("row") == row
-      expect draw.json_at("offer") == rows[row - 1].0
-      expect draw.json_at("contradicted") == "{rows[row - 1].1}"
-      expect listed.json_at("draws.{at}") == draw.body
-    }
-
-    // Each of the seven rows was drawn for someone.
-    expect Set.of(codes.map(code => recipe(seed, code, [3, 4]))).size == 7
-  })
-}
-
 // The test needs a secret's owner to see that its two worlds differ. Not even the worker can read
 // answers back, so they also jot them down as the name of a study of their own.
 fn visit_and_jot_down(worker: TestClient, study: Str, visits: [Text]) -> Reply {
@@ -376,83 +244,6 @@ test "privacy.stet has every GET route under a study, apart from the revisits" w
       "…/revisits",
       "…/tariffs/:plan",
     ]
-  })
-}
-
-test "a visit that races the closing is either drawn from or refused" with scenarios {
-  with_server(() => {
-    (ann, study) = study_with_household()
-    replies = simulate(only: [], () => tasks.map_index(3, i => {
-      if i == 0 { visit(ann, study, "h1", "UUU WWW WWW") } else { close_unfinished(ann, study) }
-    }))
-
-    expect replies[1..].map(reply => reply.status()).sorted() == [200, 409]
-    outcome = ann.get("{study}/households/h1/draw").text_at("outcome")
-    expect (replies[0].status(), outcome) is (201, "offered") | (409, "unanswered")
-  })
-}
-
-// This runs many times, with a crash, a power loss or a disk fault at each write and sync in turn.
-test "whatever fails, retries leave one visit and one draw, from the committed seed"
-    with scenarios {
-  with_server(() => {
-    (ann, study) = study_with_household()
-    commitment = ann.get(study).text_at("seed_sha256")
-    visitor = ann.with_header("idempotency-key", "visit")
-    closer = ann.with_header("idempotency-key", "close")
-    _ = simulate(() => [visit(visitor, study, "h1", "UUU WWW WWW"), close(closer, study)])
-
-    expect visit(visitor, study, "h1", "UUU WWW WWW").status() == 201
-    seed = close(closer, study).text_at("seed")
-    kill()
-    start([])
-    expect codec.hex(sha256.sha256(seed)) == commitment
-    expect ann.get("{study}/households/h1/visits").int_at("visits.size") == 1
-    expect ann.get("{study}/households/h1/draw").int_at("row") == recipe_row(seed, "h1")
-  })
-}
-
-// If a study that's still open gave away a draw, its households could answer to suit.
-test "whatever fails, requests that race a closing tell of it only if it's saved" with scenarios {
-  with_server(() => {
-    (ann, study) = study_with_household()
-    _ = visit(ann, study, "h1", "DDD DDD DDD")
-    replies = simulate(() => tasks.map_index(4, i => match i {
-      0 => close(ann, study)
-      1 => ann.get(study)
-      2 => ann.get("{study}/households/h1/draw")
-      else => follow_up(ann, study, "h1", true)
-    }))
-
-    scenarios.power_loss()
-    start([])
-    if ann.get(study).contains("closed_at") { return }
-    for reply in replies {
-      for word in [`"seed"`, `"outcome"`, "no_offer"] { expect not reply.body.contains(word) }
-    }
-  })
-}
-
-test "only an offer can be followed up, and the latest word counts" with scenarios {
-  with_server(() => {
-    (ann, study) = study_with_household()
-    _ = enroll(ann, study, "h2")
-    _ = visit(ann, study, "h1", "UUU WWW WWW")
-    _ = visit(ann, study, "h2", "DDD DDD DDD")
-    expect is_refused(follow_up(ann, study, "h1", true), 409, "still_open")
-
-    _ = close(ann, study)
-    expect is_refused(follow_up(ann, study, "h2", true), 409, "no_offer")
-    expect follow_up(ann, study, "h3", true).status() == 404
-    offer = ann.get("{study}/households/h1/draw")
-    expect not offer.contains("followed_through")
-    for paid in [false, true] {
-      expect follow_up(ann, study, "h1", paid).json_at("offer") == offer.json_at("offer")
-      expect ann.get("{study}/draws").json_at("draws.0.followed_through") == "{paid}"
-    }
-
-    expect ann.get("{study}/report").json_at("follow_through.all")
-      == `{"offers":1,"followed_through":1,"did_not":0,"pending":0,"share":1.0000}`
   })
 }
 

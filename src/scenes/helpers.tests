@@ -140,6 +140,9 @@ pub fn recipe(seed: Str, household: Str, row_counts: [Int]) -> (Int, Int) {
   (plan + 1, Int(digest[8..16].parse_digits(16) else panic("that's hex")) % row_counts[plan] + 1)
 }
 
+// The same, in a study whose only plan is `lights`.
+pub fn recipe_row(seed: Str, household: Str) -> Int { recipe(seed, household, [9]).1 }
+
 // Returns the operator, and the path of a study in which "h1" is enrolled.
 pub fn study_with_household(plans: [Plan] = [lights()]) -> (TestClient, Text) {
   ann = sign_up("ann")
