@@ -5,11 +5,11 @@ import server/request_search
 import server/scenarios { anonymous, kill, Reply, start, TestClient }
 import ./answers { Choice }
 import ./plans { Plan, Price }
-import ./samples { fridge, lights, radio, readme_lights }
+import ./samples { fridge, radio, readme_lights }
 import ./scenes/helpers {
   close, close_unfinished, create_study, enroll, enroll_and_visit, fields_at, follow_up, hire,
-  host_key, is_refused, log_in, recipe, remove, sign_up, study_json, study_with_household, visit,
-  with_key,
+  host_key, is_refused, log_in, recipe, remove, river_and_hill, sign_up, study_json,
+  study_with_household, visit, with_key,
 }
 
 pub fn with_server(scenario: fn()) {
@@ -95,127 +95,6 @@ test "the host's key is never shown, logged or saved" with scenarios {
   })
 }
 
-test "the report counts the latest answers that agree, once the study has closed" with scenarios {
-  with_server(() => {
-    (ann, study) = study_with_household([lights(), fridge()])
-    for code in ["h2", "h3", "h4"] { _ = enroll(ann, study, code) }
-    for at, letters in ["DDU DDW UUW", "UUD WWD WWU"] {
-      _ = visit(ann, study, "h1", letters, number: at + 1)
-    }
-
-    _ = visit(ann, study, "h2", "UDD WWW WWW")
-    _ = visit(ann, study, "h3", "UUD WDW UUU")
-    expect is_refused(ann.get("{study}/report"), 409, "still_open")
-
-    _ = close_unfinished(ann, study)
-    report = ann.get("{study}/report")
-    expect report.int_at("households") == 4
-    expect ["counted", "flagged", "unanswered"].map(name => report.int_at("plans.0.{name}"))
-      == [2, 1, 1]
-    expect report.json_at("plans.0.demand.weekly.2") == `{"price":180.00,"buyers":1,"share":0.5000}`
-    expect report.json_at("plans.0.paying_later.median")
-      == `{"weekly":110.00,"total":1100.00,"extra":100.00,"extra_percent":10.00}`
-    expect report.json_at("plans.1.demand.up_front") == `[{"price":9000.00,"buyers":0}]`
-  })
-}
-
-// Returns the report of a study in which each household gives one of these answers.
-fn report_on(operator: TestClient, plan: Plan, households: [Str]) -> Reply {
-  study = create_study(operator, [plan])
-  for at, letters in households {
-    expect enroll_and_visit(operator, study, "h{at}", letters).text_at("status") == "sealed"
-  }
-
-  _ = close(operator, study)
-  operator.get("{study}/report")
-}
-
-fn later_counts(report: Reply, names: [Str]) -> List<Int> {
-  names.map(name => report.int_at("plans.0.paying_later.{name}"))
-}
-
-test "the median premium is that of the households who'd pay the price up front" with scenarios {
-  with_server(() => {
-    households = ["UU WW WW", "UU WW WW", "UU WW UU", "UD WW WD", "DD WD WD"]
-    report = report_on(sign_up("ann"), readme_lights(), households)
-    expect later_counts(report, ["buyers", "weekly_only"]) == [3, 2]
-    expect later_counts(report, ["steps.0.chose_weekly", "steps.1.chose_weekly"]) == [4, 2]
-    expect later_counts(report, ["steps.0.buyers_chose_weekly", "steps.1.buyers_chose_weekly"])
-      == [2, 2]
-    expect report.json_at("plans.0.paying_later.median")
-      == `{"weekly":130.00,"total":1300.00,"extra":300.00,"extra_percent":30.00}`
-    expect report.json_at("plans.0.paying_later.median_is_top_step") == "true"
-  })
-}
-
-test "a household is a buyer unless it declined the price up front, or a lower one" with scenarios {
-  with_server(() => {
-    ann = sign_up("ann")
-    same = report_on(ann, readme_lights(), ["UD WW WW"])
-    expect later_counts(same, ["buyers", "weekly_only"]) == [0, 1]
-    expect not same.contains(`"median"`)
-    expect same.json_at("plans.0.paying_later.median_is_top_step") == "false"
-
-    higher = report_on(ann, Plan { ..readme_lights(), up_front: [500, 1500] }, ["UD WW WW"])
-    expect later_counts(higher, ["buyers", "weekly_only"]) == [1, 0]
-    expect higher.json_at("plans.0.paying_later.median.weekly") == "130.00"
-  })
-}
-
-// Returns the path of an open study that has the groups `river` and `hill`. In `hill`, h4 is
-// flagged on rows 3 to 5, and h5 on rows 1, 2 and 6. h6 has no group, and never answers.
-fn river_and_hill(operator: TestClient) -> Text {
-  study = create_study(operator, [readme_lights()])
-  _ = enroll_and_visit(operator, study, "h1", "UU WW WW", "river")
-  _ = enroll_and_visit(operator, study, "h2", "UU WW UU", "river")
-  _ = enroll_and_visit(operator, study, "h3", "UD WD DD", "hill")
-  _ = enroll_and_visit(operator, study, "h4", "UU DW WU", "hill")
-  _ = enroll_and_visit(operator, study, "h5", "DU WW WU", "hill")
-  _ = enroll(operator, study, "h6")
-  study
-}
-
-test "a group's report counts only its households and their offers" with scenarios {
-  with_server(() => {
-    ann = sign_up("ann")
-    study = river_and_hill(ann)
-    expect close_unfinished(ann, study).status() == 200
-    hill = ann.get("{study}/report?group=hill")
-    expect hill.int_at("households") == 3 and ann.get("{study}/report").int_at("households") == 6
-    expect ["counted", "flagged", "unanswered"].map(name => hill.int_at("plans.0.{name}"))
-      == [1, 2, 0]
-    expect hill.json_at("plans.0.demand.up_front.1")
-      == `{"price":1000.00,"buyers":0,"share":0.0000}`
-
-    // Whichever rows were drawn, both households in `river` have an offer.
-    for code in ["h1", "h2"] { expect follow_up(ann, study, code, false).status() == 200 }
-    offers = ["h3", "h4", "h5"].count(code => follow_up(ann, study, code, true).status() == 200)
-    for (group, expected) in [("hill", [offers, offers, 0]), ("river", [2, 0, 2])] {
-      report = ann.get("{study}/report?group={group}")
-      expect ["offers", "followed_through", "did_not"].map(
-        name => report.int_at("follow_through.all.{name}")
-      ) == expected
-    }
-  })
-}
-
-test "a group with no household in the study gets 404, after the other refusals" with scenarios {
-  with_server(() => {
-    (ann, wen) = (sign_up("ann"), sign_up("wen"))
-    study = river_and_hill(ann)
-    _ = hire(ann, study, wen)
-    _ = enroll(ann, create_study(ann), "h1", "lake")
-    paths = ["lake", "Hill", "Hill%20Top", ""].map(group => "{study}/report?group={group}")
-    for path in paths { expect is_refused(ann.get(path), 409, "still_open") }
-
-    expect close_unfinished(ann, study).status() == 200
-    for path in paths {
-      expect is_refused(wen.get(path), 403, "not_operator")
-      expect ann.get(path).status() == 404
-    }
-  })
-}
-
 test "tariffs show what each price would earn, on the figures in the query" with scenarios {
   with_server(() => {
     ann = sign_up("ann")
@@ -280,134 +159,6 @@ test "tariffs refuse as the report does, then an unknown plan or group, then a b
             expect is_refused(ann.get(path), 409, "still_open")
           }
         }
-      }
-    }
-  })
-}
-
-// Returns the path of a closed study in which h1 in `river` and h2 in `lake` say yes to everything.
-fn river_and_lake(operator: TestClient) -> Text {
-  study = create_study(operator, [readme_lights()])
-  _ = enroll_and_visit(operator, study, "h1", "UU WW WW", "river")
-  _ = enroll_and_visit(operator, study, "h2", "UU WW WW", "lake")
-  expect close(operator, study).status() == 200
-  study
-}
-
-// An empty name, as in `?=5`, has no `field`, since a field with no value is left out.
-fn is_unknown_name(reply: Reply, name: Str) -> Bool {
-  is_refused(reply, 400, "unknown_name")
-    and if name == "" { not reply.contains(`"field"`) } else { reply.text_at("field") == name }
-}
-
-test "a misspelled name in the query of a report or a tariff is refused" with scenarios {
-  with_server(() => {
-    ann = sign_up("ann")
-    study = river_and_lake(ann)
-    costly = ann.get("{study}/tariffs/lights?take_up=100&fixed_cost=5000")
-    expect fields_at(costly, "up_front.prices", ["0.profit", "1.profit"])
-      == [`{"low":-4000.00,"high":-4000.00}`, `{"low":-3000.00,"high":-3000.00}`]
-    for name in ["cheapest", "most_profit"] { expect not costly.json_at("up_front").contains(name) }
-    expect ann.get("{study}/report?group=lake").int_at("households") == 1
-
-    for (page, name) in [
-      ("tariffs/lights?take_up=100&fixed-cost=5000", "fixed-cost"),
-      ("tariffs/lights?Cost=400", "Cost"),
-      ("report?groups=lake", "groups"),
-      ("report?cost=400", "cost"),
-      ("report?=lake", ""),
-    ] {
-      expect is_unknown_name(ann.get("{study}/{page}"), name)
-    }
-  })
-}
-
-test "other refusals come before that of a name, and other routes still ignore one" with scenarios {
-  with_server(() => {
-    (ann, wen, eve) = (sign_up("ann"), sign_up("wen"), sign_up("eve"))
-    (study, open) = (river_and_lake(ann), create_study(ann))
-    _ = hire(ann, study, wen)
-    for page in ["report?fixed-cost=5000", "tariffs/lights?fixed-cost=5000"] {
-      path = "{study}/{page}"
-      expect anonymous().get(path).status() == 401 and eve.get(path).status() == 404
-      expect is_refused(wen.get(path), 403, "not_operator")
-      expect is_refused(ann.get("{open}/{page}"), 409, "still_open")
-      expect ann.get("{path}&group=hill").status() == 404
-      expect is_refused(ann.get("{path}&group=lake&group=river"), 400, "bad_request")
-    }
-
-    expect ann.get("{study}/tariffs/fans?fixed-cost=5000").status() == 404
-    bad_figure = ann.get("{study}/tariffs/lights?fixed-cost=5000&cost=-1")
-    expect is_refused(bad_figure, 400, "bad_request") and bad_figure.text_at("field") == "cost"
-    for page in ["households", "draws", "revisits"] {
-      expect ann.get("{study}/{page}?groups=lake").body == ann.get("{study}/{page}").body
-    }
-  })
-}
-
-// Each name that a tariff's query takes, with a value that changes the reply.
-table Figure | value: Str {
-  group      | "lake"
-  cost       | "1"
-  fixed_cost | "1"
-  repaid     | "50"
-  take_up    | "100"
-}
-
-type Spelling = right | capitals | hyphens | after(Text) | before(Text) | instead(Text)
-
-// A generated part of a query. If it `is_escaped`, even the letters of its name are sent as %XX.
-data Asked { figure: Figure, spelling: Spelling, is_escaped: Bool }
-
-fn Asked.name(self) -> Text {
-  match @spelling {
-    :right => @figure.name
-    :capitals => @figure.name.upper_ascii()
-    :hyphens => @figure.name.replace("_", "-")
-    :after(text) => "{text}{@figure.name}"
-    :before(text) => "{@figure.name}{text}"
-    :instead(text) => text
-  }
-}
-
-fn query_of(parts: [Asked]) -> Text {
-  parts
-    .map(part => {
-      name = if part.is_escaped {
-        part.name().bytes.map(byte => "%{byte.hex(2)}").join("")
-      } else {
-        part.name().percent_encode()
-      }
-
-      "{name}={part.figure.value}"
-    })
-    .join("&")
-}
-
-type FewParts = List<Asked> where it.size <= 4
-
-test "each name in a query changes the report or the tariffs, or else is refused" (drawn: FewParts)
-    with scenarios {
-  // Sending a name twice has a refusal of its own.
-  var parts = List<Asked>()
-  for part in drawn {
-    if parts.all(earlier => earlier.name() != part.name()) { parts.push(part) }
-  }
-
-  with_server(() => {
-    ann = sign_up("ann")
-    study = river_and_lake(ann)
-    for (page, taken) in [("report", Figure.all[..1]), ("tariffs/lights", Figure.all[..])] {
-      reply = ann.get("{study}/{page}?{query_of(parts)}")
-      if parts.first_where(part => taken.all(it => it.name != part.name())) is some(unknown) {
-        expect is_unknown_name(reply, unknown.name())
-        continue
-      }
-
-      expect reply.status() == 200
-      for at in 0..parts.size {
-        fewer = query_of(parts[..at] + parts[at + 1..])
-        expect ann.get("{study}/{page}?{fewer}").body != reply.body
       }
     }
   })

@@ -4,7 +4,7 @@ import json
 import sha256
 import server/scenarios { anonymous, as_user, Reply, TestClient }
 import ../plans { Plan }
-import ../samples { choices, lights }
+import ../samples { choices, lights, readme_lights }
 
 pub const host_key = "sixteen-letters-or-more"
 
@@ -149,4 +149,17 @@ pub fn study_with_household(plans: [Plan] = [lights()]) -> (TestClient, Text) {
   study = create_study(ann, plans)
   expect enroll(ann, study, "h1").status() == 201
   (ann, study)
+}
+
+// Returns the path of an open study that has the groups `river` and `hill`. In `hill`, h4 is
+// flagged on rows 3 to 5, and h5 on rows 1, 2 and 6. h6 has no group, and never answers.
+pub fn river_and_hill(operator: TestClient) -> Text {
+  study = create_study(operator, [readme_lights()])
+  _ = enroll_and_visit(operator, study, "h1", "UU WW WW", "river")
+  _ = enroll_and_visit(operator, study, "h2", "UU WW UU", "river")
+  _ = enroll_and_visit(operator, study, "h3", "UD WD DD", "hill")
+  _ = enroll_and_visit(operator, study, "h4", "UU DW WU", "hill")
+  _ = enroll_and_visit(operator, study, "h5", "DU WW WU", "hill")
+  _ = enroll(operator, study, "h6")
+  study
 }
