@@ -53,6 +53,16 @@ test "a key may have spaces inside it" with scenarios {
   })
 }
 
+test "a key with a line ending inside it starts the server, but can't be sent" with scenarios {
+  scenarios.run(main, settings: ["OPERATOR_KEY=sixteen-letters\nor-more"], () => {
+    ann = sign_up("ann")
+    for key in ["sixteen-letters", "sixteen-lettersor-more", "sixteen-letters or-more"] {
+      refused = with_key(ann, key).post("/studies", study_json("Kijiji"))
+      expect is_refused(refused, 403, "not_approved")
+    }
+  })
+}
+
 // What pasting a key, or reading it from a file, may leave at an end. The first four are sendable.
 const key_ends = ["", "!", "é", "\u{a0}", " ", "\t", "\r", "\n"]
 

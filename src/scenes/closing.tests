@@ -4,9 +4,10 @@ import sha256
 import tasks
 import server/scenarios { kill, start }
 import ../main { with_server }
+import ../samples { readme_lights }
 import ./helpers {
-  close, close_unfinished, enroll, follow_up, hire, is_refused, recipe_row, sign_up,
-  study_with_household, visit,
+  close, close_unfinished, create_study, enroll, fields_at, follow_up, hire, is_refused, recipe_row,
+  sign_up, study_with_household, visit,
 }
 
 test "closing waits for the field work, unless the operator says to leave it" with scenarios {
@@ -20,6 +21,34 @@ test "closing waits for the field work, unless the operator says to leave it" wi
     expect is_refused(visit(ann, study, "h1", "UUD WWD WWU"), 409, "closed")
     expect is_refused(enroll(ann, study, "h2"), 409, "closed")
     expect is_refused(close(ann, study), 409, "closed")
+  })
+}
+
+test "a revisit that's left at closing is still listed, but can't be made" with scenarios {
+  with_server(() => {
+    (ann, study) = study_with_household([readme_lights()])
+    _ = visit(ann, study, "h1", "UU DW WU")
+    expect close_unfinished(ann, study).status() == 200
+    expect ann.get("{study}/revisits").json_at("revisits")
+      == `[{"household":"h1","plan":"lights","visits":1,"rows":[3,4,5]}]`
+    expect is_refused(visit(ann, study, "h1", "UU WW WU", number: 2), 409, "closed")
+  })
+}
+
+test "a study with no households closes, and has no customers at any price" with scenarios {
+  with_server(() => {
+    ann = sign_up("ann")
+    study = create_study(ann, [readme_lights()])
+    expect close(ann, study).status() == 200
+    expect ann.get("{study}/report").int_at("households") == 0
+
+    tariffs = ann.get("{study}/tariffs/lights?fixed_cost=200")
+    for price in ["up_front.prices.0", "up_front.prices.1", "weekly.prices.0", "weekly.prices.1"] {
+      expect fields_at(tariffs, price, ["customers", "profit"])
+        == [`{"low":0,"high":0}`, `{"low":-200.00,"high":-200.00}`]
+    }
+
+    for name in ["cheapest", "most_profit"] { expect not tariffs.contains(name) }
   })
 }
 

@@ -127,9 +127,9 @@ pub fn read_pages(client: TestClient, path: Str, list: Str, field: Str, limit: I
   }
 }
 
-// Each of these fields of one price, such as "up_front.prices.0".
-pub fn fields_at(tariffs: Reply, price: Str, fields: [Str]) -> List<Text> {
-  fields.map(field => tariffs.json_at("{price}.{field}"))
+// The JSON of each of these fields under one path, such as "up_front.prices.0".
+pub fn fields_at(reply: Reply, path: Str, fields: [Str]) -> List<Text> {
+  fields.map(field => reply.json_at("{path}.{field}"))
 }
 
 // The plan and the row that a seed draws, worked out as README.md tells a checker to. `row_counts`

@@ -5,7 +5,7 @@ import ../main { with_server }
 import ../samples { readme_lights }
 import ./helpers {
   close_unfinished, create_study, enroll, enroll_and_visit, enroll_as, hire, is_refused, read_pages,
-  sign_up,
+  sign_up, study_with_household,
 }
 
 test "a household is enrolled once, even by two workers at the same time" with scenarios {
@@ -88,6 +88,16 @@ test "households are listed in pages" with scenarios {
     expect first.text_at("households.0.code") == "h1" and first.int_at("households.size") == 2
     expect ann.get("{study}/households?from={first.text_at("next")}").body
       == `{"households":[{"code":"h3","name":"known to ann"}]}`
+  })
+}
+
+test "a page has 1 to 200 items, and an unknown `from` gives the first page" with scenarios {
+  with_server(() => {
+    (ann, study) = study_with_household([readme_lights()])
+    _ = enroll(ann, study, "h2")
+    list = "{study}/households"
+    expect [0, 201, 200].map(limit => ann.get("{list}?limit={limit}").status()) == [400, 400, 200]
+    expect ann.get("{list}?limit=1&from=nonsense").body == ann.get("{list}?limit=1").body
   })
 }
 

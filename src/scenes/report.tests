@@ -4,8 +4,8 @@ import ../main { with_server }
 import ../plans { Plan }
 import ../samples { fridge, lights, readme_lights }
 import ./helpers {
-  close, close_unfinished, create_study, enroll, enroll_and_visit, follow_up, hire, is_refused,
-  river_and_hill, sign_up, study_with_household, visit,
+  close, close_unfinished, create_study, enroll, enroll_and_visit, fields_at, follow_up, hire,
+  is_refused, river_and_hill, sign_up, study_with_household, visit,
 }
 
 test "the report counts the latest answers that agree, once the study has closed" with scenarios {
@@ -72,6 +72,15 @@ test "a household is a buyer unless it declined the price up front, or a lower o
     higher = report_on(ann, Plan { ..readme_lights(), up_front: [500, 1500] }, ["UD WW WW"])
     expect later_counts(higher, ["buyers", "weekly_only"]) == [1, 0]
     expect higher.json_at("plans.0.paying_later.median.weekly") == "130.00"
+  })
+}
+
+test "a taste for paying up front isn't flagged, even if weekly costs far less" with scenarios {
+  with_server(() => {
+    report = report_on(sign_up("ann"), Plan { ..readme_lights(), weeks: 1 }, ["UU DD UU"])
+    expect later_counts(report, ["buyers"]) == [1] and not report.contains(`"median"`)
+    expect fields_at(report, "plans.0.paying_later.steps.0.premium", ["extra", "extra_percent"])
+      == ["-890.00", "-89.00"]
   })
 }
 

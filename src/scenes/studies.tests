@@ -1,7 +1,8 @@
 // Creating a study, and showing it.
 import codec
+import json
 import sha256
-import server/scenarios { anonymous }
+import server/scenarios { anonymous, Reply, TestClient }
 import ../main { with_server }
 import ../samples { fridge, lights, readme_lights }
 import ./helpers {
@@ -18,6 +19,46 @@ test "a study needs an account, a name, a currency and a plan" with scenarios {
 
     created = ann.post("/studies", study_json("Kijiji"))
     expect created.status() == 201 and created.text_at("name") == "Kijiji"
+  })
+}
+
+// A plan as JSON, since a Plan can't hold what's over its limits. `prices` is how many are on its
+// first ladder.
+fn plan_json(number: Int = 1, weeks: Int = 10, prices: Size = 2, description: Size = 40) -> Text {
+  json.object()
+    .put("code", "plan-{number}")
+    .put("description", "a".repeat(description))
+    .put("weeks", weeks)
+    .put("up_front", List.filled_by(prices, step => 500 * (step + 1)))
+    .put("weekly", readme_lights().weekly)
+    .object(
+      "either",
+      json.object().put("up_front", 1000).put("weekly", readme_lights().either.weekly),
+    )
+    .finish()
+}
+
+fn post_plans(operator: TestClient, plans: [Text]) -> Reply {
+  with_key(operator)
+    .post("/studies", `{"name":"Kijiji","currency":"KES","plans":[` + plans.join(",") + "]}")
+}
+
+test "a study has limits on its plans, and on their weeks, prices and descriptions" with scenarios {
+  with_server(() => {
+    ann = sign_up("ann")
+    for plan in [
+      plan_json(weeks: 0),
+      plan_json(weeks: 521),
+      plan_json(prices: 21),
+      plan_json(description: 501),
+    ] {
+      expect post_plans(ann, [plan]).status() == 400
+    }
+
+    expect post_plans(ann, [plan_json(weeks: 520, prices: 20, description: 500)]).status() == 201
+    eleven = List.filled_by(11, number => plan_json(number))
+    expect post_plans(ann, eleven).status() == 400
+    expect post_plans(ann, eleven[..10]).status() == 201
   })
 }
 

@@ -78,12 +78,13 @@ test "tariffs refuse as the report does, then an unknown plan or group, then a b
   })
 }
 
-// Closes the server's first study, in which a household that says yes to everything draws each of
-// these rows. Returns its path, and their codes. It picks them by the seed on the server's disk.
-fn closed_on_rows(operator: TestClient, rows: [Int]) -> (Text, List<Text>) {
-  study = create_study(operator, [readme_lights()])
-  saved = json.parse(scenarios.stored_rows("studies")[0].value)
-  seed = saved.at("row").at("lottery").at("seed").text()
+// Reads the seed of the server's first study from its disk.
+fn saved_seed() -> Text {
+  json.parse(scenarios.stored_rows("studies")[0].value).at("row").at("lottery").at("seed").text()
+}
+
+// Returns a code that draws each of these rows, in a study whose only plan is `readme_lights`.
+fn codes_on_rows(seed: Str, rows: [Int]) -> List<Text> {
   var codes = List<Text>(), number = 0
   for row in rows {
     while recipe(seed, "h{number}", [6]).1 != row { number += 1 }
@@ -91,6 +92,15 @@ fn closed_on_rows(operator: TestClient, rows: [Int]) -> (Text, List<Text>) {
     number += 1
   }
 
+  codes
+}
+
+// Closes the server's first study, in which a household that says yes to everything draws each of
+// these rows. Returns its path, and their codes.
+fn closed_on_rows(operator: TestClient, rows: [Int]) -> (Text, List<Text>) {
+  study = create_study(operator, [readme_lights()])
+  seed = saved_seed()
+  codes = codes_on_rows(seed, rows)
   for code in codes { _ = enroll_and_visit(operator, study, code, "UU WW WW") }
   expect close(operator, study).text_at("seed") == seed
   (study, codes)
@@ -180,5 +190,29 @@ test "a price needs an offer that's as dear, which may be from the third ladder"
     expect fields_at(tariffs, "weekly.prices", ["0.customers", "1.customers"])
       == [`{"low":10,"high":10}`, at_120]
     expect fields_at(tariffs, "weekly", ["cheapest", "most_profit"]) == ["60.00", most_profit]
+  })
+}
+
+test "take-up counts an offer from a contradicted yes, though `yes` doesn't" with scenarios {
+  row = each(2, 6)
+  with_server(() => {
+    ann = sign_up("ann")
+    study = create_study(ann, [readme_lights()])
+    codes = codes_on_rows(saved_seed(), [3, row])
+    _ = enroll_and_visit(ann, study, codes[0], "UU WW WW")
+    _ = enroll_and_visit(ann, study, codes[1], "DU WW WU")
+    _ = close_unfinished(ann, study)
+    paid = follow_up(ann, study, codes[1], true)
+    expect paid.json_at("contradicted") == "true"
+    expect fields_at(paid, "offer", ["pay", "price"]) == [`"up_front"`, "1000.00"]
+
+    tariffs = ann.get("{study}/tariffs/lights")
+    expect tariffs.int_at("up_front.follow_through.offers") == 1
+    for price in ["up_front.prices.0", "up_front.prices.1"] {
+      expect fields_at(tariffs, price, ["yes", "no", "unsure", "customers"])
+        == ["1", "0", "1", `{"low":1,"high":2}`]
+    }
+
+    expect fields_at(tariffs, "up_front", ["cheapest", "most_profit"]) == ["500.00", "1000.00"]
   })
 }

@@ -1,8 +1,9 @@
 // Recording a visit or a revisit, and listing them after closing.
+import json
 import tasks
 import server/scenarios { kill, start, TestClient, wait }
 import ../main { with_server }
-import ../samples { fridge, lights, readme_lights }
+import ../samples { choices, fridge, lights, readme_lights }
 import ./helpers {
   close, close_unfinished, create_study, enroll, enroll_as, hire, is_refused, remove, sign_up,
   study_with_household, visit,
@@ -87,6 +88,23 @@ test "a visit's other refusals come before that of its number" with scenarios {
   })
 }
 
+// A visit of "UU WW WW", with one more field that's sent just as it's written.
+fn visit_json_with(field: Str) -> Text {
+  "\{\"plan\":\"lights\",\"choices\":{json.encode(choices("UU WW WW"))},{field}}"
+}
+
+test "a visit's number has to be a 64-bit integer" with scenarios {
+  with_server(() => {
+    (ann, study) = study_with_household([readme_lights()])
+    path = "{study}/households/h1/visits"
+    for field in [`"number":1.5`, `"number":9223372036854775808`] {
+      expect ann.post(path, visit_json_with(field)).status() == 400
+    }
+
+    expect ann.post(path, visit_json_with(`"number":1`)).status() == 201
+  })
+}
+
 test "of flagged visits with one number at the same time, just one is saved" with scenarios {
   with_server(() => {
     (ann, study) = study_with_household()
@@ -158,6 +176,20 @@ test "a late visit that names its family isn't saved for its code's next one" wi
     expect ann.get("{study}/households/h7").text_at("plans.0.status") == "unanswered"
     own = visit(ann, study, "h7", "DD DD DD", number: 1, name: "Juma")
     expect own.status() == 201 and own.text_at("status") == "sealed"
+  })
+}
+
+test "a name is compared byte for byte, and a null one counts as none" with scenarios {
+  (composed, decomposed) = ("Jos\u{e9}", "Jose\u{301}")
+  with_server(() => {
+    ann = sign_up("ann")
+    study = create_study(ann, [readme_lights()])
+    expect enroll_as(ann, study, "h1", composed).status() == 201
+    expect is_refused(enroll_as(ann, study, "h1", decomposed), 409, "code_taken")
+    expect is_refused(visit(ann, study, "h1", "UU WW WW", name: decomposed), 409, "wrong_household")
+
+    nameless = ann.post("{study}/households/h1/visits", visit_json_with(`"name":null`))
+    expect nameless.status() == 201 and nameless.text_at("status") == "sealed"
   })
 }
 
