@@ -1,9 +1,22 @@
 // A household's choices on a plan's rows, and which of them contradict each other.
 import json { Json }
-import ./plans { Price, Row }
+import ./plans { Payment, Price, Row }
 
 pub type Choice = up_front | weekly | decline
 pub Choice is Json
+
+// The choice of a household that buys the plan, paying this way.
+pub fn choice_to_pay(way: Payment) -> Choice {
+  match way {
+    :up_front => :up_front
+    :weekly => :weekly
+  }
+}
+
+// The same, for claims. It's kept apart, so that they'd notice a slip in the code's.
+pub spec fn buying(way: Payment) -> Choice {
+  if way is :up_front { :up_front } else { :weekly }
+}
 
 // Returns none if the row doesn't offer that choice.
 pub fn price_of(row: Row, choice: Choice) -> Price? {

@@ -1,7 +1,7 @@
 // What a plan would earn at each price that households were asked. Unlike the report, this leaves
 // nobody out: a household whose answer is flagged or missing widens the range.
 import server/http
-import ./answers { Choice }
+import ./answers { buying, Choice }
 import ./draws { Outcome }
 import ./figures { Tally }
 import ./plans { Money, Payment, Plan, Price }
@@ -72,7 +72,7 @@ pub fn earnings(
 ) -> Earnings {
   require visits.size <= households
 
-  claim figures.is_true_tally(result.follow_through, outcomes, [buying(way)])
+  claim figures.is_true_tally(result.follow_through, outcomes, [way])
   claim result.prices.size == (if way is :up_front { plan.up_front } else { plan.weekly }).size
   claim every step, tariff in result.prices {
     as_dear = tally_as_dear(outcomes, way, tariff.price)
@@ -90,14 +90,14 @@ pub fn earnings(
     is_backed(result.cheapest, outcomes, way) and is_backed(result.most_profit, outcomes, way)
   }
 
-  (ladder, first_row, purchase) = match way {
-    :up_front => (plan.up_front, 0, Choice.up_front)
-    :weekly => (plan.weekly, plan.up_front.size, Choice.weekly)
+  (ladder, first_row) = match way {
+    :up_front => (plan.up_front, 0)
+    :weekly => (plan.weekly, plan.up_front.size)
   }
 
-  offers = figures.tally(outcomes, [purchase])
+  offers = figures.tally(outcomes, [way])
   prices = List.filled_by(ladder.size, step => {
-    yes = count_unflagged(visits, first_row + step, purchase)
+    yes = count_unflagged(visits, first_row + step, answers.choice_to_pay(way))
     no = count_unflagged(visits, first_row + step, :decline)
     unsure = households - yes - no
     as_dear = tally_as_dear(outcomes, way, ladder[step])
@@ -150,7 +150,7 @@ fn tally_as_dear(outcomes: [(Outcome, Bool?)], way: Payment, price: Price) -> Ta
 
   as_dear =
     outcomes.filter(it => it.0 is :up_front(offered) | :weekly(offered) and offered >= price)
-  figures.tally(as_dear, [if way is :up_front { :up_front } else { :weekly }])
+  figures.tally(as_dear, [way])
 }
 
 // Paying a low price is no evidence for a high one, so the low end also has to hold for the offers
@@ -194,10 +194,6 @@ fn profit_range(customers: Customers, margin: Money, fixed_cost: Price) -> Profi
 // The position among a plan's rows of a step on this way's own ladder.
 spec fn row_at(plan: Plan, way: Payment, step: Int) -> Int {
   if way is :up_front { step } else { plan.up_front.size + step }
-}
-
-spec fn buying(way: Payment) -> Choice {
-  if way is :up_front { :up_front } else { :weekly }
 }
 
 // Whether the tariff has its row's price, and counts each household once, by its answer there.
@@ -337,7 +333,7 @@ pub proof fn profit_stays_in_range(
   require step < (if way is :up_front { plan.up_front } else { plan.weekly }).size
   require buyers >= uncontradicted(plan, visits, row_at(plan, way, step), buying(way))
   require buyers <= households - uncontradicted(plan, visits, row_at(plan, way, step), :decline)
-  require is_possible_take_up(part, whole, figures.tally(outcomes, [buying(way)]), assumed.take_up)
+  require is_possible_take_up(part, whole, figures.tally(outcomes, [way]), assumed.take_up)
 
   claim if earnings(plan, way, visits, households, outcomes, assumed) returns earned {
     tariff = earned.prices[step]

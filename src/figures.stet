@@ -1,9 +1,9 @@
 // The figures of the operator's report. Demand and premiums come from counting the choices on rows
 // that households were really asked, so no price is ever estimated, and they leave a flagged visit
 // out whole.
-import ./answers { Choice }
+import ./answers { buying, Choice }
 import ./draws { Outcome }
-import ./plans { Money, Plan, Price, Row }
+import ./plans { Money, Payment, Plan, Price, Row }
 import ./sheets { Visit }
 
 pub type Share = Decimal(4)
@@ -65,19 +65,19 @@ pub fn demand(plan: Plan, visits: [Visit]) -> Demand {
   }
 }
 
-fn curve(prices: [Price], visits: [Visit], first_row: Int, payment: Choice) -> List<Point> {
+fn curve(prices: [Price], visits: [Visit], first_row: Int, way: Payment) -> List<Point> {
   List.filled_by(prices.size, step => {
-    buyers = count_choosing(visits, first_row + step, payment)
+    buyers = count_choosing(visits, first_row + step, answers.choice_to_pay(way))
     Point { price: prices[step], buyers, share: share(buyers, count_sealed(visits)) }
   })
 }
 
 // Whether the point has the price on row `at`, and counts just the unflagged households that chose
 // to pay it there, as a number and as a share of all the unflagged ones.
-spec fn is_true_point(point: Point, plan: Plan, visits: [Visit], at: Int, payment: Choice) -> Bool {
+spec fn is_true_point(point: Point, plan: Plan, visits: [Visit], at: Int, way: Payment) -> Bool {
   plan.rows().get(at) is some(row)
-    and answers.price_of(row, payment) == point.price
-    and point.buyers == stated(visits, at, payment)
+    and answers.price_of(row, buying(way)) == point.price
+    and point.buyers == stated(visits, at, buying(way))
     and is_share(point.share, point.buyers, unflagged(visits))
 }
 
@@ -256,7 +256,7 @@ pub fn follow_through(outcomes: [(Outcome, Bool?)]) -> FollowThrough {
   }
 }
 
-pub fn tally(outcomes: [(Outcome, Bool?)], ways: [Choice]) -> Tally {
+pub fn tally(outcomes: [(Outcome, Bool?)], ways: [Payment]) -> Tally {
   claim is_true_tally(result, outcomes, ways)
 
   offers = outcomes.filter(
@@ -274,7 +274,7 @@ pub fn tally(outcomes: [(Outcome, Bool?)], ways: [Choice]) -> Tally {
 }
 
 // Whether the tally counts just the offers that are paid in one of these ways.
-pub spec fn is_true_tally(given: Tally, outcomes: [(Outcome, Bool?)], ways: [Choice]) -> Bool {
+pub spec fn is_true_tally(given: Tally, outcomes: [(Outcome, Bool?)], ways: [Payment]) -> Bool {
   given.offers == outcomes.count(it => is_paid_by(it.0, ways))
     and given.followed_through == outcomes.count(it => is_paid_by(it.0, ways) and it.1 == true)
     and given.did_not == outcomes.count(it => is_paid_by(it.0, ways) and it.1 == false)
@@ -282,7 +282,7 @@ pub spec fn is_true_tally(given: Tally, outcomes: [(Outcome, Bool?)], ways: [Cho
     and is_share(given.share, given.followed_through, given.offers)
 }
 
-spec fn is_paid_by(outcome: Outcome, ways: [Choice]) -> Bool {
+spec fn is_paid_by(outcome: Outcome, ways: [Payment]) -> Bool {
   match outcome {
     :up_front(_) => ways.has(:up_front)
     :weekly(_) => ways.has(:weekly)
@@ -340,22 +340,21 @@ pub proof fn demand_never_rises(plan: Plan, visits: [Visit], step: Size) {
   }
 }
 
-proof fn cheaper_row_sells_as_many(plan: Plan, visits: [Visit], at: Size, payment: Choice) {
+proof fn cheaper_row_sells_as_many(plan: Plan, visits: [Visit], at: Size, way: Payment) {
   require every visit in visits { visit.is_true_to(plan) }
-  require at + 1 < plan.rows().size, is_next_step(plan.rows()[at], plan.rows()[at + 1], payment)
+  require at + 1 < plan.rows().size, is_next_step(plan.rows()[at], plan.rows()[at + 1], way)
 
-  claim stated(visits, at + 1, payment) <= stated(visits, at, payment)
+  claim stated(visits, at + 1, buying(way)) <= stated(visits, at, buying(way))
 }
 
 // Whether `row` offers just this way to pay, and `next` offers it at a higher price.
-spec fn is_next_step(row: Row, next: Row, payment: Choice) -> Bool {
-  match payment {
+spec fn is_next_step(row: Row, next: Row, way: Payment) -> Bool {
+  match way {
     :up_front => row.weekly is none
       and row.up_front is some(low)
       and next.up_front is some(high)
       and low < high
     :weekly =>
       row.up_front is none and row.weekly is some(low) and next.weekly is some(high) and low < high
-    :decline => false
   }
 }
