@@ -14,6 +14,9 @@ pub fn Draw.is_offer(self) -> Bool { @outcome is :up_front(_) | :weekly(_) }
 // Whether a household that had an offer paid the price up front, or made its first weekly payment.
 pub data FollowUp { followed_through: Bool, recorded_by: Text, recorded_at: Moment }
 
+// What came of a household's draw. `followed_through` is none until an offer is followed up.
+pub data DrawResult { outcome: Outcome, followed_through: Bool? = none }
+
 // `sheet` is the household's, for the plan that was drawn. Only its choice on the drawn row decides
 // the outcome, so there's nothing to gain by shading the others.
 pub fn draw_at(plans: Plans, place: Place, sheet: Sheet?) -> Draw {

@@ -2,7 +2,7 @@
 // nobody out: a household whose answer is flagged or missing widens the range.
 import server/http
 import ./answers { buying, Choice }
-import ./draws { Outcome }
+import ./draws { DrawResult, Outcome }
 import ./figures { Tally }
 import ./plans { Money, Payment, Plan, Price }
 import ./sheets { Visit }
@@ -61,21 +61,21 @@ pub data Earnings {
 }
 
 // `visits` has the latest for the plan of each of the `households` that has answered it, and
-// `outcomes` has those of their draws that fell on the plan, with whether each followed through.
+// `results` has those of their draws that fell on the plan.
 pub fn earnings(
   plan: Plan,
   way: Payment,
   visits: [Visit],
   households: Int,
-  outcomes: [(Outcome, Bool?)],
+  results: [DrawResult],
   assumed: Assumptions,
 ) -> Earnings {
   require visits.size <= households
 
-  claim figures.is_true_tally(result.follow_through, outcomes, [way])
+  claim figures.is_true_tally(result.follow_through, results, [way])
   claim result.prices.size == (if way is :up_front { plan.up_front } else { plan.weekly }).size
   claim every step, tariff in result.prices {
-    as_dear = tally_as_dear(outcomes, way, tariff.price)
+    as_dear = tally_as_dear(results, way, tariff.price)
     tariff.counts_row(plan, way, step, visits, households)
       and tariff.customers.are_from(
         tariff.yes, tariff.unsure, result.follow_through, as_dear, assumed.take_up,
@@ -87,7 +87,7 @@ pub fn earnings(
   claim is_cheapest(result.cheapest, result.prices)
   claim is_most_profit(result.most_profit, result.prices)
   claim if assumed.take_up is none {
-    is_backed(result.cheapest, outcomes, way) and is_backed(result.most_profit, outcomes, way)
+    is_backed(result.cheapest, results, way) and is_backed(result.most_profit, results, way)
   }
 
   (ladder, first_row) = match way {
@@ -95,12 +95,12 @@ pub fn earnings(
     :weekly => (plan.weekly, plan.up_front.size)
   }
 
-  offers = figures.tally(outcomes, [way])
+  offers = figures.tally(results, [way])
   prices = List.filled_by(ladder.size, step => {
     yes = count_unflagged(visits, first_row + step, answers.choice_to_pay(way))
     no = count_unflagged(visits, first_row + step, :decline)
     unsure = households - yes - no
-    as_dear = tally_as_dear(outcomes, way, ladder[step])
+    as_dear = tally_as_dear(results, way, ladder[step])
     customers = customer_range(yes, unsure, offers, as_dear, assumed.take_up)
     margin = income(plan, way, ladder[step], assumed.repaid) - assumed.cost
     profit = profit_range(customers, margin, assumed.fixed_cost)
@@ -110,7 +110,7 @@ pub fn earnings(
   // A price that's sure of a customer has been paid.
   prove every tariff in prices {
     if assumed.take_up is none and tariff.customers.low > 0 {
-      is_backed(tariff.price, outcomes, way)
+      is_backed(tariff.price, results, way)
     }
   }
 
@@ -143,13 +143,13 @@ fn count_unflagged(visits: [Visit], at: Size, choice: Choice) -> Int {
 }
 
 // Tallies the offers that are paid this way, at this price or higher.
-fn tally_as_dear(outcomes: [(Outcome, Bool?)], way: Payment, price: Price) -> Tally {
-  claim result.offers == outcomes.count(it => is_as_dear(it.0, way, price))
+fn tally_as_dear(results: [DrawResult], way: Payment, price: Price) -> Tally {
+  claim result.offers == results.count(it => is_as_dear(it.outcome, way, price))
   claim result.followed_through
-    == outcomes.count(it => is_as_dear(it.0, way, price) and it.1 == true)
+    == results.count(it => is_as_dear(it.outcome, way, price) and it.followed_through == true)
 
   as_dear =
-    outcomes.filter(it => it.0 is :up_front(offered) | :weekly(offered) and offered >= price)
+    results.filter(it => it.outcome is :up_front(offered) | :weekly(offered) and offered >= price)
   figures.tally(as_dear, [way])
 }
 
@@ -307,9 +307,11 @@ spec fn is_most_profit(suggested: Price?, prices: [Tariff]) -> Bool {
 }
 
 // Whether someone followed through at the suggested price or higher, paying this way.
-pub spec fn is_backed(suggested: Price?, outcomes: [(Outcome, Bool?)], way: Payment) -> Bool {
+pub spec fn is_backed(suggested: Price?, results: [DrawResult], way: Payment) -> Bool {
   price = suggested else return true
-  any it in outcomes { is_as_dear(it.0, way, price) and it.1 == true }
+  any it in results {
+    is_as_dear(it.outcome, way, price) and it.followed_through == true
+  }
 }
 
 // The next two say what would hurt the operator. They go by the answers, and not by the counts, the
@@ -322,7 +324,7 @@ pub proof fn profit_stays_in_range(
   way: Payment,
   visits: [Visit],
   households: Int,
-  outcomes: [(Outcome, Bool?)],
+  results: [DrawResult],
   assumed: Assumptions,
   step: Size,
   buyers: Int,
@@ -333,9 +335,9 @@ pub proof fn profit_stays_in_range(
   require step < (if way is :up_front { plan.up_front } else { plan.weekly }).size
   require buyers >= uncontradicted(plan, visits, row_at(plan, way, step), buying(way))
   require buyers <= households - uncontradicted(plan, visits, row_at(plan, way, step), :decline)
-  require is_possible_take_up(part, whole, figures.tally(outcomes, [way]), assumed.take_up)
+  require is_possible_take_up(part, whole, figures.tally(results, [way]), assumed.take_up)
 
-  claim if earnings(plan, way, visits, households, outcomes, assumed) returns earned {
+  claim if earnings(plan, way, visits, households, results, assumed) returns earned {
     tariff = earned.prices[step]
     tariff.profit.low.units * whole
       <= buyers * part * tariff.margin.units - assumed.fixed_cost.units * whole
@@ -345,9 +347,9 @@ pub proof fn profit_stays_in_range(
   at = row_at(plan, way, step)
   flags_mark_contradictions(plan, visits, at, buying(way))
   flags_mark_contradictions(plan, visits, at, :decline)
-  if earnings(plan, way, visits, households, outcomes, assumed) returns earned {
+  if earnings(plan, way, visits, households, results, assumed) returns earned {
     tariff = earned.prices[step]
-    as_dear = tally_as_dear(outcomes, way, tariff.price)
+    as_dear = tally_as_dear(results, way, tariff.price)
     customers_stay_in_range(
       tariff, earned.follow_through, as_dear, assumed.take_up, buyers, part, whole,
     )
@@ -362,13 +364,13 @@ pub proof fn suggestion_rests_on_uncontradicted_answers(
   way: Payment,
   visits: [Visit],
   households: Int,
-  outcomes: [(Outcome, Bool?)],
+  results: [DrawResult],
   assumed: Assumptions,
   price: Price,
 ) {
   require visits.size <= households, every visit in visits { visit.is_true_to(plan) }
 
-  claim if earnings(plan, way, visits, households, outcomes, assumed) returns earned {
+  claim if earnings(plan, way, visits, households, results, assumed) returns earned {
     if earned.cheapest == price or earned.most_profit == price {
       any step, tariff in earned.prices {
         sure = uncontradicted(plan, visits, row_at(plan, way, step), buying(way))
@@ -381,7 +383,7 @@ pub proof fn suggestion_rests_on_uncontradicted_answers(
     }
   }
 
-  if earnings(plan, way, visits, households, outcomes, assumed) returns earned {
+  if earnings(plan, way, visits, households, results, assumed) returns earned {
     prove every step, tariff in earned.prices {
       if may_suggest(tariff) {
         tariff.yes == uncontradicted(plan, visits, row_at(plan, way, step), buying(way))
@@ -390,7 +392,7 @@ pub proof fn suggestion_rests_on_uncontradicted_answers(
       }
     } by {
       flags_mark_contradictions(plan, visits, row_at(plan, way, step), buying(way))
-      as_dear = tally_as_dear(outcomes, way, tariff.price)
+      as_dear = tally_as_dear(results, way, tariff.price)
       yeses_cover_a_safe_price(tariff, earned.follow_through, as_dear, assumed)
     }
   }

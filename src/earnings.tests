@@ -1,18 +1,18 @@
 import ./samples { readme_lights }
 
 fn offers_at(
-  offer: Outcome,
+  outcome: Outcome,
   followed_through: Size,
   did_not: Size,
   pending: Size,
-) -> List<(Outcome, Bool?)> {
-  List.filled(followed_through, (offer, some(true)))
-    + List.filled(did_not, (offer, some(false)))
-    + List.filled(pending, (offer, none))
+) -> List<DrawResult> {
+  List.filled(followed_through, DrawResult { outcome, followed_through: true })
+    + List.filled(did_not, DrawResult { outcome, followed_through: false })
+    + List.filled(pending, DrawResult { outcome })
 }
 
 // These are all at the highest price up front, so they count for every price.
-fn top_offers(followed_through: Size, did_not: Size, pending: Size) -> List<(Outcome, Bool?)> {
+fn top_offers(followed_through: Size, did_not: Size, pending: Size) -> List<DrawResult> {
   offers_at(:up_front(1000), followed_through, did_not, pending)
 }
 
@@ -67,7 +67,7 @@ test "customers are rounded down at the low end, and up at the high end" {
 
 fn all_say_yes(
   households: Int,
-  offers: [(Outcome, Bool?)],
+  offers: [DrawResult],
   assumed: Assumptions = Assumptions {},
 ) -> Earnings {
   visits = List.filled(households, samples.visit("UU WW WW", readme_lights()))

@@ -2,7 +2,7 @@
 // that households were really asked, so no price is ever estimated, and they leave a flagged visit
 // out whole.
 import ./answers { buying, Choice }
-import ./draws { Outcome }
+import ./draws { DrawResult, Outcome }
 import ./plans { Money, Payment, Plan, Price, Row }
 import ./sheets { Visit }
 
@@ -243,41 +243,43 @@ spec fn has_half(step: PremiumStep, buyers: Int) -> Bool {
 pub data Tally { offers: Int, followed_through: Int, did_not: Int, pending: Int, share: Share? }
 pub data FollowThrough { all: Tally, up_front: Tally, weekly: Tally }
 
-// Each household's outcome comes with whether it followed through, if that's known yet.
-pub fn follow_through(outcomes: [(Outcome, Bool?)]) -> FollowThrough {
-  claim is_true_tally(result.all, outcomes, [:up_front, :weekly])
-  claim is_true_tally(result.up_front, outcomes, [:up_front])
-  claim is_true_tally(result.weekly, outcomes, [:weekly])
+// `results` has one for each household.
+pub fn follow_through(results: [DrawResult]) -> FollowThrough {
+  claim is_true_tally(result.all, results, [:up_front, :weekly])
+  claim is_true_tally(result.up_front, results, [:up_front])
+  claim is_true_tally(result.weekly, results, [:weekly])
 
   FollowThrough {
-    all: tally(outcomes, [:up_front, :weekly]),
-    up_front: tally(outcomes, [:up_front]),
-    weekly: tally(outcomes, [:weekly]),
+    all: tally(results, [:up_front, :weekly]),
+    up_front: tally(results, [:up_front]),
+    weekly: tally(results, [:weekly]),
   }
 }
 
-pub fn tally(outcomes: [(Outcome, Bool?)], ways: [Payment]) -> Tally {
-  claim is_true_tally(result, outcomes, ways)
+pub fn tally(results: [DrawResult], ways: [Payment]) -> Tally {
+  claim is_true_tally(result, results, ways)
 
-  offers = outcomes.filter(
-    it => (it.0 is :up_front(_) and ways.has(:up_front))
-      or (it.0 is :weekly(_) and ways.has(:weekly))
+  offers = results.filter(
+    it => (it.outcome is :up_front(_) and ways.has(:up_front))
+      or (it.outcome is :weekly(_) and ways.has(:weekly))
   )
-  followed_through = offers.count(it => it.1 == true)
+  followed_through = offers.count(it => it.followed_through == true)
   Tally {
     offers: offers.size,
     followed_through,
-    did_not: offers.count(it => it.1 == false),
-    pending: offers.count(it => it.1 is none),
+    did_not: offers.count(it => it.followed_through == false),
+    pending: offers.count(it => it.followed_through is none),
     share: share(followed_through, offers.size),
   }
 }
 
 // Whether the tally counts just the offers that are paid in one of these ways.
-pub spec fn is_true_tally(given: Tally, outcomes: [(Outcome, Bool?)], ways: [Payment]) -> Bool {
-  given.offers == outcomes.count(it => is_paid_by(it.0, ways))
-    and given.followed_through == outcomes.count(it => is_paid_by(it.0, ways) and it.1 == true)
-    and given.did_not == outcomes.count(it => is_paid_by(it.0, ways) and it.1 == false)
+pub spec fn is_true_tally(given: Tally, results: [DrawResult], ways: [Payment]) -> Bool {
+  given.offers == results.count(it => is_paid_by(it.outcome, ways))
+    and given.followed_through
+      == results.count(it => is_paid_by(it.outcome, ways) and it.followed_through == true)
+    and given.did_not
+      == results.count(it => is_paid_by(it.outcome, ways) and it.followed_through == false)
     and given.pending == given.offers - given.followed_through - given.did_not
     and is_share(given.share, given.followed_through, given.offers)
 }

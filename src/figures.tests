@@ -76,13 +76,13 @@ test "a premium may be a discount, or be over a price of nothing" {
 
 test "the share who followed through is of those who had an offer" {
   figures = follow_through([
-    (:up_front(500), true),
-    (:up_front(1000), false),
-    (:weekly(60), true),
-    (:weekly(60), true),
-    (:weekly(110), none),
-    (:declined, none),
-    (:unanswered, none),
+    DrawResult { outcome: :up_front(500), followed_through: true },
+    DrawResult { outcome: :up_front(1000), followed_through: false },
+    DrawResult { outcome: :weekly(60), followed_through: true },
+    DrawResult { outcome: :weekly(60), followed_through: true },
+    DrawResult { outcome: :weekly(110) },
+    DrawResult { outcome: :declined },
+    DrawResult { outcome: :unanswered },
   ])
 
   expect figures.all == Tally { offers: 5, followed_through: 3, did_not: 1, pending: 1, share: 0.6 }
@@ -90,5 +90,5 @@ test "the share who followed through is of those who had an offer" {
     == Tally { offers: 2, followed_through: 1, did_not: 1, pending: 0, share: 0.5 }
   expect figures.weekly
     == Tally { offers: 3, followed_through: 2, did_not: 0, pending: 1, share: 0.6667 }
-  expect follow_through([(:declined, none)]).all.share is none
+  expect follow_through([DrawResult { outcome: :declined }]).all.share is none
 }

@@ -4,7 +4,7 @@ import json { Json }
 import server/http { Request, SignedIn }
 import server/verbs { Verbs }
 import ./access { Viewer }
-import ./draws { Outcome }
+import ./draws { DrawResult, Outcome }
 import ./figures { Demand, FollowThrough, PayingLater }
 import ./plans { Plan }
 import ./queries
@@ -106,7 +106,7 @@ fn gather(state: State, viewer: Viewer, households: [(Text, Text)]) -> Report {
     currency: viewer.study.currency,
     households: households.size,
     plans,
-    follow_through: figures.follow_through(outcomes(state, viewer, households)),
+    follow_through: figures.follow_through(draw_results(state, viewer, households)),
   }
 }
 
@@ -115,7 +115,7 @@ spec fn Report.is_made_from(self, state: State, study: Study, keys: [(Text, Text
     and @currency == study.currency
     and @households == keys.size
     and @plans.size == study.plans.size
-    and @follow_through == figures.follow_through(saved_outcomes(state, keys))
+    and @follow_through == figures.follow_through(saved_results(state, keys))
     and every i, plan in study.plans {
       @plans[i].is_made_from(plan, saved_visits(state, keys, plan.code), keys.size)
     }
@@ -172,27 +172,21 @@ pub spec fn saved_visits(state: State, households: [(Text, Text)], plan: Str) ->
   households.filter_map(key => peek(state.sheets.row((key.0, key.1, plan)))?.latest)
 }
 
-pub fn outcomes(
-  state: State,
-  viewer: Viewer,
-  households: [(Text, Text)],
-) -> List<(Outcome, Bool?)> {
+pub fn draw_results(state: State, viewer: Viewer, households: [(Text, Text)]) -> List<DrawResult> {
   proved require every key in households { key.0 == viewer.study_id() }
 
-  claim result == saved_outcomes(state, households)
+  claim result == saved_results(state, households)
 
   households.map(key => {
     draw = viewer.draw(state.draws.get(key) else panic("closing draws for every household"))
-    (draw.outcome, viewer.followed_through(state, key.1))
+    DrawResult { outcome: draw.outcome, followed_through: viewer.followed_through(state, key.1) }
   })
 }
 
 // Each household's outcome, and the last word on whether it followed through.
-pub spec fn saved_outcomes(state: State, households: [(Text, Text)]) -> [(Outcome, Bool?)] {
-  households.map(
-    key => (
-      peek(state.draws.row(key))?.outcome else Outcome.unanswered,
-      peek(state.follow_ups.row(key))?.followed_through,
-    )
-  )
+pub spec fn saved_results(state: State, households: [(Text, Text)]) -> [DrawResult] {
+  households.map(key => DrawResult {
+    outcome: peek(state.draws.row(key))?.outcome else Outcome.unanswered,
+    followed_through: peek(state.follow_ups.row(key))?.followed_through,
+  })
 }

@@ -83,9 +83,9 @@ fn gather(
 
   visits = report.latest_visits(state, viewer, households, plan.code)
   drawn = drawn_for(state, viewer, households, plan.code)
-  outcomes = report.outcomes(state, viewer, drawn)
+  results = report.draw_results(state, viewer, drawn)
   prove every way: Payment, suggested: Price? {
-    if earnings.is_backed(suggested, outcomes, way) {
+    if earnings.is_backed(suggested, results, way) {
       was_paid(state, viewer.study, households, plan.code, way, suggested)
     }
   }
@@ -93,8 +93,8 @@ fn gather(
   TariffsView {
     plan: plan.code,
     households: households.size,
-    up_front: earnings.earnings(plan, :up_front, visits, households.size, outcomes, assumed),
-    weekly: earnings.earnings(plan, :weekly, visits, households.size, outcomes, assumed),
+    up_front: earnings.earnings(plan, :up_front, visits, households.size, results, assumed),
+    weekly: earnings.earnings(plan, :weekly, visits, households.size, results, assumed),
   }
 }
 
@@ -108,11 +108,11 @@ spec fn TariffsView.is_made_from(
 ) -> Bool {
   visits = report.saved_visits(state, keys, plan.code)
   drawn = saved_drawn_for(state, study, keys, plan.code)
-  outcomes = report.saved_outcomes(state, drawn)
+  results = report.saved_results(state, drawn)
   @plan == plan.code
     and @households == keys.size
-    and @up_front == earnings.earnings(plan, :up_front, visits, keys.size, outcomes, assumed)
-    and @weekly == earnings.earnings(plan, :weekly, visits, keys.size, outcomes, assumed)
+    and @up_front == earnings.earnings(plan, :up_front, visits, keys.size, results, assumed)
+    and @weekly == earnings.earnings(plan, :weekly, visits, keys.size, results, assumed)
 }
 
 spec fn TariffsView.suggests_only_what_was_paid(
