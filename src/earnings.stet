@@ -3,7 +3,7 @@
 import server/http
 import ./answers { buying, Choice }
 import ./draws { DrawResult, Outcome }
-import ./figures { Tally }
+import ./figures { row_at, Tally }
 import ./plans { Money, Payment, Plan, Price }
 import ./sheets { Visit }
 
@@ -90,11 +90,8 @@ pub fn earnings(
     is_backed(result.cheapest, results, way) and is_backed(result.most_profit, results, way)
   }
 
-  (ladder, first_row) = match way {
-    :up_front => (plan.up_front, 0)
-    :weekly => (plan.weekly, plan.up_front.size)
-  }
-
+  ladder = plan.ladder(way)
+  first_row = plan.ladder_start(way)
   offers = figures.tally(results, [way])
   prices = List.filled_by(ladder.size, step => {
     yes = count_unflagged(visits, first_row + step, answers.choice_to_pay(way))
@@ -189,11 +186,6 @@ fn profit_range(customers: Customers, margin: Money, fixed_cost: Price) -> Profi
   with_fewest = margin * customers.low - fixed_cost
   with_most = margin * customers.high - fixed_cost
   Profit { low: min(with_fewest, with_most), high: max(with_fewest, with_most) }
-}
-
-// The position among a plan's rows of a step on this way's own ladder.
-spec fn row_at(plan: Plan, way: Payment, step: Int) -> Int {
-  if way is :up_front { step } else { plan.up_front.size + step }
 }
 
 // Whether the tariff has its row's price, and counts each household once, by its answer there.

@@ -51,30 +51,31 @@ pub data Demand { up_front: List<Point>, weekly: List<Point> }
 // `visits` has each household's latest for the plan.
 pub fn demand(plan: Plan, visits: [Visit]) -> Demand {
   claim result.up_front.size == plan.up_front.size and result.weekly.size == plan.weekly.size
-  claim every i in 0..plan.up_front.size {
-    is_true_point(result.up_front[i], plan, visits, i, :up_front)
-  }
+  claim every step, point in result.up_front { is_true_point(point, plan, :up_front, step, visits) }
+  claim every step, point in result.weekly { is_true_point(point, plan, :weekly, step, visits) }
 
-  claim every i in 0..plan.weekly.size {
-    is_true_point(result.weekly[i], plan, visits, plan.up_front.size + i, :weekly)
-  }
-
-  Demand {
-    up_front: curve(plan.up_front, visits, 0, :up_front),
-    weekly: curve(plan.weekly, visits, plan.up_front.size, :weekly),
-  }
+  Demand { up_front: curve(plan, :up_front, visits), weekly: curve(plan, :weekly, visits) }
 }
 
-fn curve(prices: [Price], visits: [Visit], first_row: Int, way: Payment) -> List<Point> {
+fn curve(plan: Plan, way: Payment, visits: [Visit]) -> List<Point> {
+  prices = plan.ladder(way)
+  first_row = plan.ladder_start(way)
   List.filled_by(prices.size, step => {
     buyers = count_choosing(visits, first_row + step, answers.choice_to_pay(way))
     Point { price: prices[step], buyers, share: share(buyers, count_sealed(visits)) }
   })
 }
 
-// Whether the point has the price on row `at`, and counts just the unflagged households that chose
+// The position among a plan's rows of a step on this way's own ladder. Claims work this out for
+// themselves, so that they'd notice a slip in `Plan.ladder_start`.
+pub spec fn row_at(plan: Plan, way: Payment, step: Int) -> Int {
+  if way is :up_front { step } else { plan.up_front.size + step }
+}
+
+// Whether the point has the price on its row, and counts just the unflagged households that chose
 // to pay it there, as a number and as a share of all the unflagged ones.
-spec fn is_true_point(point: Point, plan: Plan, visits: [Visit], at: Int, way: Payment) -> Bool {
+spec fn is_true_point(point: Point, plan: Plan, way: Payment, step: Int, visits: [Visit]) -> Bool {
+  at = row_at(plan, way, step)
   plan.rows().get(at) is some(row)
     and answers.price_of(row, buying(way)) == point.price
     and point.buyers == stated(visits, at, buying(way))
@@ -164,7 +165,7 @@ pub fn paying_later(plan: Plan, visits: [Visit]) -> PayingLater {
 
   claim result.median_is_top_step == has_half(result.steps[result.steps.size - 1], result.buyers)
 
-  first_row = plan.up_front.size + plan.weekly.size
+  first_row = plan.either_start()
   rows = plan.rows()
   buyers = visits.filter(
     visit => visit.flagged.is_empty() and not turns_down(rows, visit.choices, plan.either.up_front)
@@ -336,9 +337,12 @@ pub proof fn demand_never_rises(plan: Plan, visits: [Visit], step: Size) {
     demand(plan, visits).weekly[step + 1].buyers <= demand(plan, visits).weekly[step].buyers
   }
 
-  if step + 1 < plan.up_front.size { cheaper_row_sells_as_many(plan, visits, step, :up_front) }
+  if step + 1 < plan.up_front.size {
+    cheaper_row_sells_as_many(plan, visits, row_at(plan, :up_front, step), :up_front)
+  }
+
   if step + 1 < plan.weekly.size {
-    cheaper_row_sells_as_many(plan, visits, plan.up_front.size + step, :weekly)
+    cheaper_row_sells_as_many(plan, visits, row_at(plan, :weekly, step), :weekly)
   }
 }
 

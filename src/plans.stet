@@ -57,6 +57,25 @@ pub fn Plan.rows(self) -> List<Row> {
     + @either.weekly.map(price => Row { up_front: @either.up_front, weekly: price })
 }
 
+// The prices on the ladder that offers just this way to pay.
+pub fn Plan.ladder(self, way: Payment) -> read Ladder {
+  match way {
+    :up_front => @up_front
+    :weekly => @weekly
+  }
+}
+
+// The position in `rows` at which that ladder begins.
+pub fn Plan.ladder_start(self, way: Payment) -> Size {
+  match way {
+    :up_front => 0
+    :weekly => @up_front.size
+  }
+}
+
+// The position in `rows` at which the ladder that offers both ways begins.
+pub fn Plan.either_start(self) -> Size { @up_front.size + @weekly.size }
+
 // A row as clients see it. They count rows from 1.
 pub data RowView is Json { row: Int, up_front: Price?, weekly: Price? }
 
