@@ -21,19 +21,6 @@ pub data Assumptions {
 
 pub Assumptions is http.Query { null_is_none = false }
 
-// The least and the most that follow through, as fractions, so that neither is rounded.
-data TakeUp { low: Int, high: Int, out_of: Int } where 0 <= low <= high <= out_of and out_of > 0
-
-fn take_up(offers: Tally, assumed: Percentage?) -> TakeUp {
-  if assumed is some(percent) { return TakeUp { low: percent, high: percent, out_of: 100 } }
-  if offers.offers == 0 { return TakeUp { low: 0, high: 1, out_of: 1 } }
-  TakeUp {
-    low: offers.followed_through,
-    high: offers.followed_through + offers.pending,
-    out_of: offers.offers,
-  }
-}
-
 pub data Customers { low: Int, high: Int } where low <= high
 pub data Profit { low: Money, high: Money }
 
@@ -92,13 +79,14 @@ pub fn earnings(
 
   ladder = plan.ladder(way)
   first_row = plan.ladder_start(way)
-  offers = figures.tally(results, [way])
+  overall = figures.tally(results, [way])
   prices = List.filled_by(ladder.size, step => {
     yes = count_unflagged(visits, first_row + step, answers.choice_to_pay(way))
     no = count_unflagged(visits, first_row + step, :decline)
     unsure = households - yes - no
     as_dear = tally_as_dear(results, way, ladder[step])
-    customers = customer_range(yes, unsure, offers, as_dear, assumed.take_up)
+    customers = customer_range(yes, unsure, take_up(overall, as_dear, assumed.take_up))
+    proof customers_follow_the_tallies(yes, unsure, overall, as_dear, assumed.take_up)
     margin = income(plan, way, ladder[step], assumed.repaid) - assumed.cost
     profit = profit_range(customers, margin, assumed.fixed_cost)
     Tariff { price: ladder[step], yes, no, unsure, customers, margin, profit }
@@ -112,7 +100,7 @@ pub fn earnings(
   }
 
   Earnings {
-    follow_through: offers,
+    follow_through: overall,
     cheapest: cheapest(prices),
     most_profit: most_profit(prices),
     prices,
@@ -139,6 +127,44 @@ fn count_unflagged(visits: [Visit], at: Size, choice: Choice) -> Int {
   visits.count(visit => not visit.flagged.has(at) and visit.choices[at] == choice)
 }
 
+// Unlike a `Share`, this isn't rounded.
+data Fraction { part: Int, whole: Int } where 0 <= part <= whole and whole > 0
+
+const nobody = Fraction { part: 0, whole: 1 }
+const everybody = Fraction { part: 1, whole: 1 }
+
+fn smaller(one: Fraction, other: Fraction) -> Fraction {
+  if one.part * other.whole <= other.part * one.whole { one } else { other }
+}
+
+// Of those who would buy at one price, the least and the most that follow through.
+data TakeUp { low: Fraction, high: Fraction }
+
+// The whole rule for one price's take-up. `overall` tallies the plan's offers that are paid this
+// way, and `as_dear` those of them that are at this price or higher.
+fn take_up(overall: Tally, as_dear: Tally, assumed: Percentage?) -> TakeUp {
+  if assumed is some(percent) {
+    given = Fraction { part: percent, whole: 100 }
+    return TakeUp { low: given, high: given }
+  }
+
+  if overall.offers == 0 { return TakeUp { low: nobody, high: everybody } }
+
+  // Paying a low price is no evidence for a high one, so the low end has to hold of both tallies.
+  low = if as_dear.offers == 0 {
+    nobody
+  } else {
+    smaller(
+      Fraction { part: overall.followed_through, whole: overall.offers },
+      Fraction { part: as_dear.followed_through, whole: as_dear.offers },
+    )
+  }
+
+  // Any offer that's pending may still be followed through.
+  high = Fraction { part: overall.followed_through + overall.pending, whole: overall.offers }
+  TakeUp { low, high }
+}
+
 // Tallies the offers that are paid this way, at this price or higher.
 fn tally_as_dear(results: [DrawResult], way: Payment, price: Price) -> Tally {
   claim result.offers == results.count(it => is_as_dear(it.outcome, way, price))
@@ -150,24 +176,11 @@ fn tally_as_dear(results: [DrawResult], way: Payment, price: Price) -> Tally {
   figures.tally(as_dear, [way])
 }
 
-// Paying a low price is no evidence for a high one, so the low end also has to hold for the offers
-// that are `as_dear` as this price.
-fn customer_range(
-  yes: Size,
-  unsure: Int,
-  offers: Tally,
-  as_dear: Tally,
-  assumed: Percentage?,
-) -> Customers {
-  claim result.are_from(yes, unsure, offers, as_dear, assumed)
-
-  (share, dear_share) = (take_up(offers, assumed), take_up(as_dear, assumed))
+// Only the high end counts the households that are unsure.
+fn customer_range(yes: Size, unsure: Int, share: TakeUp) -> Customers {
   Customers {
-    low: min(
-      (yes * share.low).floor_div(share.out_of),
-      (yes * dear_share.low).floor_div(dear_share.out_of),
-    ),
-    high: ((yes + unsure) * share.high).ceil_div(share.out_of),
+    low: (yes * share.low.part).floor_div(share.low.whole),
+    high: ((yes + unsure) * share.high.part).ceil_div(share.high.whole),
   }
 }
 
@@ -221,7 +234,7 @@ spec fn Customers.are_from(
   self,
   yes: Int,
   unsure: Int,
-  offers: Tally,
+  overall: Tally,
   as_dear: Tally,
   assumed: Percentage?,
 ) -> Bool {
@@ -230,23 +243,23 @@ spec fn Customers.are_from(
   match assumed {
     some(percent) =>
       is_floor(@low, yes * percent, 100) and is_ceiling(@high, (yes + unsure) * percent, 100)
-    none if offers.offers == 0 => @low == 0 and @high == yes + unsure
-    none => is_fewest(@low, yes, offers, as_dear)
+    none if overall.offers == 0 => @low == 0 and @high == yes + unsure
+    none => is_fewest(@low, yes, overall, as_dear)
       and is_ceiling(
         @high,
-        (yes + unsure) * (offers.followed_through + offers.pending),
-        offers.offers,
+        (yes + unsure) * (overall.followed_through + overall.pending),
+        overall.offers,
       )
   }
 }
 
 // Whether `low` is `yes` times the smaller of the two shares that were followed through, rounded
 // down.
-spec fn is_fewest(low: Int, yes: Int, offers: Tally, as_dear: Tally) -> Bool {
+spec fn is_fewest(low: Int, yes: Int, overall: Tally, as_dear: Tally) -> Bool {
   if as_dear.offers == 0 { return low == 0 }
-  low * offers.offers <= yes * offers.followed_through
+  low * overall.offers <= yes * overall.followed_through
     and low * as_dear.offers <= yes * as_dear.followed_through
-    and (is_floor(low, yes * offers.followed_through, offers.offers)
+    and (is_floor(low, yes * overall.followed_through, overall.offers)
       or is_floor(low, yes * as_dear.followed_through, as_dear.offers))
 }
 
@@ -404,11 +417,25 @@ spec fn is_uncontradicted(plan: Plan, visit: Visit, at: Int, choice: Choice) -> 
 }
 
 // Any of the pending offers may be followed through. With no offers, any share is possible.
-spec fn is_possible_take_up(part: Int, whole: Int, offers: Tally, assumed: Percentage?) -> Bool {
+spec fn is_possible_take_up(part: Int, whole: Int, overall: Tally, assumed: Percentage?) -> Bool {
   0 <= part <= whole and whole > 0 and match assumed {
     some(percent) => part == percent and whole == 100
-    none => offers.offers == 0
-      or (whole == offers.offers and 0 <= part - offers.followed_through <= offers.pending)
+    none => overall.offers == 0
+      or (whole == overall.offers and 0 <= part - overall.followed_through <= overall.pending)
+  }
+}
+
+proof fn customers_follow_the_tallies(
+  yes: Size,
+  unsure: Int,
+  overall: Tally,
+  as_dear: Tally,
+  assumed: Percentage?,
+) {
+  claim if take_up(overall, as_dear, assumed) returns share {
+    if customer_range(yes, unsure, share) returns customers {
+      customers.are_from(yes, unsure, overall, as_dear, assumed)
+    }
   }
 }
 
@@ -421,29 +448,29 @@ proof fn flags_mark_contradictions(plan: Plan, visits: [Visit], at: Int, choice:
 
 proof fn customers_stay_in_range(
   tariff: Tariff,
-  offers: Tally,
+  overall: Tally,
   as_dear: Tally,
   assumed: Percentage?,
   buyers: Int,
   part: Int,
   whole: Int,
 ) {
-  require tariff.customers.are_from(tariff.yes, tariff.unsure, offers, as_dear, assumed)
+  require tariff.customers.are_from(tariff.yes, tariff.unsure, overall, as_dear, assumed)
   require 0 <= tariff.yes <= buyers <= tariff.yes + tariff.unsure
-  require is_possible_take_up(part, whole, offers, assumed)
+  require is_possible_take_up(part, whole, overall, assumed)
 
   claim tariff.customers.low * whole <= buyers * part <= tariff.customers.high * whole
 }
 
 proof fn yeses_cover_a_safe_price(
   tariff: Tariff,
-  offers: Tally,
+  overall: Tally,
   as_dear: Tally,
   assumed: Assumptions,
 ) {
-  require tariff.customers.are_from(tariff.yes, tariff.unsure, offers, as_dear, assumed.take_up)
+  require tariff.customers.are_from(tariff.yes, tariff.unsure, overall, as_dear, assumed.take_up)
   require tariff.profit.is_from(tariff.customers, tariff.margin, assumed.fixed_cost)
-  require tariff.yes >= 0, 0 <= offers.followed_through <= offers.offers
+  require tariff.yes >= 0, 0 <= overall.followed_through <= overall.offers
 
   claim if may_suggest(tariff) {
     tariff.yes >= 1 and tariff.yes * tariff.margin.units >= assumed.fixed_cost.units
