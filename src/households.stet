@@ -6,9 +6,9 @@ import server/private_rows { Private }
 import server/saved_state { Tx }
 import server/verbs { Verbs }
 import ./access { Viewer }
+import ./evidence { Scope }
 import ./paging { Paging }
 import ./plans { Code }
-import ./report { Scope }
 import ./state { database, Household, Name, peek, State }
 
 // Closing draws for all of them in one change, which other writers wait for.
@@ -106,7 +106,7 @@ fn remove_household(edit state: State, tx: Tx, study: Str, household: Str) {
   // No report or tariff counts it, for the study or for any group.
   claim if succeeds {
     every scope: Scope {
-      every counted in report.saved_households(state, study, scope) { counted.1 != household }
+      every counted in evidence.saved_households(state, study, scope) { counted.1 != household }
     }
   }
 

@@ -7,11 +7,12 @@ import server/private_rows { Private }
 import ./access { Viewer }
 import ./crew
 import ./earnings { Assumptions }
+import ./evidence { Scope }
 import ./households
 import ./lottery { Lottery }
 import ./offers
 import ./paging { Paging }
-import ./report { Scope }
+import ./report
 import ./sheets { Sheet }
 import ./state { peek, SheetKey, State, Study }
 import ./studies { StudyView }

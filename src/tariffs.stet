@@ -5,9 +5,9 @@ import server/http { Later, Request, SignedIn }
 import server/verbs { Verbs }
 import ./access { Viewer }
 import ./earnings { Assumptions, Earnings }
+import ./evidence { Scope }
 import ./plans { Payment, Plan, Price }
 import ./queries
-import ./report { Scope }
 import ./state { database, peek, State, Study }
 
 pub fn add_routes(edit router: http.Router<Text>) {
@@ -46,7 +46,7 @@ pub fn tariffs_view(
   }
 
   // It's made from all of the study's or the group's households, each once, and from nobody else's.
-  spec keys = report.saved_households(state, viewer.study_id(), scope)
+  spec keys = evidence.saved_households(state, viewer.study_id(), scope)
   claim if succeeds {
     viewer.study.plan(plan_code) is some(asked)
       and query.read() returns assumed
@@ -62,7 +62,7 @@ pub fn tariffs_view(
   viewer.require_operator()
   viewer.study.require_closed()
   plan = error.found(viewer.study.plan(plan_code))
-  households = report.households_in(state, viewer, scope)
+  households = evidence.households_in(state, viewer, scope)
   gather(state, viewer, plan, households, query.read())
 }
 
@@ -81,9 +81,9 @@ fn gather(
     result.suggests_only_what_was_paid(state, viewer.study, households)
   }
 
-  visits = report.latest_visits(state, viewer, households, plan.code)
-  drawn = drawn_for(state, viewer, households, plan.code)
-  results = report.draw_results(state, viewer, drawn)
+  visits = evidence.latest_visits(state, viewer, households, plan.code)
+  drawn = evidence.drawn_for(state, viewer, households, plan.code)
+  results = evidence.draw_results(state, viewer, drawn)
   prove every way: Payment, suggested: Price? {
     if earnings.is_backed(suggested, results, way) {
       was_paid(state, viewer.study, households, plan.code, way, suggested)
@@ -106,9 +106,9 @@ spec fn TariffsView.is_made_from(
   keys: [(Text, Text)],
   assumed: Assumptions,
 ) -> Bool {
-  visits = report.saved_visits(state, keys, plan.code)
-  drawn = saved_drawn_for(state, study, keys, plan.code)
-  results = report.saved_results(state, drawn)
+  visits = evidence.saved_visits(state, keys, plan.code)
+  drawn = evidence.saved_drawn_for(state, study, keys, plan.code)
+  results = evidence.saved_results(state, drawn)
   @plan == plan.code
     and @households == keys.size
     and @up_front == earnings.earnings(plan, :up_front, visits, keys.size, results, assumed)
@@ -148,30 +148,4 @@ spec fn was_paid(
         :unanswered | :declined => false
       }
   }
-}
-
-// The households whose drawn row is one of this plan's.
-fn drawn_for(
-  state: State,
-  viewer: Viewer,
-  households: [(Text, Text)],
-  plan: Str,
-) -> List<(Text, Text)> {
-  claim result == saved_drawn_for(state, viewer.study, households, plan)
-
-  households.filter(key => {
-    draw = viewer.draw(state.draws.get(key) else panic("closing draws for every household"))
-    viewer.study.plans[draw.place.plan].code == plan
-  })
-}
-
-spec fn saved_drawn_for(
-  state: State,
-  study: Study,
-  households: [(Text, Text)],
-  plan: Str,
-) -> [(Text, Text)] {
-  households.filter(key => {
-    peek(state.draws.row(key)) is some(draw) and study.plans.get(draw.place.plan)?.code == plan
-  })
 }
