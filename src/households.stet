@@ -1,5 +1,6 @@
-// The routes that enroll a study's households, list them, and remove those enrolled by mistake.
+// The routes that enroll a study's households, show them, and remove those enrolled by mistake.
 import error
+import format { Flat }
 import json { Json }
 import server/http { Created, Request, Response, SignedIn }
 import server/private_rows { Private }
@@ -9,6 +10,7 @@ import ./access { Viewer }
 import ./evidence { Scope }
 import ./paging { Paging }
 import ./plans { Code }
+import ./progress { progress_view, ProgressView }
 import ./state { database, Household, Name, peek, State }
 
 // Closing draws for all of them in one change, which other writers wait for.
@@ -18,9 +20,15 @@ pub fn add_routes(edit router: http.Router<Text>) {
   router.write("POST /studies/:study/households", enroll)
   router.read("GET /studies/:study/households", list)
   router.write("DELETE /studies/:study/households/:household", remove)
+  router.read("GET /studies/:study/households/:household", show)
 }
 
 pub data HouseholdView is Json { code: Text, name: Text, group: Text? }
+
+fn household_view(code: Str, household: Household) -> HouseholdView {
+  HouseholdView { code, name: household.name, group: household.group }
+}
+
 data NewHousehold is Json { code: Code, name: Name, group: Code? }
 
 fn enroll(caller: SignedIn<Text>, request: Request, study: Str, new: NewHousehold) -> Response {
@@ -49,7 +57,7 @@ fn enroll(caller: SignedIn<Text>, request: Request, study: Str, new: NewHousehol
     }
 
     state.households.insert(viewer.key(new.code), Private(study, household))
-    Created(HouseholdView { code: new.code, name: new.name, group: new.group }).respond()
+    Created(household_view(new.code, household)).respond()
   })
 }
 
@@ -66,11 +74,28 @@ pub fn households_view(state: State, viewer: Viewer, paging: Paging) -> Househol
   page = state.households.all()
     .under(viewer.study_id())
     .page(paging.from, paging.limit, ((_, code), stored) => {
-      household = viewer.household(stored)
-      HouseholdView { code, name: household.name, group: household.group }
+      household_view(code, viewer.household(stored))
     })
 
   HouseholdsView { households: page.items, next: page.next }
+}
+
+// A household as it's listed, and beside those fields, how far it has got with each plan.
+pub data DetailView is Json { household: Flat<HouseholdView>, plans: List<ProgressView> }
+
+fn show(caller: SignedIn<Text>, request: Request, study: Str, household: Str) -> DetailView {
+  database.read(
+    request,
+    state => detail_view(state, access.viewer_for(state, caller, study), household),
+  )
+}
+
+pub fn detail_view(state: State, viewer: Viewer, code: Str) -> DetailView {
+  enrolled = viewer.household(error.found(state.households.get(viewer.key(code))))
+  DetailView {
+    household: Flat(household_view(code, enrolled)),
+    plans: viewer.study.plans.map(plan => progress_view(state, viewer, code, plan)),
+  }
 }
 
 fn remove(caller: SignedIn<Text>, request: Request, study: Str, household: Str) -> Response {

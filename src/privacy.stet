@@ -39,7 +39,7 @@ fn reply_to(state: State, accounts: Members, viewer: Viewer, get: Get) -> Respon
     :study => http.json_of(200, StudyView { ..studies.study_view(viewer), seed_sha256: "" })
     :crew => http.json_of(200, crew.crew_view(state, viewer))
     :households(paging) => http.json_of(200, households.households_view(state, viewer, paging))
-    :household(code) => http.json_of(200, visits.household_view(state, viewer, code))
+    :household(code) => http.json_of(200, households.detail_view(state, viewer, code))
     :visits(code) => http.json_of(200, visits.visits_view(state, accounts, viewer, code))
     :draws(paging) => http.json_of(200, offers.draws_view(state, viewer, paging))
     :draw(code) => http.json_of(200, offers.draw_view(state, viewer, code))

@@ -1,84 +1,23 @@
-// The routes that record a household's choices, and say which need a revisit.
+// The routes that record a household's choices, say which need a revisit, and list them after
+// closing.
 import error
 import json { Json }
 import server/http { Created, Request, Response, SignedIn }
 import server/members { Members }
 import server/saved_state { Tx }
 import server/verbs { Verbs }
-import ./access { Progress, Viewer }
-import ./answers { Answer, Choice }
+import ./access { Viewer }
+import ./answers { Choice }
 import ./paging { Paging }
-import ./plans { Code, Plan, Price }
-import ./sheets { Sheet }
+import ./plans { Code }
+import ./progress { progress_view, ProgressView }
+import ./sheets
 import ./state { database, Name, peek, SheetKey, State }
 
 pub fn add_routes(edit router: http.Router<Text>) {
   router.write("POST /studies/:study/households/:household/visits", record)
-  router.read("GET /studies/:study/households/:household", show)
   router.read("GET /studies/:study/households/:household/visits", list_visits)
   router.read("GET /studies/:study/revisits", list_revisits)
-}
-
-pub type Status = unanswered | flagged | sealed
-
-// `contradicts` has the numbers of the rows that this answer disagrees with.
-pub data FlaggedRow {
-  row: Int,
-  up_front: Price?,
-  weekly: Price?,
-  choice: Choice,
-  contradicts: List<Int>,
-}
-
-pub data ProgressView is Json {
-  plan: Text,
-  status: Status,
-  visits: Int = 0,
-  flagged: List<FlaggedRow> = [],
-}
-
-fn progress_view(state: State, viewer: Viewer, household: Str, plan: Plan) -> ProgressView {
-  claim result.shows(plan, peek(state.sheets.row((viewer.study_id(), household, plan.code))))
-
-  stored = state.sheets.get((viewer.study_id(), household, plan.code))
-    else return ProgressView { plan: plan.code, status: :unanswered }
-  answered_view(plan, viewer.progress(stored))
-}
-
-fn answered_view(plan: Plan, progress: Progress) -> ProgressView {
-  rows = plan.rows()
-  flagged = progress.flagged.map(((at, choice)) => (at + 1, Answer { row: rows[at], choice }))
-  ProgressView {
-    plan: plan.code,
-    status: if flagged.is_empty() { :sealed } else { :flagged },
-    visits: progress.visits,
-    flagged: flagged.map(((number, answer)) => FlaggedRow {
-      row: number,
-      up_front: answer.row.up_front,
-      weekly: answer.row.weekly,
-      choice: answer.choice,
-      contradicts: flagged
-        .filter(other => answers.contradict(answer, other.1))
-        .map(other => other.0),
-    }),
-  }
-}
-
-// Whether the reply has each flagged row of the latest visit, as it was asked and answered, and no
-// other row.
-spec fn ProgressView.shows(self, plan: Plan, saved: Sheet?) -> Bool {
-  if @plan != plan.code { return false }
-  sheet = saved else return @status is :unanswered and @visits == 0 and @flagged.size == 0
-  @status == (if sheet.latest.flagged.size > 0 { Status.flagged } else { Status.sealed })
-    and @visits == sheet.earlier.size + 1
-    and @flagged.size == sheet.latest.flagged.size
-    and every i, at in sheet.latest.flagged {
-      @flagged[i].row == at + 1
-        and sheet.latest.choices.get(at) == @flagged[i].choice
-        and plan.rows().get(at) is some(row)
-        and @flagged[i].up_front == row.up_front
-        and @flagged[i].weekly == row.weekly
-    }
 }
 
 // `name` says whose visit it is, since a code can pass to another family while it's on its way.
@@ -204,25 +143,6 @@ spec fn may_record(
     and if peek(state.sheets.row((study_id, household, new.plan))) is some(sheet) {
       sheet.latest.flagged.size > 0 and sheet.earlier.size + 1 < 20
     }
-}
-
-pub data HouseholdView is Json { code: Text, name: Text, group: Text?, plans: List<ProgressView> }
-
-fn show(caller: SignedIn<Text>, request: Request, study: Str, household: Str) -> HouseholdView {
-  database.read(
-    request,
-    state => household_view(state, access.viewer_for(state, caller, study), household),
-  )
-}
-
-pub fn household_view(state: State, viewer: Viewer, household: Str) -> HouseholdView {
-  enrolled = viewer.household(error.found(state.households.get(viewer.key(household))))
-  HouseholdView {
-    code: household,
-    name: enrolled.name,
-    group: enrolled.group,
-    plans: viewer.study.plans.map(plan => progress_view(state, viewer, household, plan)),
-  }
 }
 
 data Revisit { household: Text, plan: Text, visits: Int, rows: List<Int> }
