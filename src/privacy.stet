@@ -31,7 +31,8 @@ pub type Get =
   | report(Scope)
   | tariffs(Text, Scope, Later<Assumptions>)
 
-type Outcome = replied(Response) | refused(error.Error)
+// What a caller gets back from a route.
+type Served = replied(Response) | refused(error.Error)
 
 fn reply_to(state: State, accounts: Members, viewer: Viewer, get: Get) -> Response {
   match get {
@@ -49,13 +50,13 @@ fn reply_to(state: State, accounts: Members, viewer: Viewer, get: Get) -> Respon
   }
 }
 
-fn outcome_of(
+fn serve(
   state: State,
   accounts: Members,
   caller: SignedIn<Text>,
   study_id: Str,
   get: Get,
-) -> Outcome {
+) -> Served {
   :replied(
     reply_to(state, accounts, access.viewer_for(state, caller, study_id), get) catch refusal {
       return :refused(refusal)
@@ -79,9 +80,9 @@ pub fn seed_changes_no_reply(
   study = peek(stored) else return proof_only(true)
   if study.lottery.closed_at is not none or other.closed_at is not none { return proof_only(true) }
 
-  before = outcome_of(state, accounts, caller, study_id, get)
+  before = serve(state, accounts, caller, study_id, get)
   state.studies.put(study_id, Private(stored.owner, Study { ..study, lottery: other }))
-  after = outcome_of(state, accounts, caller, study_id, get)
+  after = serve(state, accounts, caller, study_id, get)
   proof_only(identical(before, after))
 }
 
@@ -110,9 +111,9 @@ pub fn sealed_answers_change_no_reply(
     }
   }
 
-  before = outcome_of(state, accounts, caller, key.0, get)
+  before = serve(state, accounts, caller, key.0, get)
   state.sheets.put(key, Private(stored.owner, copy other))
-  after = outcome_of(state, accounts, caller, key.0, get)
+  after = serve(state, accounts, caller, key.0, get)
 
   // The proof takes a few routes at a time. Only the household's reply looks inside the sheet.
   prove if get is :visits(_) { identical(before, after) }

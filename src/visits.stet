@@ -47,14 +47,15 @@ pub fn save_visit(
   household: Str,
   new: NewVisit,
 ) -> ProgressView {
+  spec key = (study, household, new.plan)
   claim succeeds == may_record(old state, tx.user_id, study, household, new)
 
   // The choices are saved just as they were sent, and nothing else changes.
   claim if succeeds {
-    peek(state.sheets.row((study, household, new.plan))) is some(sheet)
+    peek(state.sheets.row(key)) is some(sheet)
       and sheet.latest.choices == new.choices
-      and state.sheets.row((study, household, new.plan))?.owner == study
-      and state.sheets.differs_only_at(old state.sheets, (study, household, new.plan))
+      and state.sheets.row(key)?.owner == study
+      and state.sheets.differs_only_at(old state.sheets, key)
       and identical(state, State { ..old state, sheets: state.sheets })
   }
 
@@ -65,10 +66,10 @@ pub fn save_visit(
 
   // It's signed, and the earlier visits are kept.
   claim if succeeds {
-    peek(state.sheets.row((study, household, new.plan))) is some(sheet)
+    peek(state.sheets.row(key)) is some(sheet)
       and sheet.latest.recorded_by == tx.user_id
       and sheet.latest.recorded_at == tx.now
-      and match peek((old state).sheets.row((study, household, new.plan))) {
+      and match peek((old state).sheets.row(key)) {
         some(was) => sheet.earlier == was.earlier + [was.latest]
         none => sheet.earlier.is_empty()
       }
@@ -77,17 +78,16 @@ pub fn save_visit(
   // Each contradiction is flagged, and the field worker is told at once.
   claim if succeeds {
     peek(state.studies.row(study))?.plan(new.plan) is some(asked)
-      and peek(state.sheets.row((study, household, new.plan))) is some(sheet)
+      and peek(state.sheets.row(key)) is some(sheet)
       and sheet.latest.is_true_to(asked)
       and result.shows(asked, sheet)
   }
 
   // The same request is never accepted again, whoever sends it and however late. `State.rules`
   // keeps every visit, so a later state has at least as many.
-  spec sheet_key = (study, household, new.plan)
   claim if succeeds {
     every later: State, member: Text {
-      if visits_saved(later, sheet_key) >= visits_saved(state, sheet_key) {
+      if visits_saved(later, key) >= visits_saved(state, key) {
         not may_record(later, member, study, household, new)
       }
     }
