@@ -138,7 +138,7 @@ fn smaller(one: Fraction, other: Fraction) -> Fraction {
 }
 
 // Of those who would buy at one price, the least and the most that follow through.
-data TakeUp { low: Fraction, high: Fraction }
+data TakeUp { low: Fraction, high: Fraction } where low.part * high.whole <= high.part * low.whole
 
 // The whole rule for one price's take-up. `overall` tallies the plan's offers that are paid this
 // way, and `as_dear` those of them that are at this price or higher.

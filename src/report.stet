@@ -47,13 +47,8 @@ pub fn report(state: State, viewer: Viewer, scope: Scope) -> Report {
       and evidence.is_known(state, viewer.study_id(), scope))
 
   // It's made from all of the study's or the group's households, each once, and from nobody else's.
-  claim if succeeds {
-    result.is_made_from(
-      state,
-      viewer.study,
-      evidence.saved_households(state, viewer.study_id(), scope),
-    )
-  }
+  spec keys = evidence.saved_households(state, viewer.study_id(), scope)
+  claim if succeeds { result.is_made_from(state, viewer.study, keys) }
 
   viewer.require_operator()
   viewer.study.require_closed()
