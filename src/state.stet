@@ -94,8 +94,7 @@ pub State is saved_state.Stored {
   keeps_members = true
 
   // Each rule is checked on every write, and the first one that's broken is logged. The `proved
-  // require` after a rule has `stet prove` show that no route can break it. The groups are `inline`
-  // so that this falls to the routes.
+  // require` after a rule has `stet prove` show that no route can break it.
   fn rules(before: State, after: State, edit tx: Tx) {
     keep_access_rules(before, after, edit tx)
     keep_household_rules(before, after, edit tx)
@@ -111,7 +110,7 @@ pub State is saved_state.Stored {
 }
 
 // Who may change a study and its crew, and who owns its rows.
-inline fn keep_access_rules(before: State, after: State, edit tx: Tx) {
+fn keep_access_rules(before: State, after: State, edit tx: Tx) {
   // A new table won't compile until it's listed here.
   State { studies, crew, invitations, households, sheets, draws, follow_ups } = after
 
@@ -147,7 +146,7 @@ inline fn keep_access_rules(before: State, after: State, edit tx: Tx) {
 }
 
 // Enrolling and removing a household. Both also need an open study, as the closing rules say.
-inline fn keep_household_rules(before: State, after: State, edit tx: Tx) {
+fn keep_household_rules(before: State, after: State, edit tx: Tx) {
   State { studies, households, .. } = after
 
   enrolled_by_crew = households.all_changes(before.households, (key, old_row, new_row) => {
@@ -175,7 +174,7 @@ inline fn keep_household_rules(before: State, after: State, edit tx: Tx) {
 }
 
 // Recording a household's answers. That also needs an open study, as the closing rules say.
-inline fn keep_sheet_rules(before: State, after: State, edit tx: Tx) {
+fn keep_sheet_rules(before: State, after: State, edit tx: Tx) {
   State { studies, households, sheets, .. } = after
 
   recorded_by_crew = sheets.all_changes(before.sheets, ((study_id, household, _), _, _) => {
@@ -220,7 +219,7 @@ inline fn keep_sheet_rules(before: State, after: State, edit tx: Tx) {
 }
 
 // Closing a study, which makes its draws and fixes its households and answers.
-inline fn keep_closing_rules(before: State, after: State, edit tx: Tx) {
+fn keep_closing_rules(before: State, after: State, edit tx: Tx) {
   State { studies, households, sheets, draws, .. } = after
 
   only_closes = studies.all_changes(before.studies, (_, old_row, new_row) => {
@@ -269,7 +268,7 @@ inline fn keep_closing_rules(before: State, after: State, edit tx: Tx) {
 }
 
 // Following up an offer.
-inline fn keep_follow_up_rules(before: State, after: State, edit tx: Tx) {
+fn keep_follow_up_rules(before: State, after: State, edit tx: Tx) {
   State { draws, follow_ups, .. } = after
 
   follows_an_offer = follow_ups.all_changes(before.follow_ups, (key, _, new_row) => {
