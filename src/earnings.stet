@@ -425,7 +425,8 @@ spec fn is_possible_take_up(part: Int, whole: Int, overall: Tally, assumed: Perc
   }
 }
 
-proof fn customers_follow_the_tallies(
+// `take_up` and `customer_range` together give the range that README.md describes, for any tallies.
+pub proof fn customers_follow_the_tallies(
   yes: Size,
   unsure: Int,
   overall: Tally,
