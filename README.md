@@ -304,14 +304,14 @@ share is 0.
   on another. The rest are **`unsure`**: the row is flagged, or they never answered the plan.
 - **`customers`** runs from `yes` times the low take-up, rounded down, to `yes` plus `unsure` times
   the high take-up, rounded up.
-- **`margin`** is what one customer brings in, less `cost`. Weekly, they bring in the price times the
-  weeks times `repaid`, rounded down to two places.
+- **`margin`** is what one customer brings in, less `cost`. Weekly, they bring in the price times
+  the weeks times `repaid`, rounded down to two places.
 - **`profit`** is the least and the most that customers times `margin`, less `fixed_cost`, can be.
   It's exact, and can have 18 digits, so read it as a decimal and not as a float.
 
-A price is safe if it has a customer and makes no loss, even at the low end. `cheapest` is the lowest
-safe price, and `most_profit` is the one with the highest `profit.low`, or on a tie the lower. Both
-are left out if no price is safe.
+A price is safe if it has a customer and makes no loss, even at the low end. `cheapest` is the
+lowest safe price, and `most_profit` is the one with the highest `profit.low`, or on a tie the
+lower. Both are left out if no price is safe.
 
 **The range doesn't cover sampling error, or slips that contradict nothing.** It only covers how the
 unsure households and the pending offers could turn out. A high price, or a small group, may rest on
